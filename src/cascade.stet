@@ -79,3 +79,92 @@ fn find_winners(contest: [Entry]) -> Map<Text, Size> {
 
   leaders
 }
+
+// One way in which a declaration of the style sheet lost.
+pub data Defeat { property: Text, width: Int, winner: Origin, advantage: Advantage }
+
+// An element of a sampled page, by the page's number and the line of its start tag.
+pub data Place { page: Int, line: Int }
+
+// A dead declaration has each of its defeats, with the first place where that was seen.
+pub type Standing = alive | dead(Map<Defeat, Place>)
+
+// What the contests so far say about each declaration that has been in one.
+pub type Tally { pub readonly standings: Map<Origin, Standing> = Map() }
+  // Nothing is dead without a defeat to show for it.
+  claim every _, standing in @standings {
+    if standing is :dead(defeats) { defeats.size > 0 }
+  }
+
+pub fn Tally.new() -> Tally {
+  claim result.standings.is_empty()
+
+  Tally {}
+}
+
+spec fn is_alive(tally: Tally, origin: Origin) -> Bool {
+  tally.standings.get(origin) is some(:alive)
+}
+
+spec fn has_defeat(tally: Tally, loser: Origin, defeat: Defeat) -> Bool {
+  tally.standings.get(loser) is some(:dead(defeats)) and defeats.has(defeat)
+}
+
+spec fn happened(loser: Origin, defeat: Defeat, contest: [Entry]) -> Bool {
+  any lost in contest {
+    lost.origin == loser and lost.property == defeat.property and any winner in contest {
+      winner.origin == defeat.winner
+        and winner.property == defeat.property
+        and wins(winner, contest)
+        and outranks(winner, lost)
+    }
+  }
+}
+
+pub fn Tally.record(edit self, contest: [Entry], width: Int, place: Place) {
+  // One win, by any one of its parts, keeps a declaration alive for good. Nothing else does.
+  claim every origin: Origin {
+    is_alive(self, origin)
+      == (is_alive(old self, origin)
+        or any entry in contest { entry.origin == origin and wins(entry, contest) })
+  }
+
+  // Every declaration that competed is judged, and no other.
+  claim every origin: Origin {
+    @standings.has(origin)
+      == ((old @standings).has(origin) or any entry in contest { entry.origin == origin })
+  }
+
+  // A defeat is recorded only if it happened, and it names the property's winner.
+  claim every loser: Origin, defeat: Defeat {
+    if has_defeat(self, loser, defeat) and not has_defeat(old self, loser, defeat) {
+      defeat.width == width and happened(loser, defeat, contest)
+    }
+  }
+
+  winners = find_winners(contest)
+  for at, entry in contest {
+    invariant every origin: Origin {
+      is_alive(self, origin)
+        == (is_alive(old self, origin)
+          or any done in contest[..at] { done.origin == origin and wins(done, contest) })
+    }
+
+    winner = contest[winners.get(entry.property) else panic("each property has a winner")]
+    prove outranks(winner, entry) == not wins(entry, contest)
+    match advantage(winner, entry) {
+      none => @standings[entry.origin] = :alive
+      some(reason) => if edit @standings.get_or_insert(entry.origin, :dead(Map()))
+          is :dead(defeats) {
+        defeat = Defeat {
+          property: entry.property,
+          width,
+          winner: winner.origin,
+          advantage: reason,
+        }
+
+        _ = defeats.get_or_insert(defeat, place)
+      }
+    }
+  }
+}

@@ -27,3 +27,25 @@ test "each property has a winner of its own" {
   expect find_winners(contest) == Map.of_pairs([("color", 2), ("top", 1)])
   expect find_winners([]).is_empty()
 }
+
+const first_page = Place { page: 0, line: 1 }
+const second_page = Place { page: 1, line: 1 }
+
+test "one win keeps a declaration alive, before or after its defeats" (wins_first: Bool) {
+  var tally = Tally.new()
+  if wins_first { tally.record([color(0)], 320, first_page) }
+  tally.record([color(0), color(1)], 800, first_page)
+  if not wins_first { tally.record([color(0)], 320, first_page) }
+  expect tally.standings.get(:sheet(0)) == :alive
+}
+
+test "a defeat names the winner and not the runner-up, and keeps the first place" {
+  var tally = Tally.new()
+  for place in [first_page, second_page] {
+    tally.record([color(0), color(1), color(2)], 800, place)
+  }
+
+  defeat = Defeat { property: "color", width: 800, winner: :sheet(2), advantage: :order }
+  expect tally.standings.get(:sheet(0)) == :dead(Map.of_pairs([(defeat, first_page)]))
+  expect tally.standings.get(:sheet(3)) is none
+}
