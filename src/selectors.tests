@@ -1,0 +1,66 @@
+fn parse(css: Str) -> Selector { read(tokens.read(css)) }
+
+fn only_test(css: Str) -> Test { parse(css).steps[0].tests[0] }
+
+test "compounds and combinators" {
+  expect parse(" UL#a>.b.C  * + :First-Child~[x] ").steps == [
+    Step { combinator: :descendant, tests: [:tag("ul"), :id("a")] },
+    Step { combinator: :child, tests: [:class("b"), :class("C")] },
+    Step { combinator: :descendant, tests: [] },
+    Step { combinator: :next_sibling, tests: [:position(:first_child)] },
+    Step { combinator: :later_sibling, tests: [:has_attribute("x")] },
+  ]
+}
+
+test "attribute values keep their case, unless HTML or a flag says otherwise" {
+  link = AttributeTest { name: "href", operator: :ends_with, value: ".PDF", ignores_case: false }
+  expect only_test(`[ HREF $= ".PDF" ]`) == :attribute(link)
+  expect only_test(`[href$=".PDF" i]`) == :attribute(AttributeTest { ..link, ignores_case: true })
+  expect only_test("[type=Text]") is :attribute(AttributeTest { ignores_case: true, .. })
+}
+
+test "specificity counts ids, then classes and their like, then types" {
+  expect parse("*").specificity() == Specificity {}
+  expect parse("ul li.a.a > *").specificity() == Specificity { classes: 2, types: 2 }
+  expect parse("#a[id=a][b]:root").specificity() == Specificity { ids: 1, classes: 3 }
+}
+
+test "common pseudo-classes and pseudo-elements are valid, but unsupported" {
+  expect parse("a:hover b:focus") fails Unsupported { part: ":hover", is_surely_valid: true }
+  expect parse("a::before") fails Unsupported { part: "::before", is_surely_valid: true }
+  expect parse(":after") fails Unsupported { part: ":after", is_surely_valid: true }
+}
+
+test "anything else may be invalid" {
+  css = each(
+    "",
+    "> a",
+    "a >",
+    "a > > b",
+    "a:",
+    ". a",
+    "#1",
+    ".1",
+    "a*",
+    "[x]a",
+    "a/**/b",
+    "svg|a",
+    "& a",
+    "[]",
+    "[a=]",
+    "[a=1]",
+    "[a~ =b]",
+    "[a=b c]",
+    "[a=b s]",
+    "[a|b]",
+    "a:not(b)",
+    "a:hovr",
+    "a::hover",
+    "a::root",
+    "a::before b",
+    "a:hover >",
+    "::-moz-selection",
+    "; a",
+  )
+  expect parse(css) fails Unsupported { is_surely_valid: false, .. }
+}
