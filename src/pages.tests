@@ -1,0 +1,83 @@
+// Writes the tree below an element as "ul(li li)".
+fn outline_of(page: Page, at: Size) -> Text {
+  var children = List<Text>(), child = page.elements[at].last_child
+  while child is some(next) {
+    if page.elements[next].parent != at { panic("a child knows its parent") }
+    children.insert(0, outline_of(page, next))
+    child = page.elements[next].previous_sibling
+  }
+
+  name = page.elements[at].tag.name
+  if children.is_empty() { name } else { "{name}({children.join(" ")})" }
+}
+
+fn outline(source: Str) -> Text {
+  page = read(source) catch e { return "{e.line}: {e.message}" }
+  outline_of(page, 0)
+}
+
+fn body(source: Str) -> Text { outline_of(read("<body>{source}"), 2) }
+
+test "html, head and body are there with or without their tags" {
+  expect outline("<!doctype html><html><head><title>a</title></head><body><P></p></body></html>")
+    == "html(head(title) body(p))"
+  expect outline("") == "html(head body)"
+  expect outline("<meta><p>") == "html(head(meta) body(p))"
+  expect outline("text <link>") == "html(head body(link))"
+  expect outline("<head><noscript><img></noscript></head><link><body></body><script></script>")
+    == "html(head(noscript(img) link) body(script))"
+}
+
+test "void elements, scripts, comments and templates hold no elements" {
+  expect body("<br><img/><input></input></br>") == "body(br img input br)"
+  expect body("<script>'<p>'</script><!-- <p> -->") == "body(script)"
+  expect body("<template><tr><template></template></template><b></b>") == "body(template b)"
+}
+
+test "SVG closes its own tags, and may hold HTML" {
+  expect body("<a><svg><path/><a></a><foreignObject><p></p></foreignObject></svg></a><svg/>")
+    == "body(a(svg(path a foreignobject(p))) svg)"
+}
+
+test "end tags that HTML lets a page leave out" {
+  expect body("<ul><li><p><li><ul><li></ul></ul>") == "body(ul(li(p) li(ul(li))))"
+  expect body("<p><b></b><p><div><p></div>") == "body(p(b) p div(p))"
+  expect body("<dl><dt><dd><dt></dl>") == "body(dl(dt dd dt))"
+  expect body("<select><optgroup><option><option><optgroup></select>")
+    == "body(select(optgroup(option option) optgroup))"
+  expect body("<p><button><div></div></button>") == "body(p(button(div)))"
+}
+
+test "a table gets the parts that a browser adds" {
+  expect body("<table><tr><td></td></tr></table>") == "body(table(tbody(tr(td))))"
+  expect body("<table><caption><col><col><thead><th><tbody><tr><td><p><td><tr></table>")
+    == "body(table(caption colgroup(col col) thead(tr(th)) tbody(tr(td(p) td) tr)))"
+  expect body("<table><td><table><td></table><td></table>")
+    == "body(table(tbody(tr(td(table(tbody(tr(td)))) td))))"
+}
+
+test "a page that a browser would have to repair is refused" {
+  expect outline("<div>\n<b>\n</div>") == "2: <b> isn't closed by line 3"
+  expect outline("<div>\n") == "1: <div> isn't closed by line 2"
+  expect outline("<template>") == "1: <template> isn't closed by line 1"
+  expect outline("<a><p></a>") == "1: <p> isn't closed by line 1"
+  expect outline("<p><div></div>\n</p>") == "2: </p> closes nothing"
+  expect outline("<p><b><div>") == "1: <div> can't be inside <p>"
+  expect outline("<a><div><b><a>") == "1: <a> can't be inside <a>"
+  expect outline("<form><table><td><form>") == "1: <form> can't be inside <form>"
+  expect outline("<h1><h2>") == "1: <h2> can't be inside <h1>"
+  expect outline("<table><div>") == "1: <div> can't be inside <table>"
+  expect outline("<td>") == "1: <td> can't be inside <body>"
+  expect outline("<svg><div>") == "1: <div> can't be inside <svg>"
+  expect outline("<body><body>") == "1: <body> can't be inside <body>"
+  expect outline("<div/>") == "1: <div/> doesn't close itself in HTML"
+}
+
+type Name = html | head | body | title | noscript | template | p | a | li | table | col | td | svg
+
+test "any tags give a whole page, or are refused" (tags: List<(Name, Bool)>) {
+  source = tags.map(((name, is_end)) => "<{if is_end { "/" } else { "" }}{name.name}>").join("")
+  page = read(source) catch _ { return }
+  expect page.elements.filter(each => each.parent == 0).map(each => copy each.tag.name)
+    == ["head", "body"]
+}
