@@ -1,0 +1,108 @@
+import ./tokens
+
+fn positions(source: Str, css: Str) -> List<Size> {
+  page = pages.read(source)
+  Index.new(page).select(selectors.read(tokens.read(css)))
+}
+
+const sample = `<ul id=menu class="nav  wide nav"><li lang=en-GB><a href="/a.PDF" rel=Next></a>`
+  + `<li class=on data-x="">text<li title="a b"></ul>`
+
+table Case        | css: Str                  | selected: Str {
+  tag             | "LI"                      | "4 6 7"
+  classes         | ".wide.nav#menu"          | "3"
+  class_case      | ".Nav"                    | ""
+  part_of_a_class | ".na"                     | ""
+  id_case         | "#Menu"                   | ""
+  descendant      | "body a"                  | "5"
+  not_a_child     | "ul > a"                  | ""
+  next            | "[lang] + *"              | "6"
+  later           | "[lang] ~ *"              | "6 7"
+  root            | ":root"                   | "0"
+  only_child      | ":only-child"             | "0 3 5"
+  first_child     | "li:first-child"          | "4"
+  last_child      | "li:last-child"           | "7"
+  empty_value     | "[data-x='']"             | "6"
+  word            | "[title~=b]"              | "7"
+  two_words       | "[title~='a b']"          | ""
+  language        | "[lang|=EN]"              | "4"
+  half_a_language | "[lang|=e]"               | ""
+  start           | "[href^='/a'][href*='.']" | "5"
+  end             | "[href$=pdf]"             | ""
+  end_in_any_case | "[href$=pdf i][rel=next]" | "5"
+  empty_start     | "[href^='']"              | ""
+  empty_end       | "[href$='']"              | ""
+  empty_middle    | "[href*='']"              | ""
+  empty_word      | "[data-x~='']"            | ""
+}
+
+test "each kind of selector" {
+  case = each(Case.all)
+  expect positions(sample, case.css).map(at => "{at}").join(" ") == case.selected
+}
+
+test "a long selector doesn't backtrack in a deep page" {
+  source = "<div>".repeat(200) + "</div>".repeat(200)
+  expect positions(source, "div ".repeat(100)).size == 101
+  expect positions(source, "div ".repeat(100) + "> body").is_empty()
+}
+
+// The model reads a selector from right to left, and tries every element for every step.
+type Name = b | i
+type Closes = Int where 0 <= it <= 2
+data Node { closes: Closes, name: Name, has_class: Bool }
+data Part { combinator: Combinator, name: Name?, has_class: Bool }
+data Plain { name: Text, has_class: Bool = false, parent: Int? }
+
+fn is_joined(tree: [Plain], left: Int, combinator: Combinator, right: Int) -> Bool {
+  are_siblings = left < right and tree[left].parent == tree[right].parent
+  match combinator {
+    :child => tree[right].parent == left
+    :descendant =>
+      tree[right].parent is some(up) and (up == left or is_joined(tree, left, :descendant, up))
+    :later_sibling => are_siblings
+    :next_sibling =>
+      are_siblings and tree[left + 1..right].all(between => between.parent != tree[right].parent)
+  }
+}
+
+fn model_selects(tree: [Plain], parts: [Part], at: Int) -> Bool {
+  last = parts[parts.size - 1]
+  if last.name is some(name) and name.name != tree[at].name { return false }
+  if last.has_class and not tree[at].has_class { return false }
+  parts.size == 1 or any left in 0..at {
+    is_joined(tree, left, last.combinator, at)
+      and model_selects(tree, parts[..parts.size - 1], left)
+  }
+}
+
+type Parts = List<Part> where 1 <= it.size <= 4
+
+test "combinators agree with a plain model" (nodes: List<Node>, parts: Parts) {
+  var tree: List<Plain> = [
+    Plain { name: "html", parent: none },
+    Plain { name: "head", parent: 0 },
+    Plain { name: "body", parent: 0 },
+  ]
+  var source = "", open = List<Int>()
+  for node in nodes {
+    for _ in 0..node.closes {
+      if open.pop() is some(at) { source.add("</{tree[at].name}>") }
+    }
+
+    source.add("<{node.name.name} class='{if node.has_class { "x" } else { "" }}'>")
+    tree.push(Plain { name: node.name.name, has_class: node.has_class, parent: open.last() else 2 })
+    open.push(tree.size - 1)
+  }
+
+  for at in reverse open { source.add("</{tree[at].name}>") }
+  var css = ""
+  for number, part in parts {
+    if number > 0 { css.add([" ", ">", "+", "~"][Int(part.combinator)]) }
+    css.add(part.name?.name else "*")
+    if part.has_class { css.add(".x") }
+  }
+
+  expected = List<Size>.filled_by(tree.size, at => at).filter(at => model_selects(tree, parts, at))
+  expect positions(source, css) == expected
+}
