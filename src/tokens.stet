@@ -193,6 +193,20 @@ pub fn trim(tokens: [Token]) -> [Token] {
   tokens[start..last + 1]
 }
 
+// Returns the trimmed parts between commas. There's always at least one.
+pub fn split_at_commas(tokens: [Token]) -> List<[Token]> {
+  var parts = List<[Token]>(), start = 0
+  for at, token in tokens {
+    if token.is_mark(',') {
+      parts.push(trim(tokens[start..at]))
+      start = at + 1
+    }
+  }
+
+  parts.push(trim(tokens[start..]))
+  parts
+}
+
 pub fn without_spaces(tokens: [Token]) -> List<Token> {
   tokens.filter(token => token.kind is not :space)
 }
