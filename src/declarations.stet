@@ -1,0 +1,67 @@
+// Reads the declarations in a rule's block or a style attribute.
+import ./tokens { Token }
+import ./unchecked { Unchecked }
+import ./values
+
+pub data Declaration { offset: Size, property: Text, value: Text, is_important: Bool }
+pub data Block { declarations: List<Declaration> = [], unchecked: List<Unchecked> = [] }
+
+// The properties that it competes for. Any other shorthand only competes with itself.
+pub fn Declaration.parts(self) -> List<Text> {
+  match @property {
+    "margin" | "padding" => ["top", "right", "bottom", "left"].map(side => "{@property}-{side}")
+    else => [@property]
+  }
+}
+
+pub fn read_block(source: [Token]) -> Block {
+  var block = Block {}, rest = source
+  while rest.find_where(token => token.kind is not :space | :mark(';')) is some(start) {
+    rest = rest[start..]
+
+    // Braces end a nested rule, but a custom property's value may have some.
+    is_custom = rest[0].kind is :word(name) and name.starts_with("--")
+    end = rest.find_where(token => {
+      token.is_mark(';') or (not is_custom and token.kind is :block('{', _))
+    }) else rest.size
+
+    if rest.get(end)?.kind is some(:block(_, _)) {
+      block.unchecked.push(Unchecked.new(rest[..max(end, 1)], "nested rules aren't supported"))
+      rest = rest[end + 1..]
+    } else {
+      block.add(rest[..end])
+      rest = rest[end..]
+    }
+  }
+
+  block
+}
+
+fn Block.add(edit self, source: [Token]) {
+  after_name = tokens.trim(source[1..])
+  :word(name) = source[0].kind else return @skip(source, "it isn't a standard declaration")
+  if after_name.first()?.kind is not some(:mark(':')) {
+    return @skip(source, "it isn't a standard declaration")
+  }
+
+  property = if name.starts_with("--") { copy name } else { name.lower_ascii() }
+  (value, is_important) = cut_important(tokens.trim(after_name[1..]))
+  if values.doubt(property, value) is some(reason) { return @skip(source, reason) }
+
+  @declarations.push(Declaration {
+    offset: source[0].offset,
+    property,
+    value: tokens.text_of(value),
+    is_important,
+  })
+}
+
+fn Block.skip(edit self, source: [Token], reason: Str) {
+  @unchecked.push(Unchecked.new(source, reason))
+}
+
+fn cut_important(value: [Token]) -> ([Token], Bool) {
+  bang = value.find_last_where(token => token.is_mark('!')) else return (value, false)
+  is_important = tokens.trim(value[bang + 1..]) is [word] and word.is_word("important")
+  if is_important { (tokens.trim(value[..bang]), true) } else { (value, false) }
+}
