@@ -1,0 +1,126 @@
+// Reads a style sheet into rules, and sets aside whatever is outside the supported subset.
+import ./declarations { Declaration }
+import ./media { Condition }
+import ./selectors { Selector }
+import ./tokens { Token }
+import ./unchecked { Unchecked }
+
+pub data Sheet {
+  rules: List<Rule> = [],
+  declarations: List<Placed> = [],  // in the order they were written
+  unchecked: List<Unchecked> = [],
+}
+
+pub data Placed { rule: Size, declaration: Declaration }
+
+pub data Rule {
+  selector_list: Text,
+  selectors: List<Written>,  // only the supported ones
+  support: Support,
+  conditions: List<Condition>,  // from each @media that it's in
+  declarations: List<Size>,     // positions in the sheet's list
+}
+
+pub data Written { offset: Size, text: Text, selector: Selector }
+
+// How much of a rule's list of selectors is understood. With an unsupported one, the rule may win
+// where the checker can't see. With one that may be invalid, a browser may drop the whole rule.
+pub table Support | may_defeat: Bool | may_be_dead: Bool {
+  full            | true             | true
+  partial         | true             | false
+  maybe_invalid   | false            | false
+}
+
+pub fn Rule.applies_at(self, width: Int) -> Bool {
+  @conditions.all(condition => condition.holds_at(width))
+}
+
+pub fn read(css: Str) -> Sheet {
+  var sheet = Sheet {}
+  sheet.add_rules(tokens.read(css), [])
+  sheet.unchecked.sort_by(each => each.offset)
+  sheet
+}
+
+fn Sheet.skip(edit self, source: [Token], reason: Str) {
+  @unchecked.push(Unchecked.new(source, reason))
+}
+
+fn Sheet.add_rules(edit self, source: [Token], conditions: [Condition]) {
+  var rest = tokens.trim(source)
+  while not rest.is_empty() {
+    is_at_rule = rest[0].kind is :at_keyword(_)
+    end = rest.find_where(token => {
+      token.kind is :block('{', _) or (is_at_rule and token.is_mark(';'))
+    }) else return @skip(rest, "it has no block")
+
+    prelude = rest[..end]
+    if is_default_namespace(prelude) {
+      return @skip(prelude, "it changes what selectors mean, so nothing after it is checked")
+    }
+
+    if is_at_rule {
+      @add_at_rule(prelude, rest[end], conditions)
+    } else if prelude.is_empty() {
+      @skip(rest[..1], "it has no selector")
+    } else if rest[end].kind is :block(_, inside) {
+      @add_style_rule(prelude, inside, conditions)
+    }
+
+    rest = tokens.trim(rest[end + 1..])
+  }
+}
+
+fn is_default_namespace(prelude: [Token]) -> Bool {
+  tokens.without_spaces(prelude) is [keyword, _]
+    and keyword.kind is :at_keyword(name)
+    and name.equals_no_case_ascii("namespace")
+}
+
+// `ending` is the rule's block, or its semicolon.
+fn Sheet.add_at_rule(edit self, prelude: [Token], ending: Token, conditions: [Condition]) {
+  name = prelude[0].source.lower_ascii()
+  match ending.kind {
+    :block(_, inside) if name == "@media" => {
+      condition = media.read(prelude[1..])
+        else return @skip(prelude, "its condition isn't supported, so its rules aren't checked")
+      @add_rules(inside, conditions + [condition])
+    }
+    :block(_, _) => @skip(prelude, "{name} isn't supported, so its contents aren't checked")
+    else => if name != "@charset" { @skip(prelude, "{name} isn't supported") }
+  }
+}
+
+fn Sheet.add_style_rule(edit self, prelude: [Token], body: [Token], conditions: [Condition]) {
+  var rule = Rule {
+    selector_list: tokens.text_of(tokens.trim(prelude)),
+    selectors: [],
+    support: :full,
+    conditions,
+    declarations: [],
+  }
+
+  for source in tokens.split_at_commas(prelude) {
+    selector = selectors.read(source) catch unsupported {
+      @skip(if source.is_empty() { prelude } else { source }, "{unsupported.part} isn't supported")
+      if not unsupported.is_surely_valid { rule.support = :maybe_invalid }
+      if rule.support is :full { rule.support = :partial }
+      continue
+    }
+
+    rule.selectors.push(Written {
+      offset: source[0].offset,
+      text: tokens.text_of(source),
+      selector,
+    })
+  }
+
+  block = declarations.read_block(body)
+  @unchecked.append(block.unchecked)
+  for declaration in block.declarations {
+    rule.declarations.push(@declarations.size)
+    @declarations.push(Placed { rule: @rules.size, declaration })
+  }
+
+  @rules.push(rule)
+}

@@ -1,0 +1,69 @@
+fn skipped(css: Str) -> List<Text> {
+  read(css).unchecked.map(each => "{each.text}: {each.reason}")
+}
+
+test "declarations are numbered in order, through nested @media rules" {
+  css = `
+    @charset "utf-8";
+    a, b { top: 0; left: 0 }
+    @MEDIA (min-width: 500px) { @media (max-width: 700px) { i { top: 1px } } }
+    u { top: 2px }
+    `
+  sheet = read(css)
+  expect sheet.rules.map(rule => copy rule.selector_list) == ["a, b", "i", "u"]
+  expect sheet.rules.map(rule => copy rule.declarations) == [[0, 1], [2], [3]]
+  expect sheet.declarations.map(placed => placed.rule) == [0, 0, 1, 2]
+  expect [400, 600, 800].map(width => sheet.rules[1].applies_at(width)) == [false, true, false]
+  expect sheet.rules[2].applies_at(400) and sheet.unchecked.is_empty()
+}
+
+test "a rule keeps its supported selectors, and says how far it can be trusted" {
+  sheet = read(`a, b {} a:hover, b {} a:hovr, a:hover, b {} a:hover, a:hovr {} a, {}`)
+  expect sheet.rules.map(rule => rule.support)
+    == [:full, :partial, :maybe_invalid, :maybe_invalid, :maybe_invalid]
+  expect sheet.rules.map(rule => rule.selectors.size) == [2, 1, 1, 0, 1]
+  expect skipped(`a:is(b, c), p::after { *zoom: 1 }`) == [
+    "a:is(b, c): :is(b, c) isn't supported",
+    "p::after: ::after isn't supported",
+    "*zoom: 1: it isn't a standard declaration",
+  ]
+}
+
+test "other at-rules are unchecked, with all that's in them" {
+  css = `@import "a.css"; @layer x { a { top: 0 } } @media (hover: hover) { a { top: 0 } }`
+  expect read(css).rules.is_empty()
+  expect skipped(css) == [
+    `@import "a.css": @import isn't supported`,
+    "@layer x: @layer isn't supported, so its contents aren't checked",
+    "@media (hover: hover): its condition isn't supported, so its rules aren't checked",
+  ]
+}
+
+test "a default namespace ends the checking, but one with a prefix doesn't" {
+  expect read(`@namespace url(x); a { top: 0 }`).rules.is_empty()
+  expect read(`@namespace svg url(x); a { top: 0 }`).rules.size == 1
+}
+
+test "a stray semicolon spoils the next rule, as it does in a browser" {
+  expect read(`a {}; b {}`).rules.map(rule => rule.support) == [:full, :maybe_invalid]
+  expect skipped(`{ top: 0 } b`) == [`{ top: 0 }: it has no selector`, "b: it has no block"]
+}
+
+table Piece   | text: Str {
+  word        | "a"
+  media       | "@media"
+  block       | `{}`
+  nested      | `{{}a:;@b}`
+  semicolon   | ";"
+  comma       | ","
+  colon       | ":"
+  dot         | "."
+  space       | " "
+  brackets    | "[=]"
+  parentheses | "(<)"
+}
+
+test "any balanced CSS is read" (pieces: List<Piece>) {
+  css = pieces.map(piece => piece.text).join("")
+  _ = read("{css} a \{{css}} @media all \{{css}}")
+}
