@@ -1,0 +1,163 @@
+// Holds a contest for each element of each page at each width, and collects what's unused.
+import ./cascade { Defeat, Entry, Origin, Place, Specificity, Tally }
+import ./declarations { Declaration }
+import ./matching
+import ./pages { Page }
+import ./sheets { Sheet }
+import ./tokens
+
+pub type Audit {
+  sheet: read Sheet,
+  widths: [Int],
+  tally: Tally,
+  matched: Set<(Size, Size)> = Set(),  // a rule's position, and a selector's in that rule
+  seen: Set<Sample> = Set(),
+  page_count: Int = 0,
+}
+
+// All that the cascade needs to know of an element. Most elements repeat an earlier one's.
+data Sample { matches: List<Match>, style_attribute: Text }
+data Match { rule: Size, specificity: Specificity }
+
+// Rules and declarations are given by their position in the sheet.
+pub data Unmatched { rule: Size, selector: Size, is_whole_rule: Bool }
+pub data Dead { declaration: Size, defeats: Map<Defeat, Place> }
+
+pub fn Audit.new(sheet: Sheet, widths: [Int]) -> Audit {
+  Audit { sheet, widths, tally: Tally.new() }
+}
+
+pub fn Audit.add_page(edit self, page: Page) {
+  for at, matches in @match_rules(page) {
+    element = page.elements[at]
+    sample = Sample { matches, style_attribute: element.tag.get("style") else "" }
+    if @seen.has(sample) { continue }
+
+    for width in @widths {
+      @tally.record(contest(@sheet, sample, width), width, Place {
+        page: @page_count,
+        line: element.line,
+      })
+    }
+
+    @seen.add(sample)
+  }
+
+  @page_count += 1
+}
+
+// Returns the rules that select each element, each with its most specific selector that does.
+fn Audit.match_rules(edit self, page: Page) -> List<List<Match>> {
+  index = matching.Index.new(page)
+  var by_element = List.filled(page.elements.size, List<Match>())
+  for rule_at, rule in @sheet.rules {
+    for selector_at, written in rule.selectors {
+      selected = index.select(written.selector)
+      if not selected.is_empty() { @matched.add((rule_at, selector_at)) }
+
+      specificity = written.selector.specificity()
+      for at in selected {
+        if edit by_element[at].last() is some(latest) and latest.rule == rule_at {
+          if specificity > latest.specificity { latest.specificity = specificity }
+        } else {
+          by_element[at].push(Match { rule: rule_at, specificity })
+        }
+      }
+    }
+  }
+
+  by_element
+}
+
+fn contest(sheet: Sheet, sample: Sample, width: Int) -> List<Entry> {
+  var entries = List<Entry>()
+  for found in sample.matches {
+    rule = sheet.rules[found.rule]
+    if not rule.support.may_defeat or not rule.applies_at(width) { continue }
+    for at in rule.declarations {
+      enter(edit entries, sheet.declarations[at].declaration, :sheet(at), found.specificity)
+    }
+  }
+
+  // An attribute that can't be read defeats nothing, which can only keep more alive.
+  style = tokens.read(sample.style_attribute) catch _ { return entries }
+  for declaration in declarations.read_block(style).declarations {
+    enter(edit entries, declaration, :style_attribute, Specificity {})
+  }
+
+  entries
+}
+
+fn enter(
+  edit entries: List<Entry>,
+  declaration: Declaration,
+  origin: Origin,
+  specificity: Specificity,
+) {
+  for property in take declaration.parts() {
+    entries.push(Entry { origin, property, is_important: declaration.is_important, specificity })
+  }
+}
+
+fn Audit.has_matched(self, rule: Size) -> Bool {
+  any selector in 0..@sheet.rules[rule].selectors.size { @matched.has((rule, selector)) }
+}
+
+// The selectors that selected nothing on any page.
+pub fn Audit.unmatched(self) -> List<Unmatched> {
+  var unmatched = List<Unmatched>()
+  for at, rule in @sheet.rules {
+    is_whole_rule = rule.support.may_be_dead and not @has_matched(at)
+    for selector in 0..rule.selectors.size {
+      if not @matched.has((at, selector)) {
+        unmatched.push(Unmatched { rule: at, selector, is_whole_rule })
+      }
+    }
+  }
+
+  unmatched
+}
+
+// The rules that selected something, but whose @media held at none of the widths.
+pub fn Audit.never_applied(self) -> List<Size> {
+  var rules = List<Size>()
+  for at, rule in @sheet.rules {
+    if @has_matched(at) and not @widths.any(width => rule.applies_at(width)) { rules.push(at) }
+  }
+
+  rules
+}
+
+spec fn is_dead(audit: Audit, declaration: Size) -> Bool {
+  audit.tally.standings.get(:sheet(declaration)) is some(:dead(_))
+    and audit.sheet.declarations.get(declaration) is some(placed)
+    and audit.sheet.rules.get(placed.rule) is some(rule)
+    and rule.support is :full
+}
+
+// The declarations that competed and never won.
+pub fn Audit.dead(self) -> List<Dead> {
+  // Nothing that won is listed, and nothing whose rule has an unsupported selector.
+  claim every dead in result { is_dead(self, dead.declaration) }
+  claim every dead in result {
+    @tally.standings.get(:sheet(dead.declaration)) is some(:dead(defeats))
+      and identical(defeats, dead.defeats)
+  }
+
+  // Every other declaration that only ever lost is listed.
+  claim every at in 0..@sheet.declarations.size {
+    if is_dead(self, at) {
+      any dead in result { dead.declaration == at }
+    }
+  }
+
+  var found = List<Dead>()
+  for at, placed in @sheet.declarations {
+    if @sheet.rules[placed.rule].support.may_be_dead
+        and @tally.standings.get(:sheet(at)) is some(:dead(defeats)) {
+      found.push(Dead { declaration: at, defeats })
+    }
+  }
+
+  found
+}

@@ -1,0 +1,85 @@
+// Lists what's dead as "value<winner's value", then unmatched selectors, then unapplied rules.
+fn findings(css: Str, sources: [Str], widths: [Int] = [400, 800]) -> Text {
+  sheet = sheets.read(css)
+  var audit = Audit.new(sheet, widths), found = List<Text>()
+  for source in sources { audit.add_page(pages.read(source)) }
+
+  for dead in audit.dead() {
+    for defeat, _ in dead.defeats {
+      winner = match defeat.winner {
+        :sheet(at) => copy sheet.declarations[at].declaration.value
+        :style_attribute => "attribute"
+      }
+
+      found.push_unique("{sheet.declarations[dead.declaration].declaration.value}<{winner}")
+    }
+  }
+
+  for each in audit.unmatched() {
+    kind = if each.is_whole_rule { "unused" } else { "unmatched" }
+    found.push("{kind} {sheet.rules[each.rule].selectors[each.selector].text}")
+  }
+
+  for rule in audit.never_applied() { found.push("unapplied {sheet.rules[rule].selector_list}") }
+  found.join(", ")
+}
+
+const note = "<p id=n class=note>"
+
+test "the winner is decided by importance, specificity and order" {
+  expect findings(`p { color: red } p { color: blue }`, [note]) == "red<blue"
+  expect findings(`.note { color: red } p { color: blue }`, [note]) == "blue<red"
+  expect findings(`p { color: red !important } #n { color: blue }`, [note]) == "blue<red"
+  expect findings(`p { color: red; color: blue }`, [note]) == "red<blue"
+}
+
+test "a rule counts its most specific selector that matches the element" {
+  expect findings(`#n, p { color: red } .note { color: blue }`, [note]) == "blue<red"
+  expect findings(`#x, p { color: red } .note { color: blue }`, [note]) == "red<blue, unmatched #x"
+}
+
+test "a win on any element, page or width is enough" {
+  css = `p { color: red } .note { color: blue }`
+  expect findings(css, [note + "<p>"]) == ""
+  expect findings(css, ["<p>", note]) == "" and findings(css, [note, "<p>"]) == ""
+
+  wide = `p { color: red } @media (min-width: 600px) { p { color: blue } }`
+  expect findings(wide, [note], [599, 600]) == ""
+  expect findings(wide, [note], [600]) == "red<blue"
+  expect findings(wide, [note], [599]) == "unapplied p"
+}
+
+test "a shorthand is dead only if all its parts lose" {
+  three = `p { margin: 0 } .note { margin-top: 1px; margin-right: 2px; margin-bottom: 3px }`
+  expect findings(three, [note]) == ""
+  expect findings(three + `#n { margin-left: 4px }`, [note]) == "0<1px, 0<2px, 0<3px, 0<4px"
+  expect findings(`p { padding-top: 1px; padding: 0; margin: 2px }`, [note]) == "1px<0"
+}
+
+test "an unsupported selector defeats nothing, and keeps its own rule alive" {
+  expect findings(`p { color: red } p:hover { color: blue !important }`, [note]) == ""
+  expect findings(`p, p:hover { color: red } .note { color: blue }`, [note]) == ""
+  expect findings(`.x, p:hover { color: red }`, [note]) == "unmatched .x"
+}
+
+test "the supported selectors beside it still count, unless a browser may drop the rule" {
+  expect findings(`p { color: red } p, p:hover { color: blue }`, [note]) == "red<blue"
+  expect findings(`p { color: red } p, p:-moz-focusring { color: blue }`, [note]) == ""
+}
+
+test "a suspect value defeats nothing" {
+  expect findings(`p { margin: 0; margin: 5; width: 1px; width: -moz-available }`, [note]) == ""
+}
+
+test "a style attribute competes, if it can be read" {
+  css = `p { color: red; top: 0 !important }`
+  expect findings(css, ["<p style='color: blue; top: 1px'>"]) == "red<attribute"
+  expect findings(css, ["<p style='color: blue'><p>"]) == ""
+  expect findings(css, ["<p style='color: rgb('>"]) == ""
+}
+
+test "a selector is unmatched only if no page has it, whatever the width" {
+  css = `.note, b { top: 0 } @media print { i {} p { top: 0 } }`
+  expect findings(css, ["<b></b>", note]) == "unused i, unapplied p"
+  expect findings(css, [""]) == "unused .note, unused b, unused i, unused p"
+}
