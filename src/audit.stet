@@ -7,8 +7,8 @@ import ./sheets { Sheet }
 import ./tokens
 
 pub type Audit {
-  sheet: read Sheet,
-  widths: [Int],
+  pub readonly sheet: read Sheet,
+  pub readonly widths: [Int],
   tally: Tally,
   matched: Set<(Size, Size)> = Set(),  // a rule's position, and a selector's in that rule
   seen: Set<Sample> = Set(),

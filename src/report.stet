@@ -1,0 +1,166 @@
+// Words an audit's findings for a terminal.
+import printf
+import scan
+import ./audit { Audit, Dead }
+import ./cascade { Advantage, Origin, Place }
+import ./sheets { Rule }
+
+// What the user called the files. The pages are in the order that they were added to the audit.
+pub data Names { sheet: Text, pages: List<Text> }
+
+pub data Report { text: Text, has_dead_rules: Bool }
+
+type Writer { audit: read Audit, names: read Names, lines: scan.LineIndex, text: Text = "" }
+
+// The defeats of one declaration that have the same winner, reason and widths.
+data Loss {
+  winner: Origin,
+  advantage: Advantage,
+  widths: List<Int>,
+  parts: List<Text>,
+  place: Place,
+}
+
+const max_quoted_bytes = 100  // A value may hold a whole picture.
+
+pub fn write(audit: Audit, css: Str, names: Names) -> Report {
+  var writer = Writer { audit, names, lines: scan.LineIndex.new(css) }
+  sheet = audit.sheet
+
+  unmatched = audit.unmatched()
+  writer.heading("Selectors that match nothing", unmatched.size)
+  for each in unmatched {
+    written = sheet.rules[each.rule].selectors[each.selector]
+    extent = if each.is_whole_rule {
+      "the whole rule is unused"
+    } else {
+      "keep the rest of the rule"
+    }
+
+    writer.item(written.offset, "{shorten(written.text)}  ({extent})")
+  }
+
+  dead = audit.dead()
+  writer.heading("Declarations that match but never win", dead.size)
+  for each in dead { writer.dead_declaration(each) }
+
+  never_applied = audit.never_applied()
+  writer.heading("Rules that match but apply at none of these widths", never_applied.size)
+  for at in never_applied {
+    rule = sheet.rules[at]
+    writer.item(rule.selectors[0].offset, describe_rule(rule))
+  }
+
+  writer.heading("Unchecked", sheet.unchecked.size)
+  for each in sheet.unchecked {
+    writer.item(each.offset, "{shorten(each.text)}  ({shorten(each.reason)})")
+  }
+
+  pages = names.pages.size.with_noun("page", "pages")
+  counts = [
+    unmatched.size.with_noun("unmatched selector", "unmatched selectors"),
+    dead.size.with_noun("dead declaration", "dead declarations"),
+    "{never_applied.size} not applied",
+    "{sheet.unchecked.size} unchecked",
+  ]
+  writer.paragraph("Checked {pages} at {describe_widths(audit.widths)}: {counts.join(", ")}.")
+  Report { text: take writer.text, has_dead_rules: unmatched.size + dead.size > 0 }
+}
+
+// The sheet and the file names are other people's text, and mustn't control the terminal.
+fn Writer.line(edit self, line: Str) { @text.add("{printf.replace_control_chars(line)}\n") }
+
+fn Writer.heading(edit self, title: Str, count: Int) {
+  if count > 0 { @paragraph("{title} ({count})") }
+}
+
+fn Writer.paragraph(edit self, first_line: Str) {
+  if not @text.is_empty() { @line("") }
+  @line(first_line)
+}
+
+fn Writer.item(edit self, offset: Size, text: Str) { @line("  {@locate(offset)}  {text}") }
+
+fn Writer.locate(self, offset: Size) -> Text {
+  position = @lines.position(offset)
+  "{@names.sheet}:{position.line}:{position.column}"
+}
+
+fn Writer.dead_declaration(edit self, dead: Dead) {
+  loser = @audit.sheet.declarations[dead.declaration].declaration
+  @item(loser.offset, @describe_declaration(dead.declaration))
+  for loss in group_defeats(dead) {
+    subject = if loss.parts == [loser.property] { "" } else { "for {loss.parts.join(", ")}, " }
+    winner = match loss.winner {
+      :sheet(at) => {
+        offset = @audit.sheet.declarations[at].declaration.offset
+        "{@locate(offset)}  {@describe_declaration(at)}"
+      }
+      :style_attribute => "the element's style attribute"
+    }
+
+    @line("      {subject}loses to {winner}")
+    example = "{@names.pages[loss.place.page]}:{loss.place.line}"
+    @line("        {@explain(dead, loss)}; at {describe_widths(loss.widths)}; as on {example}")
+  }
+}
+
+fn group_defeats(dead: Dead) -> List<Loss> {
+  var by_part = Map<(Origin, Advantage, Text), Loss>()
+  for defeat, place in dead.defeats {
+    first = Loss {
+      winner: defeat.winner,
+      advantage: defeat.advantage,
+      widths: [],
+      parts: [defeat.property],
+      place,
+    }
+
+    key = (defeat.winner, defeat.advantage, copy defeat.property)
+    by_part.get_or_insert(key, first).widths.push(defeat.width)
+  }
+
+  var merged = Map<(Origin, Advantage, List<Int>), Loss>()
+  for _, loss in by_part {
+    widths = loss.widths.sorted()
+    empty = Loss { ..loss, widths, parts: [] }
+    merged.get_or_insert((loss.winner, loss.advantage, widths), empty).parts.extend(loss.parts)
+  }
+
+  merged.values()
+}
+
+fn Writer.explain(self, dead: Dead, loss: Loss) -> Literal {
+  declarations = @audit.sheet.declarations
+  loser = declarations[dead.declaration]
+  is_repeat = loss.winner is :sheet(at)
+    and declarations[at].rule == loser.rule
+    and declarations[at].declaration.property == loser.declaration.property
+    and declarations[at].declaration.value != loser.declaration.value
+  match loss.advantage {
+    :importance => "which is !important"
+    :style_attribute => "which outranks any selector"
+    :specificity => "which is more specific"
+    :order if is_repeat => "which follows it, so it may be a fallback for older browsers"
+    :order => "which comes later"
+  }
+}
+
+fn Writer.describe_declaration(self, at: Size) -> Text {
+  placed = @audit.sheet.declarations[at]
+  declaration = placed.declaration
+  importance = if declaration.is_important { " !important" } else { "" }
+  rule = describe_rule(@audit.sheet.rules[placed.rule])
+  "{rule} \{ {declaration.property}: {shorten(declaration.value)}{importance} }"
+}
+
+fn describe_rule(rule: Rule) -> Text {
+  rule.conditions.map(condition => "@media {condition.text} » ").join("")
+    + shorten(rule.selector_list)
+}
+
+fn describe_widths(widths: [Int]) -> Text { widths.map(width => "{width}px").join(", ") }
+
+fn shorten(text: Str) -> Text {
+  if text.size <= max_quoted_bytes { text } else { "{text.first_bytes(max_quoted_bytes)}…" }
+}
