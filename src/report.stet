@@ -90,7 +90,12 @@ fn Writer.dead_declaration(edit self, dead: Dead) {
   loser = @audit.sheet.declarations[dead.declaration].declaration
   @item(loser.offset, @describe_declaration(dead.declaration))
   for loss in group_defeats(dead) {
-    subject = if loss.parts == [loser.property] { "" } else { "for {loss.parts.join(", ")}, " }
+    subject = if loss.parts.size == loser.parts().size {
+      ""
+    } else {
+      "for {loss.parts.join(", ")}, "
+    }
+
     winner = match loss.winner {
       :sheet(at) => {
         offset = @audit.sheet.declarations[at].declaration.offset
