@@ -1,9 +1,10 @@
 // Reads the declarations in a rule's block or a style attribute.
+import scan { Position }
 import ./tokens { Token }
 import ./unchecked { Unchecked }
 import ./values
 
-pub data Declaration { offset: Size, property: Text, value: Text, is_important: Bool }
+pub data Declaration { position: Position, property: Text, value: Text, is_important: Bool }
 pub data Block { declarations: List<Declaration> = [], unchecked: List<Unchecked> = [] }
 
 // The properties that it competes for. Any other shorthand only competes with itself.
@@ -49,7 +50,7 @@ fn Block.add(edit self, source: [Token]) {
   if values.doubt(property, value) is some(reason) { return @skip(source, reason) }
 
   @declarations.push(Declaration {
-    offset: source[0].offset,
+    position: source[0].position,
     property,
     value: tokens.text_of(value),
     is_important,

@@ -1,10 +1,11 @@
 fn parse(css: Str) -> Block { read_block(tokens.read(css)) }
+fn at(column: Int) -> Position { Position { line: 1, column } }
 
 test "names lose their case, unless they're custom" {
   expect parse(" ;COLOR : Red ! /**/ IMPORTANT;; --Gap:\{a;b}; --none:").declarations == [
-    Declaration { offset: 2, property: "color", value: "Red", is_important: true },
-    Declaration { offset: 33, property: "--Gap", value: "\{a;b}", is_important: false },
-    Declaration { offset: 46, property: "--none", value: "", is_important: false },
+    Declaration { position: at(3), property: "color", value: "Red", is_important: true },
+    Declaration { position: at(34), property: "--Gap", value: "\{a;b}", is_important: false },
+    Declaration { position: at(47), property: "--none", value: "", is_important: false },
   ]
 }
 

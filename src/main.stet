@@ -58,7 +58,7 @@ fn check(options: Options) -> Report {
   for file in options.pages { checked.add_page(read_page(file)) }
 
   page_names = options.pages.map(file => copy file.text())
-  report.write(checked, css, report.Names { sheet: options.sheet.text(), pages: page_names })
+  report.write(checked, report.Names { sheet: options.sheet.text(), pages: page_names })
 }
 
 fn main() -> u8 {

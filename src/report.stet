@@ -1,6 +1,6 @@
 // Words an audit's findings for a terminal.
 import printf
-import scan
+import scan { Position }
 import ./audit { Audit, Dead }
 import ./cascade { Advantage, Origin, Place }
 import ./sheets { Rule }
@@ -10,7 +10,7 @@ pub data Names { sheet: Text, pages: List<Text> }
 
 pub data Report { text: Text, has_dead_rules: Bool }
 
-type Writer { audit: read Audit, names: read Names, lines: scan.LineIndex, text: Text = "" }
+type Writer { audit: read Audit, names: read Names, text: Text = "" }
 
 // The defeats of one declaration that have the same winner, reason and widths.
 data Loss {
@@ -23,8 +23,8 @@ data Loss {
 
 const max_quoted_bytes = 100  // A value may hold a whole picture.
 
-pub fn write(audit: Audit, css: Str, names: Names) -> Report {
-  var writer = Writer { audit, names, lines: scan.LineIndex.new(css) }
+pub fn write(audit: Audit, names: Names) -> Report {
+  var writer = Writer { audit, names }
   sheet = audit.sheet
 
   unmatched = audit.unmatched()
@@ -37,7 +37,7 @@ pub fn write(audit: Audit, css: Str, names: Names) -> Report {
       "keep the rest of the rule"
     }
 
-    writer.item(written.offset, "{shorten(written.text)}  ({extent})")
+    writer.item(written.position, "{shorten(written.text)}  ({extent})")
   }
 
   dead = audit.dead()
@@ -48,12 +48,12 @@ pub fn write(audit: Audit, css: Str, names: Names) -> Report {
   writer.heading("Rules that match but apply at none of these widths", never_applied.size)
   for at in never_applied {
     rule = sheet.rules[at]
-    writer.item(rule.selectors[0].offset, describe_rule(rule))
+    writer.item(rule.selectors[0].position, describe_rule(rule))
   }
 
   writer.heading("Unchecked", sheet.unchecked.size)
   for each in sheet.unchecked {
-    writer.item(each.offset, "{shorten(each.text)}  ({shorten(each.reason)})")
+    writer.item(each.position, "{shorten(each.text)}  ({shorten(each.reason)})")
   }
 
   pages = names.pages.size.with_noun("page", "pages")
@@ -79,16 +79,15 @@ fn Writer.paragraph(edit self, first_line: Str) {
   @line(first_line)
 }
 
-fn Writer.item(edit self, offset: Size, text: Str) { @line("  {@locate(offset)}  {text}") }
+fn Writer.item(edit self, position: Position, text: Str) { @line("  {@locate(position)}  {text}") }
 
-fn Writer.locate(self, offset: Size) -> Text {
-  position = @lines.position(offset)
+fn Writer.locate(self, position: Position) -> Text {
   "{@names.sheet}:{position.line}:{position.column}"
 }
 
 fn Writer.dead_declaration(edit self, dead: Dead) {
   loser = @audit.sheet.declarations[dead.declaration].declaration
-  @item(loser.offset, @describe_declaration(dead.declaration))
+  @item(loser.position, @describe_declaration(dead.declaration))
   for loss in group_defeats(dead) {
     subject = if loss.parts.size == loser.parts().size {
       ""
@@ -98,8 +97,8 @@ fn Writer.dead_declaration(edit self, dead: Dead) {
 
     winner = match loss.winner {
       :sheet(at) => {
-        offset = @audit.sheet.declarations[at].declaration.offset
-        "{@locate(offset)}  {@describe_declaration(at)}"
+        position = @audit.sheet.declarations[at].declaration.position
+        "{@locate(position)}  {@describe_declaration(at)}"
       }
       :style_attribute => "the element's style attribute"
     }

@@ -6,7 +6,7 @@ fn report_on(css: Str, page: Str) -> Report {
   widths = [400, 800]
   var checked = Audit.new(sheet, widths)
   checked.add_page(pages.read(page))
-  write(checked, css, Names { sheet: "s.css", pages: ["p.html"] })
+  write(checked, Names { sheet: "s.css", pages: ["p.html"] })
 }
 
 test "each kind of finding has a section of its own" {

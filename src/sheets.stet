@@ -1,4 +1,5 @@
 // Reads a style sheet into rules, and sets aside whatever is outside the supported subset.
+import scan { Position }
 import ./declarations { Declaration }
 import ./media { Condition }
 import ./selectors { Selector }
@@ -21,7 +22,7 @@ pub data Rule {
   declarations: List<Size>,     // positions in the sheet's list
 }
 
-pub data Written { offset: Size, text: Text, selector: Selector }
+pub data Written { position: Position, text: Text, selector: Selector }
 
 // How much of a rule's list of selectors is understood. With an unsupported one, the rule may win
 // where the checker can't see. With one that may be invalid, a browser may drop the whole rule.
@@ -38,7 +39,7 @@ pub fn Rule.applies_at(self, width: Int) -> Bool {
 pub fn read(css: Str) -> Sheet {
   var sheet = Sheet {}
   sheet.add_rules(tokens.read(css), [])
-  sheet.unchecked.sort_by(each => each.offset)
+  sheet.unchecked.sort_by(each => (each.position.line, each.position.column))
   sheet
 }
 
@@ -109,7 +110,7 @@ fn Sheet.add_style_rule(edit self, prelude: [Token], body: [Token], conditions: 
     }
 
     rule.selectors.push(Written {
-      offset: source[0].offset,
+      position: source[0].position,
       text: tokens.text_of(source),
       selector,
     })

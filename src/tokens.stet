@@ -1,6 +1,6 @@
 // Splits CSS into tokens, as the CSS Syntax standard does. Comments are dropped, escapes are
 // decoded, and what's between brackets becomes one token.
-import scan { Scanner }
+import scan { Position, Scanner }
 
 pub type Kind =
   | space
@@ -16,14 +16,18 @@ pub type Kind =
   | block(opener: u8, List<Token>)
 
 // For a function or a block, `source` only goes as far as the opening bracket.
-pub data Token { kind: Kind, offset: Size, source: Text }
+pub data Token { kind: Kind, position: Position, source: Text }
+
+// The last position that was worked out. Counting on from it keeps a minified sheet, which is one
+// long line, quick to read.
+type Bookmark { offset: Size = 0, position: Position = Position { line: 1, column: 1 } }
 
 const spaces = ascii_set(" \t\n\r\u{c}")
 const digits = ascii_set("0123456789")
 
 pub fn read(css: Str) -> List<Token> {
-  var input = scan.new(css)
-  tokens = read_until_closer(edit input) catch TooDeep {} {
+  var input = scan.new(css), bookmark = Bookmark {}
+  tokens = read_until_closer(edit input, edit bookmark) catch TooDeep {} {
     fail input.error("brackets are nested too deeply")
   }
 
@@ -31,12 +35,25 @@ pub fn read(css: Str) -> List<Token> {
   tokens
 }
 
-fn read_until_closer(edit input: Scanner) -> List<Token> {
+fn Bookmark.move_to(edit self, input: Scanner) {
+  passed = input.text_since(@offset)
+  moved = scan.position(passed, passed.size)
+  @offset = input.offset()
+  @position.line += moved.line - 1
+  @position.column = if moved.line == 1 {
+    @position.column + moved.column - 1
+  } else {
+    moved.column
+  }
+}
+
+fn read_until_closer(edit input: Scanner, edit bookmark: Bookmark) -> List<Token> {
   max_depth 500  // This only protects the stack.
 
   var tokens = List<Token>()
   while input.peek_byte() is some(first) and first is not ')' | ']' | '}' {
-    offset = input.offset()
+    bookmark.move_to(input)
+    Bookmark { offset, position } = bookmark
     if input.eat("/*") {
       _ = input.eat_until_text("*/")
       if not input.eat("*/") { fail input.error_at(offset, "this comment is never closed") }
@@ -47,13 +64,13 @@ fn read_until_closer(edit input: Scanner) -> List<Token> {
     source = copy input.text_since(offset)
     if closer_of(kind) is some(closer) {
       if edit kind is :function(_, inside) | :block(_, inside) {
-        inside = read_until_closer(edit input)
+        inside = read_until_closer(edit input, edit bookmark)
       }
 
       if not input.eat(closer) { fail input.error_at(offset, "this {source} is never closed") }
     }
 
-    tokens.push(Token { kind, offset, source })
+    tokens.push(Token { kind, position, source })
   }
 
   tokens

@@ -37,3 +37,8 @@ test "what isn't closed is refused, with its position" {
 }
 
 test "any text is read or refused" (css: Text) { _ = problem(css) }
+
+test "a position counts lines and characters" {
+  positions = without_spaces(read("é b/*\n*/c(\r\n) d")).map(token => token.position)
+  expect positions.map(each => (each.line, each.column)) == [(1, 1), (1, 3), (2, 3), (3, 3)]
+}
