@@ -21,6 +21,8 @@ data Loss {
   place: Place,
 }
 
+// A reset can lose to hundreds of rules. The first four losses always cover a shorthand's parts.
+const max_losses_shown = 5
 const max_quoted_bytes = 100  // A value may hold a whole picture.
 
 pub fn write(audit: Audit, names: Names) -> Report {
@@ -88,7 +90,8 @@ fn Writer.locate(self, position: Position) -> Text {
 fn Writer.dead_declaration(edit self, dead: Dead) {
   loser = @audit.sheet.declarations[dead.declaration].declaration
   @item(loser.position, @describe_declaration(dead.declaration))
-  for loss in group_defeats(dead) {
+  losses = group_defeats(dead)
+  for loss in losses.first_items(max_losses_shown) {
     subject = if loss.parts.size == loser.parts().size {
       ""
     } else {
@@ -106,6 +109,11 @@ fn Writer.dead_declaration(edit self, dead: Dead) {
     @line("      {subject}loses to {winner}")
     example = "{@names.pages[loss.place.page]}:{loss.place.line}"
     @line("        {@explain(dead, loss)}; at {describe_widths(loss.widths)}; as on {example}")
+  }
+
+  left_out = losses.size - max_losses_shown
+  if left_out > 0 {
+    @line("      and loses in {left_out.with_noun("other way", "other ways")}")
   }
 }
 

@@ -71,3 +71,14 @@ test "quoted text is short, and can't control the terminal" {
   text = report_on("p \{ content: '\u{1b}{"é".repeat(500)}'; content: '' }", "<p>").text
   expect text.contains("content: '\u{fffd}{"é".repeat(49)}… }")
 }
+
+test "only the first few winners are named" {
+  var css = `p { top: 0 }`, page = ""
+  for n in 0..7 {
+    css.add(".c{n} \{ top: 0 }")
+    page.add("<p class=c{n}>")
+  }
+
+  text = report_on(css, page).text
+  expect text.count("loses to") == 5 and text.contains("\n      and loses in 2 other ways\n")
+}
