@@ -69,7 +69,8 @@ pub fn shields(open: Str, name: Str) -> Bool {
   if name == "form" { return open is "button" | "object" }
   if open is "table" | "object" | "foreignobject" { return true }
   if name is "a" | "button" { return false }
-  not is_block(name) or open == "button" or (is_block(open) and open is not "div" | "address")
+  if name is "li" | "dd" | "dt" and open is "div" | "address" { return false }
+  not is_block(name) or is_block(open) or open == "button"
 }
 
 // The element that a browser puts between the two, as it puts a <tbody> around a table's rows.

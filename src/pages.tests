@@ -65,6 +65,7 @@ test "a page that a browser would have to repair is refused" {
   expect outline("<p><b><div>") == "1: <div> can't be inside <p>"
   expect outline("<a><div><b><a>") == "1: <a> can't be inside <a>"
   expect outline("<form><table><td><form>") == "1: <form> can't be inside <form>"
+  expect outline("<li><div><li>") == "1: <li> can't be inside <li>"
   expect outline("<h1><h2>") == "1: <h2> can't be inside <h1>"
   expect outline("<table><div>") == "1: <div> can't be inside <table>"
   expect outline("<td>") == "1: <td> can't be inside <body>"
