@@ -36,13 +36,25 @@ pub fn Index.new(page: Page) -> Index {
 // Returns the positions of the selected elements, in page order.
 pub fn Index.select(self, selector: Selector) -> List<Size> {
   var selected = List<Size>()
+  if selector.steps.any(step => @candidates(step.tests).is_empty()) { return selected }
+
   for number, step in selector.steps {
-    found = @candidates(step.tests).filter(at => step.tests.all(test => @passes(at, test)))
+    found = @passing_all(step.tests)
     selected = if number == 0 { found } else { @related(selected, step.combinator, found) }
     if selected.is_empty() { break }
   }
 
   selected
+}
+
+fn Index.passing_all(self, tests: [Test]) -> List<Size> {
+  candidates = @candidates(tests)
+  is_exact = tests is [] | [:tag(_) | :id(_) | :class(_) | :has_attribute(_)]
+  if is_exact {
+    candidates
+  } else {
+    candidates.filter(at => tests.all(test => @passes(at, test)))
+  }
 }
 
 // Returns the shortest list at hand that has every element that could pass all the tests.
