@@ -33,12 +33,8 @@ pub fn read(source: Str) -> Page {
   loop {
     builder.line = lines.line_at(input.position)
     match input.next() else break {
-      :start(tag) => {
-        builder.start(tag)
-        if tag.name == "template" and not tag.foreign and skip_template(edit input) {
-          builder.end("template")
-        }
-      }
+      :start(tag) if tag.name == "template" and not tag.foreign => builder.template(tag, edit input)
+      :start(tag) => builder.start(tag)
       :end(name) => builder.end(name)
       :text(text) => if not text.is_blank() and builder.is_outside_content() {
         builder.begin_body()
@@ -52,18 +48,22 @@ pub fn read(source: Str) -> Page {
   Page { elements: take builder.elements }
 }
 
-// No selector reaches into a template. Returns whether its end tag was found.
-fn skip_template(edit input: html.Tokenizer) -> Bool {
+// No selector reaches into a template. One that holds a saved shadow tree isn't an element at all.
+fn Builder.template(edit self, tag: Tag, edit input: html.Tokenizer) {
   var depth = 1
   while depth > 0 {
-    match input.next() else return false {
-      :start(tag) if tag.name == "template" => depth += 1
+    token = input.next() else fail Malformed { line: @line, message: "<template> is never closed" }
+    match token {
+      :start(inner) if inner.name == "template" => depth += 1
       :end(name) if name == "template" => depth -= 1
       else => {}
     }
   }
 
-  true
+  if tag.get("shadowrootmode") is none {
+    @start(tag)
+    @end("template")
+  }
 }
 
 fn Builder.current(self) -> read Tag { @elements[@open[@open.size - 1]].tag }

@@ -32,6 +32,7 @@ test "void elements, scripts, comments and templates hold no elements" {
   expect body("<br><img/><input></input></br>") == "body(br img input br)"
   expect body("<script>'<p>'</script><!-- <p> -->") == "body(script)"
   expect body("<template><tr><template></template></template><b></b>") == "body(template b)"
+  expect body("<x-a><template shadowrootmode=open><p></template><b></b></x-a>") == "body(x-a(b))"
 }
 
 test "SVG closes its own tags, and may hold HTML" {
@@ -59,7 +60,7 @@ test "a table gets the parts that a browser adds" {
 test "a page that a browser would have to repair is refused" {
   expect outline("<div>\n<b>\n</div>") == "2: <b> isn't closed by line 3"
   expect outline("<div>\n") == "1: <div> isn't closed by line 2"
-  expect outline("<template>") == "1: <template> isn't closed by line 1"
+  expect outline("<template>") == "1: <template> is never closed"
   expect outline("<a><p></a>") == "1: <p> isn't closed by line 1"
   expect outline("<p><div></div>\n</p>") == "2: </p> closes nothing"
   expect outline("<p><b><div>") == "1: <div> can't be inside <p>"
