@@ -18,3 +18,24 @@
 4. Each property's winner is decided by importance, then specificity, then order.
 5. A declaration that competes and never wins is reported, with the rule that really beats it.
 6. A selector is called unmatched only if it selects nothing on any page.
+
+## Other rules
+- At least one page and one width are required. Widths are whole pixels above 0.
+- A page or a sheet that can't be read stops the run with no report, since a partial sample makes
+  live rules look dead. That includes CSS with an unclosed bracket, string or comment, or with
+  brackets nested some 500 deep, and HTML such as `<div/>`.
+- The sheet is UTF-8. A page is UTF-8, or in the charset that it declares.
+- In `a, a:hover { … }`, `a` is matched and can defeat other rules, but the rule's declarations are
+  never called dead. If the unsupported selector isn't a common pseudo-class or pseudo-element, a
+  browser may drop the whole rule, so none of it defeats anything.
+- A suspect declaration is listed as unchecked: an empty value, a vendor-prefixed value, an old
+  browser's hack, an unknown unit, a length with no unit, a bad hex color, `revert-layer`, or a
+  margin or padding that doesn't fit its grammar.
+- Nothing after a default `@namespace` is checked.
+- A page's own `<style>` and `<link>` elements are ignored, and so is a `style` attribute that
+  can't be read. Ignoring them can only keep more alive.
+- What's inside a `<template>` isn't matched. What's inside a `<noscript>` is.
+- Classes and ids are case-sensitive, even on a page with no doctype.
+- An unmatched selector is reported whether or not its `@media` holds at any of the widths.
+- The report names at most five of the ways that a declaration loses, and counts the rest. It cuts
+  a selector or a value short after 100 bytes.
