@@ -58,6 +58,7 @@ Proved, given the declarations that reach each element at each width:
 
 Finding the declarations that reach an element is only tested. That covers reading the CSS and the
 HTML, counting specificity, marking unsupported selectors and keeping them from competing, expanding
-shorthands, media conditions and matching. So are the list of unmatched selectors and the printed
-report. The combinators and the whole audit are compared with plain models on generated input, and
-a script runs a sheet of 20,000 rules against 150,000 elements.
+shorthands, media conditions, matching, and skipping an element that's just like an earlier one. The
+list of unmatched selectors and the printed report are only tested too. The combinators and the
+whole audit are compared with plain models on generated input, and a script runs a sheet of 20,000
+rules against 150,000 elements.
