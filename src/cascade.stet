@@ -41,9 +41,23 @@ spec fn wins(entry: Entry, contest: [Entry]) -> Bool {
   }
 }
 
+// Whether the reason is true of the two, and nothing that counts for more sets them apart.
+spec fn explains(reason: Advantage, winner: Entry, loser: Entry) -> Bool {
+  if reason is :importance { return winner.is_important and not loser.is_important }
+  if winner.is_important != loser.is_important { return false }
+  :sheet(loser_order) = loser.origin else return false
+  :sheet(winner_order) = winner.origin else return reason is :style_attribute
+  if reason is :specificity {
+    return is_more_specific(winner.specificity, loser.specificity)
+  }
+
+  reason is :order and winner.specificity == loser.specificity and winner_order > loser_order
+}
+
 // Returns why `entry` beats `rival`, or none if it doesn't.
 fn advantage(entry: Entry, rival: Entry) -> Advantage? {
   claim (result is not none) == outranks(entry, rival)
+  claim if result is some(reason) { explains(reason, entry, rival) }
 
   if entry.is_important != rival.is_important {
     return if entry.is_important { :importance } else { none }
@@ -106,8 +120,9 @@ spec fn is_alive(tally: Tally, origin: Origin) -> Bool {
   tally.standings.get(origin) is some(:alive)
 }
 
-spec fn has_defeat(tally: Tally, loser: Origin, defeat: Defeat) -> Bool {
-  tally.standings.get(loser) is some(:dead(defeats)) and defeats.has(defeat)
+// The element that's on record for a defeat, or none if the defeat isn't.
+spec fn example(tally: Tally, loser: Origin, defeat: Defeat) -> Place? {
+  if tally.standings.get(loser) is some(:dead(defeats)) { defeats.get(defeat) } else { none }
 }
 
 spec fn happened(loser: Origin, defeat: Defeat, contest: [Entry]) -> Bool {
@@ -117,6 +132,7 @@ spec fn happened(loser: Origin, defeat: Defeat, contest: [Entry]) -> Bool {
         and winner.property == defeat.property
         and wins(winner, contest)
         and outranks(winner, lost)
+        and explains(defeat.advantage, winner, lost)
     }
   }
 }
@@ -135,10 +151,17 @@ pub fn Tally.record(edit self, contest: [Entry], width: Int, place: Place) {
       == ((old @standings).has(origin) or any entry in contest { entry.origin == origin })
   }
 
-  // A defeat is recorded only if it happened, and it names the property's winner.
+  // A defeat is recorded only if it happened here. It names the property's winner, and why it won.
   claim every loser: Origin, defeat: Defeat {
-    if has_defeat(self, loser, defeat) and not has_defeat(old self, loser, defeat) {
-      defeat.width == width and happened(loser, defeat, contest)
+    if example(self, loser, defeat) is some(seen_at) and example(old self, loser, defeat) is none {
+      seen_at == place and defeat.width == width and happened(loser, defeat, contest)
+    }
+  }
+
+  // A defeat keeps its first example for as long as the loser is dead.
+  claim every loser: Origin, defeat: Defeat {
+    if example(old self, loser, defeat) is some(seen_at) and not is_alive(self, loser) {
+      example(self, loser, defeat) == seen_at
     }
   }
 
