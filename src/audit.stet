@@ -3,7 +3,7 @@ import ./cascade { Defeat, Entry, Origin, Place, Specificity, Tally }
 import ./declarations { Declaration }
 import ./matching
 import ./pages { Page }
-import ./sheets { Sheet }
+import ./sheets { Rule, Sheet }
 import ./tokens
 
 pub type Audit {
@@ -69,7 +69,43 @@ fn Audit.match_rules(edit self, page: Page) -> List<List<Match>> {
   by_element
 }
 
+spec fn is_bid(
+  entry: Entry,
+  declaration: Declaration,
+  origin: Origin,
+  specificity: Specificity,
+) -> Bool {
+  declaration.sets(entry.property)
+    and entry.origin == origin
+    and entry.is_important == declaration.is_important
+    and entry.specificity == specificity
+}
+
+// A rule takes no part if a browser may drop it, or if any @media around it doesn't hold.
+spec fn is_in_force(rule: Rule, width: Int) -> Bool {
+  rule.support is not :maybe_invalid
+    and every condition in rule.conditions { condition.holds_at(width) }
+}
+
+spec fn is_rule_bid(entry: Entry, sheet: Sheet, found: Match, width: Int) -> Bool {
+  sheet.rules.get(found.rule) is some(rule)
+    and is_in_force(rule, width)
+    and any at in rule.declarations {
+      sheet.declarations.get(at) is some(placed)
+        and is_bid(entry, placed.declaration, :sheet(at), found.specificity)
+    }
+}
+
 fn contest(sheet: Sheet, sample: Sample, width: Int) -> List<Entry> {
+  // Every part of every declaration that's in force on the element is entered, and nothing else.
+  claim every entry: Entry {
+    result.has(entry)
+      == ((any found in sample.matches { is_rule_bid(entry, sheet, found, width) })
+        or any own in read_style(sample.style_attribute) {
+          is_bid(entry, own, :style_attribute, Specificity {})
+        })
+  }
+
   var entries = List<Entry>()
   for found in sample.matches {
     rule = sheet.rules[found.rule]
@@ -79,13 +115,17 @@ fn contest(sheet: Sheet, sample: Sample, width: Int) -> List<Entry> {
     }
   }
 
-  // An attribute that can't be read defeats nothing, which can only keep more alive.
-  style = tokens.read(sample.style_attribute) catch _ { return entries }
-  for declaration in declarations.read_block(style).declarations {
+  for declaration in read_style(sample.style_attribute) {
     enter(edit entries, declaration, :style_attribute, Specificity {})
   }
 
   entries
+}
+
+// An attribute that can't be read defeats nothing, which can only keep more alive.
+fn read_style(attribute: Str) -> List<Declaration> {
+  style = tokens.read(attribute) catch _ { return [] }
+  declarations.read_block(style).declarations
 }
 
 fn enter(
@@ -94,6 +134,11 @@ fn enter(
   origin: Origin,
   specificity: Specificity,
 ) {
+  claim every entry: Entry {
+    entries.has(entry)
+      == ((old entries).has(entry) or is_bid(entry, declaration, origin, specificity))
+  }
+
   for property in take declaration.parts() {
     entries.push(Entry { origin, property, is_important: declaration.is_important, specificity })
   }

@@ -7,8 +7,19 @@ import ./values
 pub data Declaration { position: Position, property: Text, value: Text, is_important: Bool }
 pub data Block { declarations: List<Declaration> = [], unchecked: List<Unchecked> = [] }
 
-// The properties that it competes for. Any other shorthand only competes with itself.
+// Whether it competes for a property. Any other shorthand only competes with itself.
+pub spec fn Declaration.sets(self, property: Str) -> Bool {
+  match @property {
+    "margin" => property is "margin-top" | "margin-right" | "margin-bottom" | "margin-left"
+    "padding" => property is "padding-top" | "padding-right" | "padding-bottom" | "padding-left"
+    else => property == @property
+  }
+}
+
+// The properties that it competes for.
 pub fn Declaration.parts(self) -> List<Text> {
+  claim every property: Text { result.has(property) == @sets(property) }
+
   match @property {
     "margin" | "padding" => ["top", "right", "bottom", "left"].map(side => "{@property}-{side}")
     else => [@property]
