@@ -1,5 +1,7 @@
 // Holds a contest for each element of each page at each width, and collects what's unused.
-import ./cascade { Defeat, Entry, Origin, Place, Specificity, Tally }
+import ./cascade {
+  Defeat, Entry, Origin, Place, Specificity, Tally, example, happened, is_alive, wins,
+}
 import ./declarations { Declaration }
 import ./matching
 import ./pages { Page }
@@ -13,41 +15,139 @@ pub type Audit {
   matched: Set<(Size, Size)> = Set(),  // a rule's position, and a selector's in that rule
   seen: Set<Sample> = Set(),
   page_count: Int = 0,
+  sampled: ProofOnly<List<Sampled>> = proof_only([]),  // every element so far, repeats included
 }
+  // The tally is what it would be if every element had had its own contest at every width.
+  claim every origin: Origin {
+    is_alive(@tally, origin)
+      == any each in @sampled { wins_on(origin, each.sample, @sheet, @widths) }
+  }
+  claim every origin: Origin {
+    @tally.standings.has(origin)
+      == any each in @sampled { competes_on(origin, each.sample, @sheet, @widths) }
+  }
+
+  // Each defeat happened to the element that's given as its example.
+  claim every loser: Origin, defeat: Defeat {
+    if example(@tally, loser, defeat) is some(place) {
+      any each in @sampled {
+        each.place == place and loses_on(loser, defeat, each.sample, @sheet, @widths)
+      }
+    }
+  }
+
+  // An element is skipped only if one just like it has had its contests.
+  claim every sample in @seen {
+    any each in @sampled { each.sample == sample }
+  }
 
 // All that the cascade needs to know of an element. Most elements repeat an earlier one's.
 data Sample { matches: List<Match>, style_attribute: Text }
 data Match { rule: Size, specificity: Specificity }
+data Sampled { sample: Sample, place: Place }
+
+spec fn has_win(origin: Origin, entries: [Entry]) -> Bool {
+  any entry in entries { entry.origin == origin and wins(entry, entries) }
+}
+
+spec fn wins_on(origin: Origin, sample: Sample, sheet: Sheet, widths: [Int]) -> Bool {
+  any width in widths { has_win(origin, contest(sheet, sample, width)) }
+}
+
+spec fn competes_on(origin: Origin, sample: Sample, sheet: Sheet, widths: [Int]) -> Bool {
+  any width in widths {
+    any entry in contest(sheet, sample, width) { entry.origin == origin }
+  }
+}
+
+spec fn loses_on(
+  loser: Origin,
+  defeat: Defeat,
+  sample: Sample,
+  sheet: Sheet,
+  widths: [Int],
+) -> Bool {
+  widths.has(defeat.width) and happened(loser, defeat, contest(sheet, sample, defeat.width))
+}
 
 // Rules and declarations are given by their position in the sheet.
 pub data Unmatched { rule: Size, selector: Size, is_whole_rule: Bool }
 pub data Dead { declaration: Size, defeats: Map<Defeat, Place> }
 
 pub fn Audit.new(sheet: Sheet, widths: [Int]) -> Audit {
+  claim identical(result.sheet, sheet) and result.widths == widths
+  claim result.sampled.is_empty() and result.page_count == 0
+
   Audit { sheet, widths, tally: Tally.new() }
 }
 
 pub fn Audit.add_page(edit self, page: Page) {
-  for at, matches in @match_rules(page) {
-    element = page.elements[at]
-    sample = Sample { matches, style_attribute: element.tag.get("style") else "" }
-    if @seen.has(sample) { continue }
+  claim identical(@sheet, old @sheet) and @widths == old @widths
+  claim @page_count == old @page_count + 1
 
-    for width in @widths {
-      @tally.record(contest(@sheet, sample, width), width, Place {
-        page: @page_count,
-        line: element.line,
-      })
+  // Each of the page's elements is sampled, and no earlier one is forgotten.
+  spec before = old @sampled
+  claim before.is_prefix_of(@sampled) and @sampled.size == before.size + page.elements.size
+  claim every at in 0..page.elements.size {
+    describes(@sampled[before.size + at], page, old @page_count, at)
+  }
+
+  for at, matches in @match_rules(page) {
+    invariant before.is_prefix_of(@sampled) and @sampled.size == before.size + at
+    invariant every done in 0..at {
+      describes(@sampled[before.size + done], page, @page_count, done)
     }
 
-    @seen.add(sample)
+    element = page.elements[at]
+    sample = Sample { matches, style_attribute: element.tag.get("style") else "" }
+    @add_element(sample, Place { page: @page_count, line: element.line })
   }
 
   @page_count += 1
 }
 
+spec fn describes(sampled: Sampled, page: Page, page_number: Int, at: Int) -> Bool {
+  page.elements.get(at) is some(element)
+    and sampled.place.page == page_number
+    and sampled.place.line == element.line
+    and sampled.sample.style_attribute == (element.tag.get("style") else "")
+}
+
+fn Audit.add_element(edit self, take sample: Sample, place: Place) {
+  claim @sampled == old @sampled + [Sampled { sample: old sample, place }]
+
+  @sampled = proof_only(@sampled + [Sampled { sample, place }])
+  if @seen.has(sample) { return }
+
+  hold_contests(edit @tally, @sheet, @widths, sample, place)
+  @seen.add(sample)
+}
+
+fn hold_contests(edit tally: Tally, sheet: Sheet, widths: [Int], sample: Sample, place: Place) {
+  claim every origin: Origin {
+    is_alive(tally, origin)
+      == (is_alive(old tally, origin) or wins_on(origin, sample, sheet, widths))
+  }
+
+  claim every origin: Origin {
+    tally.standings.has(origin)
+      == ((old tally).standings.has(origin) or competes_on(origin, sample, sheet, widths))
+  }
+
+  claim every loser: Origin, defeat: Defeat {
+    if example(tally, loser, defeat) is some(seen_at) {
+      example(old tally, loser, defeat) == seen_at
+        or (seen_at == place and loses_on(loser, defeat, sample, sheet, widths))
+    }
+  }
+
+  for width in widths { tally.record(contest(sheet, sample, width), width, place) }
+}
+
 // Returns the rules that select each element, each with its most specific selector that does.
 fn Audit.match_rules(edit self, page: Page) -> List<List<Match>> {
+  claim result.size == page.elements.size
+
   index = matching.Index.new(page)
   var by_element = List.filled(page.elements.size, List<Match>())
   for rule_at, rule in @sheet.rules {
@@ -182,6 +282,13 @@ spec fn is_dead(audit: Audit, declaration: Size) -> Bool {
 
 // The declarations that competed and never won.
 pub fn Audit.dead(self) -> List<Dead> {
+  // The harm: a user deletes a declaration that some sampled element takes a value from.
+  claim every dead in result {
+    every each in @sampled {
+      not wins_on(:sheet(dead.declaration), each.sample, @sheet, @widths)
+    }
+  }
+
   // Nothing that won is listed, and nothing whose rule has an unsupported selector.
   claim every dead in result { is_dead(self, dead.declaration) }
   claim every dead in result {

@@ -35,7 +35,7 @@ spec fn outranks(a: Entry, b: Entry) -> Bool {
     or (a.specificity == b.specificity and a_order > b_order)
 }
 
-spec fn wins(entry: Entry, contest: [Entry]) -> Bool {
+pub spec fn wins(entry: Entry, contest: [Entry]) -> Bool {
   every rival in contest {
     rival.property != entry.property or not outranks(rival, entry)
   }
@@ -116,16 +116,16 @@ pub fn Tally.new() -> Tally {
   Tally {}
 }
 
-spec fn is_alive(tally: Tally, origin: Origin) -> Bool {
+pub spec fn is_alive(tally: Tally, origin: Origin) -> Bool {
   tally.standings.get(origin) is some(:alive)
 }
 
 // The element that's on record for a defeat, or none if the defeat isn't.
-spec fn example(tally: Tally, loser: Origin, defeat: Defeat) -> Place? {
+pub spec fn example(tally: Tally, loser: Origin, defeat: Defeat) -> Place? {
   if tally.standings.get(loser) is some(:dead(defeats)) { defeats.get(defeat) } else { none }
 }
 
-spec fn happened(loser: Origin, defeat: Defeat, contest: [Entry]) -> Bool {
+pub spec fn happened(loser: Origin, defeat: Defeat, contest: [Entry]) -> Bool {
   any lost in contest {
     lost.origin == loser and lost.property == defeat.property and any winner in contest {
       winner.origin == defeat.winner
