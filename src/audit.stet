@@ -3,8 +3,8 @@ import ./cascade {
   Defeat, Entry, Origin, Place, Specificity, Tally, example, happened, is_alive, wins,
 }
 import ./declarations { Declaration }
-import ./matching
 import ./pages { Page }
+import ./rule_matches { Match, are_matches, is_used, match_rules }
 import ./sheets { Rule, Sheet }
 import ./tokens
 
@@ -43,7 +43,6 @@ pub type Audit {
 
 // All that the cascade needs to know of an element. Most elements repeat an earlier one's.
 data Sample { matches: List<Match>, style_attribute: Text }
-data Match { rule: Size, specificity: Specificity }
 data Sampled { sample: Sample, place: Place }
 
 spec fn has_win(origin: Origin, entries: [Entry]) -> Bool {
@@ -76,7 +75,7 @@ pub data Dead { declaration: Size, defeats: Map<Defeat, Place> }
 
 pub fn Audit.new(sheet: Sheet, widths: [Int]) -> Audit {
   claim identical(result.sheet, sheet) and result.widths == widths
-  claim result.sampled.is_empty() and result.page_count == 0
+  claim result.sampled.is_empty() and result.matched.is_empty() and result.page_count == 0
 
   Audit { sheet, widths, tally: Tally.new() }
 }
@@ -89,13 +88,19 @@ pub fn Audit.add_page(edit self, page: Page) {
   spec before = old @sampled
   claim before.is_prefix_of(@sampled) and @sampled.size == before.size + page.elements.size
   claim every at in 0..page.elements.size {
-    describes(@sampled[before.size + at], page, old @page_count, at)
+    describes(@sampled[before.size + at], @sheet, page, old @page_count, at)
   }
 
-  for at, matches in @match_rules(page) {
+  // A selector counts as matched once it has selected something, and not before.
+  claim every rule: Size, selector: Size {
+    @matched.has((rule, selector))
+      == ((old @matched).has((rule, selector)) or is_used(@sheet, rule, selector, page))
+  }
+
+  for at, matches in match_rules(@sheet, page, edit @matched) {
     invariant before.is_prefix_of(@sampled) and @sampled.size == before.size + at
     invariant every done in 0..at {
-      describes(@sampled[before.size + done], page, @page_count, done)
+      describes(@sampled[before.size + done], @sheet, page, @page_count, done)
     }
 
     element = page.elements[at]
@@ -106,11 +111,12 @@ pub fn Audit.add_page(edit self, page: Page) {
   @page_count += 1
 }
 
-spec fn describes(sampled: Sampled, page: Page, page_number: Int, at: Int) -> Bool {
+spec fn describes(sampled: Sampled, sheet: Sheet, page: Page, page_number: Int, at: Int) -> Bool {
   page.elements.get(at) is some(element)
     and sampled.place.page == page_number
     and sampled.place.line == element.line
     and sampled.sample.style_attribute == (element.tag.get("style") else "")
+    and are_matches(sampled.sample.matches, sheet, page, at)
 }
 
 fn Audit.add_element(edit self, take sample: Sample, place: Place) {
@@ -142,31 +148,6 @@ fn hold_contests(edit tally: Tally, sheet: Sheet, widths: [Int], sample: Sample,
   }
 
   for width in widths { tally.record(contest(sheet, sample, width), width, place) }
-}
-
-// Returns the rules that select each element, each with its most specific selector that does.
-fn Audit.match_rules(edit self, page: Page) -> List<List<Match>> {
-  claim result.size == page.elements.size
-
-  index = matching.Index.new(page)
-  var by_element = List.filled(page.elements.size, List<Match>())
-  for rule_at, rule in @sheet.rules {
-    for selector_at, written in rule.selectors {
-      selected = index.select(written.selector)
-      if not selected.is_empty() { @matched.add((rule_at, selector_at)) }
-
-      specificity = written.selector.specificity()
-      for at in selected {
-        if edit by_element[at].last() is some(latest) and latest.rule == rule_at {
-          if specificity > latest.specificity { latest.specificity = specificity }
-        } else {
-          by_element[at].push(Match { rule: rule_at, specificity })
-        }
-      }
-    }
-  }
-
-  by_element
 }
 
 spec fn is_bid(

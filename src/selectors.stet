@@ -173,6 +173,10 @@ fn read_attribute(inside: [Token]) -> Test? {
 }
 
 pub fn Selector.specificity(self) -> Specificity {
+  claim result.ids == @steps.sum(step => step.tests.count(test => test is :id(_)))
+  claim result.types == @steps.sum(step => step.tests.count(test => test is :tag(_)))
+  claim result.classes == @steps.sum(step => step.tests.count(test => test is not :id(_) | :tag(_)))
+
   var total = Specificity {}
   for step in @steps {
     for test in step.tests {
