@@ -36,6 +36,11 @@ pub type Audit {
     }
   }
 
+  // A rule that selects a sampled element is known to have matched.
+  claim every each in @sampled {
+    every found in each.sample.matches { is_matched(found.rule, @sheet, @matched) }
+  }
+
   // An element is skipped only if one just like it has had its contests.
   claim every sample in @seen {
     any each in @sampled { each.sample == sample }
@@ -44,6 +49,11 @@ pub type Audit {
 // All that the cascade needs to know of an element. Most elements repeat an earlier one's.
 data Sample { matches: List<Match>, style_attribute: Text }
 data Sampled { sample: Sample, place: Place }
+
+spec fn is_matched(at: Size, sheet: Sheet, matched: Set<(Size, Size)>) -> Bool {
+  sheet.rules.get(at) is some(rule)
+    and any selector in 0..rule.selectors.size { matched.has((at, selector)) }
+}
 
 spec fn has_win(origin: Origin, entries: [Entry]) -> Bool {
   any entry in entries { entry.origin == origin and wins(entry, entries) }
@@ -120,6 +130,7 @@ spec fn describes(sampled: Sampled, sheet: Sheet, page: Page, page_number: Int, 
 }
 
 fn Audit.add_element(edit self, take sample: Sample, place: Place) {
+  proved require every found in sample.matches { is_matched(found.rule, @sheet, @matched) }
   claim @sampled == old @sampled + [Sampled { sample: old sample, place }]
 
   @sampled = proof_only(@sampled + [Sampled { sample, place }])
@@ -160,6 +171,10 @@ spec fn is_bid(
     and entry.origin == origin
     and entry.is_important == declaration.is_important
     and entry.specificity == specificity
+}
+
+spec fn holds(rule: Rule, width: Int) -> Bool {
+  every condition in rule.conditions { condition.holds_at(width) }
 }
 
 // A rule takes no part if a browser may drop it, or if any @media around it doesn't hold.
@@ -226,15 +241,47 @@ fn enter(
 }
 
 fn Audit.has_matched(self, rule: Size) -> Bool {
+  claim result == is_matched(rule, @sheet, @matched)
+
   any selector in 0..@sheet.rules[rule].selectors.size { @matched.has((rule, selector)) }
+}
+
+// The whole rule is unused only if all its selectors are understood, and none has matched.
+spec fn is_unmatched(audit: Audit, each: Unmatched) -> Bool {
+  audit.sheet.rules.get(each.rule) is some(rule)
+    and each.selector < rule.selectors.size
+    and not audit.matched.has((each.rule, each.selector))
+    and each.is_whole_rule
+      == (rule.support is :full and not is_matched(each.rule, audit.sheet, audit.matched))
 }
 
 // The selectors that selected nothing on any page.
 pub fn Audit.unmatched(self) -> List<Unmatched> {
+  claim every each in result { is_unmatched(self, each) }
+  claim every at, rule in @sheet.rules {
+    every selector in 0..rule.selectors.size {
+      @matched.has((at, selector))
+        or any each in result { each.rule == at and each.selector == selector }
+    }
+  }
+
+  // The harm: a user deletes a whole rule that selects a sampled element.
+  claim every each in result {
+    if each.is_whole_rule {
+      every element in @sampled {
+        every found in element.sample.matches { found.rule != each.rule }
+      }
+    }
+  }
+
   var unmatched = List<Unmatched>()
   for at, rule in @sheet.rules {
+    invariant every each in unmatched { is_unmatched(self, each) }
+
     is_whole_rule = rule.support.may_be_dead and not @has_matched(at)
     for selector in 0..rule.selectors.size {
+      invariant every each in unmatched { is_unmatched(self, each) }
+
       if not @matched.has((at, selector)) {
         unmatched.push(Unmatched { rule: at, selector, is_whole_rule })
       }
@@ -244,10 +291,21 @@ pub fn Audit.unmatched(self) -> List<Unmatched> {
   unmatched
 }
 
+spec fn is_never_applied(audit: Audit, at: Size) -> Bool {
+  is_matched(at, audit.sheet, audit.matched)
+    and every width in audit.widths { not holds(audit.sheet.rules[at], width) }
+}
+
 // The rules that selected something, but whose @media held at none of the widths.
 pub fn Audit.never_applied(self) -> List<Size> {
+  claim every at: Size { result.has(at) == is_never_applied(self, at) }
+
   var rules = List<Size>()
   for at, rule in @sheet.rules {
+    invariant every each: Size {
+      rules.has(each) == (each < at and is_never_applied(self, each))
+    }
+
     if @has_matched(at) and not @widths.any(width => rule.applies_at(width)) { rules.push(at) }
   }
 
@@ -267,6 +325,16 @@ pub fn Audit.dead(self) -> List<Dead> {
   claim every dead in result {
     every each in @sampled {
       not wins_on(:sheet(dead.declaration), each.sample, @sheet, @widths)
+    }
+  }
+
+  // Each comes with a defeat, and each defeat happened to the element that it gives as an example.
+  claim every dead in result {
+    dead.defeats.size > 0 and every defeat, place in dead.defeats {
+      any each in @sampled {
+        each.place == place
+          and loses_on(:sheet(dead.declaration), defeat, each.sample, @sheet, @widths)
+      }
     }
   }
 
