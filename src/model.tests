@@ -1,163 +1,326 @@
 // A slow, plain model of SPEC.md. It shares no code with the checker, which only sees the CSS and
-// HTML that the model's values are written as.
+// HTML that the model's values are written as. Selectors and declarations go by their line.
 import ./audit { Audit }
+import ./cascade { Advantage, Place }
 import ./pages
-import ./sheets
+import ./sheets { Sheet }
 
 // Every element is a <p>. A weight is a specificity, as one number.
-table Selector | text: Str  | weight: Int {
-  paragraph    | "p"        | 1
-  in_body      | "body > p" | 2
-  class_a      | ".a"       | 10
-  class_b      | ".b"       | 10
-  both         | "p.a.b"    | 21
-  id           | "#x"       | 100
-  hover        | "p:hover"  | 11
+pub table Selector | text: Str          | weight: Int {
+  paragraph        | "p"                | 1
+  in_body          | "body > p"         | 2
+  class_a          | ".a"               | 10
+  class_b          | ".b"               | 10
+  both             | "p.a.b"            | 21
+  id               | "#x"               | 100
+  first            | "p:first-child"    | 11
+  after_a          | ".a + p"           | 11
+  hover            | "p:hover"          | 11
+  vendor           | "p:-moz-focusring" | 11
 }
 
-// A mask has a bit for each of the five longhands: the four margins, and top.
-table Property  | text: Str       | mask: Int {
-  margin        | "margin"        | 15
-  margin_top    | "margin-top"    | 1
-  margin_right  | "margin-right"  | 2
-  margin_bottom | "margin-bottom" | 4
-  margin_left   | "margin-left"   | 8
-  top           | "top"           | 16
+// A mask has a bit for each of the longhands below.
+pub table Property | text: Str       | mask: Int {
+  margin           | "margin"        | 15
+  margin_top       | "margin-top"    | 1
+  margin_right     | "margin-right"  | 2
+  margin_bottom    | "margin-bottom" | 4
+  margin_left      | "margin-left"   | 8
+  top              | "top"           | 16
+  padding          | "padding"       | 480
+  padding_top      | "padding-top"   | 32
+  padding_left     | "padding-left"  | 256
 }
 
-table Media | text: Str            | low: Int | high: Int {
-  all       | "all"                | 0        | 9999
-  narrow    | "(max-width: 599px)" | 0        | 599
-  wide      | "(min-width: 600px)" | 600      | 9999
+const longhands: List<Text> = [
+  "margin-top", "margin-right", "margin-bottom", "margin-left", "top", "padding-top",
+  "padding-right", "padding-bottom", "padding-left",
+]
+
+pub fn Property.longhands(self) -> List<Text> {
+  var set = List<Text>()
+  for bit, name in longhands {
+    if (@mask >> bit) % 2 == 1 { set.push(name) }
+  }
+
+  set
 }
 
-data Declaration { property: Property, is_important: Bool }
-data Rule { media: Media, first: Selector, second: Selector?, declarations: Declarations }
-data Element { has_a: Bool, has_b: Bool, has_id: Bool, style: Declaration? }
+pub table Media | text: Str            | low: Int | high: Int {
+  all           | "all"                | 0        | 9999
+  narrow        | "(max-width: 599px)" | 0        | 599
+  wide          | "(min-width: 600px)" | 600      | 9999
+}
+
+// Only some browsers know a suspect value.
+pub table Value     | text: Str           | is_important: Bool | is_suspect: Bool {
+  zero              | "0"                 | false              | false
+  length            | "1px"               | false              | false
+  variable          | "var(--a)"          | false              | false
+  important         | "0 !important"      | true               | false
+  important_length  | "1px!important"     | true               | false
+  suspect           | "-webkit-calc(1px)" | false              | true
+  suspect_important | "5 !important"      | true               | true
+}
+
+pub data Declaration { property: Property, value: Value }
+pub data Rule { media: Nested, first: Selector, second: Selector?, declarations: Declarations }
+pub data Element { has_a: Bool, has_b: Bool, has_id: Bool, style: Declaration? }
+pub data Site { rules: List<Rule>, pages: List<List<Element>>, widths: List<Int> }
+
+// The types that tests draw from.
+type Nested = List<Media> where it.size <= 2
 type Declarations = List<Declaration> where it.size <= 3
-type Rules = List<Rule> where it.size <= 10
-type Elements = List<Element> where it.size <= 4
+type Elements = List<Element> where it.size <= 3
+pub type Rules = List<Rule> where it.size <= 10
+pub type Pages = List<Elements> where it.size <= 4
 
-const style_attribute = -1  // This stands in for a declaration's number.
+pub fn Site.new(rules: [Rule], drawn: [Elements], has_narrow: Bool) -> Site {
+  widths: List<Int> = if has_narrow { [599, 600] } else { [600] }
+  Site { rules, pages: drawn.map(elements => copy elements[..]), widths }
+}
 
-fn selects(selector: Selector, element: Element, is_hovered: Bool) -> Bool {
+// Each rule takes ten lines, and each element one.
+pub fn selector_line(rule: Int, at: Int) -> Int { rule * 10 + 2 + at }
+pub fn declaration_line(rule: Int, at: Int) -> Int { rule * 10 + 5 + at }
+pub const style_attribute = 0  // This stands in for a declaration's line.
+
+pub fn Rule.selectors(self) -> List<Selector> {
+  if @second is some(second) { [@first, second] } else { [@first] }
+}
+
+fn Declaration.css(self) -> Text { "{@property.text}: {@value.text};" }
+
+fn Site.css(self) -> Text {
+  var lines = List.filled(@rules.size * 10 + 1, Text(""))
+  for number, rule in @rules {
+    lines[number * 10 + 1] = rule.media.map(each => "@media {each.text} \{").join(" ")
+    lines[selector_line(number, 0)] = rule.first.text
+    if rule.second is some(second) { lines[selector_line(number, 1)] = ", {second.text}" }
+    lines[number * 10 + 4] = "\{"
+    for at, declaration in rule.declarations {
+      lines[declaration_line(number, at)] = declaration.css()
+    }
+
+    lines[number * 10 + 10] = "}".repeat(rule.media.size + 1)
+  }
+
+  lines[1..].join("\n")
+}
+
+fn Element.html(self) -> Text {
+  classes = "{if @has_a { "a" } else { "" }} {if @has_b { "b" } else { "" }}"
+  id = if @has_id { "x" } else { "y" }
+  "<p class='{classes}' id={id} style='{@style.map(own => own.css()) else ""}'>"
+}
+
+// Runs the checker on the site.
+pub fn Site.check<R: Owned>(self, inspect: fn(Audit) -> R) -> R {
+  sheet = sheets.read(@css())
+  var checked = Audit.new(sheet, @widths)
+  for page in @pages {
+    checked.add_page(pages.read(page.map(each => each.html()).join("\n")))
+  }
+
+  inspect(checked)
+}
+
+// What the checker can't know. It reasons as if each were false.
+data Browser { is_hovered: Bool = false, knows_vendor: Bool = false, knows_suspect: Bool = false }
+
+fn Site.selects(self, selector: Selector, place: Place, browser: Browser = Browser {}) -> Bool {
+  page = @pages[place.page]
+  element = page[place.line - 1]
   match selector {
     :paragraph | :in_body => true
     :class_a => element.has_a
     :class_b => element.has_b
     :both => element.has_a and element.has_b
     :id => element.has_id
-    :hover => is_hovered
+    :first => place.line == 1
+    :after_a => place.line > 1 and page[place.line - 2].has_a
+    :hover | :vendor => browser.is_hovered
   }
 }
 
-fn selectors_of(rule: Rule) -> List<Selector> {
-  if rule.second is some(second) { [rule.first, second] } else { [rule.first] }
+fn Rule.applies(self, width: Int) -> Bool { @media.all(each => each.low <= width <= each.high) }
+
+fn Site.places(self) -> List<Place> {
+  var places = List<Place>()
+  for page, elements in @pages {
+    for line in 1..=elements.size { places.push(Place { page, line }) }
+  }
+
+  places
 }
 
-// Returns the numbers of the declarations that set a longhand, from the weakest to the winner.
-fn ranking(
-  rules: [Rule],
-  element: Element,
-  width: Int,
-  longhand: Int,
-  is_hovered: Bool,
-) -> List<Int> {
-  var bids = List<(Bool, Int, Int)>(), number = 0
-  for rule in rules {
-    weights =
-      selectors_of(rule).filter(each => selects(each, element, is_hovered)).map(each => each.weight)
-    for declaration in rule.declarations {
-      applies =
-        rule.media.low <= width <= rule.media.high and (declaration.property.mask & longhand) != 0
-      if applies and weights.max() is some(weight) {
-        bids.push((declaration.is_important, weight, number))
+data Bid { is_important: Bool, weight: Int, line: Int }
+
+Bid is Ordered
+
+// Returns the declarations that set each longhand, from the weakest to the winner.
+fn Site.rankings(self, place: Place, width: Int, browser: Browser) -> Map<Text, List<Bid>> {
+  var offers = List<(Declaration, Int, Int)>()
+  for number, rule in @rules {
+    if not rule.applies(width) or (rule.selectors().has(:vendor) and not browser.knows_vendor) {
+      continue
+    }
+
+    weight = rule.selectors()
+        .filter(each => @selects(each, place, browser))
+        .map(each => each.weight)
+        .max()
+      else continue
+    for at, declaration in rule.declarations {
+      offers.push((declaration, weight, declaration_line(number, at)))
+    }
+  }
+
+  if @pages[place.page][place.line - 1].style is some(own) {
+    offers.push((own, 1000, style_attribute))
+  }
+
+  var rankings = Map<Text, List<Bid>>()
+  for (declaration, weight, line) in offers {
+    if declaration.value.is_suspect and not browser.knows_suspect { continue }
+    for longhand in declaration.property.longhands() {
+      rankings.get_or_insert(longhand, [])
+        .push(Bid { is_important: declaration.value.is_important, weight, line })
+    }
+  }
+
+  for _, edit bids in rankings { bids.sort() }
+  rankings
+}
+
+fn reason(winner: Bid, loser: Bid) -> Advantage {
+  if winner.is_important != loser.is_important { return :importance }
+  if winner.line == style_attribute { return :style_attribute }
+  if winner.weight != loser.weight { :specificity } else { :order }
+}
+
+pub data Defeat { loser: Int, longhand: Text, width: Int, winner: Int, reason: Advantage }
+
+pub data Findings {
+  defeats: Map<Defeat, Place> = Map(),  // of dead declarations, with the first place for each
+  unmatched: List<(Int, Bool)> = [],    // with whether the whole rule is unused
+  unapplied: List<Int> = [],            // by the first supported selector
+  unchecked: List<Int> = [],
+}
+
+fn is_supported(selector: Selector) -> Bool { selector is not :hover | :vendor }
+
+pub fn Site.expected(self) -> Findings {
+  var found = Findings {}, spared = Set.of([style_attribute])
+  for place in @places() {
+    for width in @widths {
+      for longhand, bids in @rankings(place, width, Browser {}) {
+        winner = bids[bids.size - 1]
+        spared.add(winner.line)
+        for bid in bids[..bids.size - 1] {
+          defeat = Defeat {
+            loser: bid.line,
+            longhand,
+            width,
+            winner: winner.line,
+            reason: reason(winner, bid),
+          }
+
+          _ = found.defeats.get_or_insert(defeat, place)
+        }
+      }
+    }
+  }
+
+  for number, rule in @rules {
+    selectors = rule.selectors()
+    is_understood = selectors.all(each => is_supported(each))
+    used = selectors.filter(each => @places().any(place => @selects(each, place)))
+    for at, selector in selectors {
+      line = selector_line(number, at)
+      if not is_supported(selector) {
+        found.unchecked.push(line)
+      } else if not used.has(selector) {
+        found.unmatched.push((line, is_understood and used.is_empty()))
+      }
+    }
+
+    if not used.is_empty() and not @widths.any(width => rule.applies(width)) {
+      found.unapplied.push(selector_line(number, if is_supported(rule.first) { 0 } else { 1 }))
+    }
+
+    for at, declaration in rule.declarations {
+      if declaration.value.is_suspect { found.unchecked.push(declaration_line(number, at)) }
+      if not is_understood { spared.add(declaration_line(number, at)) }
+    }
+  }
+
+  found.defeats.retain((defeat, _) => not spared.has(defeat.loser))
+  found
+}
+
+fn line_of(sheet: Sheet, declaration: Int) -> Int {
+  sheet.declarations[declaration].declaration.position.line
+}
+
+fn findings_of(checked: Audit) -> Findings {
+  sheet = checked.sheet
+  var defeats = Map<Defeat, Place>()
+  for dead in checked.dead() {
+    for each, place in dead.defeats {
+      loser = line_of(sheet, dead.declaration)
+      winner = if each.winner is :sheet(at) { line_of(sheet, at) } else { style_attribute }
+      defeat = Defeat {
+        loser,
+        longhand: each.property,
+        width: each.width,
+        winner,
+        reason: each.advantage,
       }
 
-      number += 1
+      defeats[defeat] = place
     }
   }
 
-  if element.style is some(own) and (own.property.mask & longhand) != 0 {
-    bids.push((own.is_important, 1000, style_attribute))
-  }
-
-  bids.sorted().map(bid => bid.2)
-}
-
-fn css_of(declaration: Declaration) -> Text {
-  "{declaration.property.text}: 0{if declaration.is_important { " !important" } else { "" }};"
-}
-
-// Runs the checker, with a page for each element, and returns its (loser, winner, width) triples.
-fn checker_defeats(rules: [Rule], elements: [Element], widths: [Int]) -> Set<(Int, Int, Int)> {
-  var css = ""
-  for rule in rules {
-    selectors = selectors_of(rule).map(each => each.text).join(", ")
-    body = rule.declarations.map(each => css_of(each)).join(" ")
-    css.add("@media {rule.media.text} \{ {selectors} \{ {body} } }\n")
-  }
-
-  sheet = sheets.read(css)
-  var checked = Audit.new(sheet, widths)
-  for element in elements {
-    classes = "{if element.has_a { "a" } else { "" }} {if element.has_b { "b" } else { "" }}"
-    id = if element.has_id { "x" } else { "y" }
-    style = element.style.map(own => css_of(own)) else ""
-    checked.add_page(pages.read("<p class='{classes}' id={id} style='{style}'>"))
-  }
-
-  var defeats = Set<(Int, Int, Int)>()
-  for dead in checked.dead() {
-    for defeat, _ in dead.defeats {
-      winner = if defeat.winner is :sheet(number) { number } else { style_attribute }
-      defeats.add((dead.declaration, winner, defeat.width))
-    }
-  }
-
-  defeats
-}
-
-fn each_contest(elements: [Element], widths: [Int], visit: fn(Element, Int, Int)) {
-  for element in elements {
-    for width in widths {
-      for longhand in [1, 2, 4, 8, 16] { visit(element, width, longhand) }
-    }
+  Findings {
+    defeats,
+    unmatched: checked.unmatched().map(each => {
+      (Int(sheet.rules[each.rule].selectors[each.selector].position.line), each.is_whole_rule)
+    }),
+    unapplied: checked.never_applied().map(at => Int(sheet.rules[at].selectors[0].position.line)),
+    unchecked: sheet.unchecked.map(each => Int(each.position.line)),
   }
 }
 
-test "what's dead, and what beats it, agree with the model" (
+test "every finding agrees with the model" (rules: Rules, drawn: Pages, has_narrow: Bool) {
+  site = Site(rules, drawn, has_narrow)
+  expect site.check(checked => findings_of(checked)) == site.expected()
+}
+
+test "deleting what's dead or unused changes no element, in any browser, even under the pointer" (
   rules: Rules,
-  elements: Elements,
-  has_narrow: Bool,
+  drawn: Pages,
 ) {
-  widths: List<Int> = if has_narrow { [599, 600] } else { [600] }
-  is_unchecked = rules.flat_map(rule => rule.declarations.map(_ => selectors_of(rule).has(:hover)))
-  var winners = Set<Int>(), defeats = Set<(Int, Int, Int)>()
-  each_contest(elements, widths, (element, width, longhand) => {
-    var ranked = ranking(rules, element, width, longhand, false)
-    winner = ranked.pop() else return
-    winners.add(winner)
-    for loser in ranked { defeats.add((loser, winner, width)) }
-  })
-
-  defeats.retain(((loser, _, _)) => {
-    loser != style_attribute and not winners.has(loser) and not is_unchecked[loser]
-  })
-
-  expect checker_defeats(rules, elements, widths) == defeats
-}
-
-test "deleting what's dead changes no element, even under the pointer" (
-  rules: Rules,
-  elements: Elements,
-) {
-  widths = [599, 600]
-  dead = checker_defeats(rules, elements, widths).map(((loser, _, _)) => loser)
-  each_contest(elements, widths, (element, width, longhand) => {
-    for is_hovered in [false, true] {
-      before = ranking(rules, element, width, longhand, is_hovered)
-      expect before.filter(number => not dead.has(number)).last() == before.last()
+  site = Site(rules, drawn, true)
+  found = site.check(checked => findings_of(checked))
+  var deleted = Set.of(found.defeats.map((defeat, _) => defeat.loser))
+  for (line, is_whole_rule) in found.unmatched {
+    if is_whole_rule {
+      deleted.extend([0, 1, 2].map(at => declaration_line(line / 10, at)))
     }
-  })
+  }
+
+  browser = Browser {
+    is_hovered: each(false, true),
+    knows_vendor: each(false, true),
+    knows_suspect: each(false, true),
+  }
+
+  for place in site.places() {
+    for width in site.widths {
+      for _, bids in site.rankings(place, width, browser) {
+        expect not deleted.has(bids[bids.size - 1].line)
+      }
+    }
+  }
 }
