@@ -89,6 +89,23 @@ pub fn Rule.selectors(self) -> List<Selector> {
   if @second is some(second) { [@first, second] } else { [@first] }
 }
 
+pub fn Site.selector_at(self, line: Int) -> Selector {
+  @rules[line / 10].selectors()[line % 10 - 2]
+}
+
+pub fn Site.declaration_at(self, line: Int) -> Declaration {
+  @rules[line / 10].declarations[line % 10 - 5]
+}
+
+// The declaration on a line, with its rule, as a report should quote it.
+pub fn Site.quote(self, line: Int) -> Text {
+  rule = @rules[line / 10]
+  Declaration { property, value } = @declaration_at(line)
+  media = rule.media.map(each => "@media {each.text} » ").join("")
+  selectors = rule.selectors().map(each => each.text).join(" , ")
+  "{media}{selectors} \{ {property.text}: {value.text.replace("x!", "x !")} }"
+}
+
 fn Declaration.css(self) -> Text { "{@property.text}: {@value.text};" }
 
 fn Site.css(self) -> Text {

@@ -1,3 +1,4 @@
+import ./model { Findings, Site }
 import ./pages
 import ./sheets
 
@@ -81,4 +82,159 @@ test "only the first few winners are named" {
 
   text = report_on(css, page).text
   expect text.count("loses to") == 5 and text.contains("\n      and loses in 2 other ways\n")
+}
+
+// The tests below read a generated site's report as a user would, and hold it to the model.
+
+// Returns the items under a heading. Each is its first line, and the lines indented below that.
+fn section(text: Str, title: Str) -> List<List<Text>> {
+  paragraph = text.split_text("\n\n").first_where(each => each.starts_with(title)) else return []
+  var items = List<List<Text>>()
+  for line in paragraph.lines()[1..] {
+    if not line.starts_with("    ") { items.push([]) }
+    items[items.size - 1].push(line.trim())
+  }
+
+  expect paragraph.lines()[0] == "{title} ({items.size})"
+  items
+}
+
+// Returns the line in "s.css:12:1  …".
+fn line_in(item: Str) -> Int {
+  item.split(':').get(1)?.to_int() else panic("it has a position")
+}
+
+data Shown { parts: List<Text>, winner: Int, reason: Advantage, widths: List<Int>, place: Place }
+
+table reason_for(words: Str) -> Advantage? {
+  "which is !important"         => :importance
+  "which outranks any selector" => :style_attribute
+  "which is more specific"      => :specificity
+  "which comes later" or "which follows it, so it may be a fallback for older browsers" => :order
+  else                          => none
+}
+
+fn read_loss(first: Str, second: Str, all_parts: [Text]) -> Shown? {
+  (subject, some(winner)) = first.cut_text("loses to ") else return none
+  [why, at, example] = second.split_text("; ").list() else return none
+  (page, some(line)) = (try example.strip_prefix("as on page")).cut(':') else return none
+  named = subject.trim_prefix("for ").split_text(", ").filter(part => not part.is_empty())
+  Shown {
+    parts: if named.is_empty() { all_parts } else { named.map(part => copy part) },
+    winner: if winner == "the element's style attribute" {
+      model.style_attribute
+    } else {
+      line_in(winner)
+    },
+    reason: try reason_for(why),
+    widths: (try at.strip_prefix("at ")).split_text(", ")
+      .map(width => width.trim_suffix("px").to_int() else 0),
+    place: Place { page: try page.to_int(), line: try line.to_int() },
+  }
+}
+
+fn check_dead_item(item: [Text], site: Site, expected: Findings) {
+  loser = line_in(item[0])
+  declaration = site.declaration_at(loser)
+  parts = declaration.property.longhands()
+  expect item[0].ends_with("  {site.quote(loser)}")
+
+  var told = Set<model.Defeat>()
+  pairs = item[1..].chunks(2).filter(pair => pair.size == 2)
+  for pair in pairs {
+    loss = read_loss(pair[0], pair[1], parts) else panic("a loss is worded as usual")
+    if loss.winner != model.style_attribute {
+      expect pair[0].ends_with("  {site.quote(loss.winner)}")
+    }
+
+    var examples = List<Place>()
+    for longhand in loss.parts {
+      for width in loss.widths {
+        defeat = model.Defeat { loser, longhand, width, winner: loss.winner, reason: loss.reason }
+        expect expected.defeats.has(defeat) and not told.has(defeat)
+        told.add(defeat)
+        examples.push(expected.defeats[defeat])
+      }
+    }
+
+    expect examples.has(loss.place)
+  }
+
+  // However many losses are left out, each part is shown with a winner.
+  expect Set.of(told.map(defeat => copy defeat.longhand)) == Set.of(parts)
+
+  // A way to lose is a winner, a reason and the widths at which it takes some part.
+  var widths_by_part = Map<(Int, Advantage, Text), List<Int>>()
+  for defeat, _ in expected.defeats {
+    if defeat.loser != loser or told.has(defeat) { continue }
+    widths_by_part.get_or_insert((defeat.winner, defeat.reason, defeat.longhand), [])
+      .push(defeat.width)
+  }
+
+  untold = Set.of(widths_by_part.map((key, widths) => (key.0, key.1, widths.sorted()))).size
+  if untold == 0 {
+    expect item.size == 1 + 2 * pairs.size and pairs.size <= 5
+  } else {
+    expect item[11..] == ["and loses in {untold.with_noun("other way", "other ways")}"]
+  }
+}
+
+fn check_report(site: Site) {
+  names = Names { sheet: "s.css", pages: List.filled_by(site.pages.size, at => "page{at}") }
+  Report { text, has_dead_rules } = site.check(checked => write(checked, names))
+  expected = site.expected()
+
+  unmatched = section(text, "Selectors that match nothing")
+  expect unmatched.map(item => (line_in(item[0]), item[0].ends_with("(the whole rule is unused)")))
+    == expected.unmatched
+  expect unmatched.all(item => item[0].contains("  {site.selector_at(line_in(item[0])).text}  ("))
+
+  unapplied = section(text, "Rules that match but apply at none of these widths")
+  expect unapplied.map(item => line_in(item[0])) == expected.unapplied
+  unchecked = section(text, "Unchecked")
+  expect unchecked.map(item => line_in(item[0])) == expected.unchecked
+
+  dead = section(text, "Declarations that match but never win")
+  losers = Set.of(expected.defeats.map((defeat, _) => defeat.loser))
+  expect dead.map(item => line_in(item[0])) == losers.keys().sorted()
+  for item in dead { check_dead_item(item, site, expected) }
+
+  expect text.lines().last()?.words().filter_map(word => word.to_int())
+    == [site.pages.size, unmatched.size, dead.size, unapplied.size, unchecked.size]
+  expect has_dead_rules == (unmatched.size + dead.size > 0)
+}
+
+test "all that the report says is true, and it leaves no finding out" (
+  rules: model.Rules,
+  drawn: model.Pages,
+  has_narrow: Bool,
+) {
+  check_report(Site(rules, drawn, has_narrow))
+}
+
+// Few drawn sheets have a shorthand that loses in more ways than are shown, so this one starts so.
+test "a shorthand with many winners shows one for each part" (
+  rules: model.Rules,
+  drawn: model.Pages,
+) {
+  var sheet = [plain_rule(:paragraph, [:margin])] + rules
+  for selector in [model.Selector.in_body, :class_a, :class_b, :id] {
+    sheet.push(plain_rule(selector, [:margin_top, :margin_right]))
+  }
+
+  sheet.push(plain_rule(:in_body, [:margin_bottom, :margin_left]))
+  var site = Site(sheet, drawn, true)
+  site.pages.push([0, 1, 2, 4].map(bits => model.Element {
+    has_a: bits == 1,
+    has_b: bits == 2,
+    has_id: bits == 4,
+    style: none,
+  }))
+
+  check_report(site)
+}
+
+fn plain_rule(selector: model.Selector, properties: [model.Property]) -> model.Rule {
+  declarations = properties.map(property => model.Declaration { property, value: :zero })
+  model.Rule { media: [], first: selector, second: none, declarations }
 }
