@@ -41,7 +41,7 @@ pub fn may_omit_end_tag(name: Str) -> Bool {
 
 // Whether the end tag of `outer` also ends `open`, which is inside it.
 pub fn end_tag_ends(outer: Str, open: Str) -> Bool {
-  is_container = is_block(outer) or table_depth(outer) is not none or outer == "button"
+  is_container = is_block(outer) or table_depth(outer) is not none or outer is "button" | "object"
   is_inline_item(open) or (is_container and may_omit_end_tag(open))
 }
 
@@ -68,6 +68,7 @@ pub fn shields(open: Str, name: Str) -> Bool {
   if table_depth(name) is not none { return open == "table" }
   if name == "form" { return open is "button" | "object" }
   if open is "table" | "object" | "foreignobject" { return true }
+  if open == "select" and name == "hr" { return true }
   if name is "a" | "button" { return false }
   if name is "li" | "dd" | "dt" and open is "div" | "address" { return false }
   not is_block(name) or is_block(open) or open == "button"

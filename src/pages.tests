@@ -47,6 +47,8 @@ test "end tags that HTML lets a page leave out" {
   expect body("<select><optgroup><option><option><optgroup></select>")
     == "body(select(optgroup(option option) optgroup))"
   expect body("<p><button><div></div></button>") == "body(p(button(div)))"
+  expect body("<object><p></object><b></b>") == "body(object(p) b)"
+  expect body("<p><select><option><hr><option></select>") == "body(p(select(option hr option)))"
 }
 
 test "a table gets the parts that a browser adds" {
