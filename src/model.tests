@@ -327,16 +327,18 @@ test "deleting what's dead or unused changes no element, in any browser, even un
     }
   }
 
-  browser = Browser {
-    is_hovered: each(false, true),
-    knows_vendor: each(false, true),
-    knows_suspect: each(false, true),
-  }
+  for bits in 0..8 {
+    browser = Browser {
+      is_hovered: bits % 2 == 1,
+      knows_vendor: bits % 4 > 1,
+      knows_suspect: bits > 3,
+    }
 
-  for place in site.places() {
-    for width in site.widths {
-      for _, bids in site.rankings(place, width, browser) {
-        expect not deleted.has(bids[bids.size - 1].line)
+    for place in site.places() {
+      for width in site.widths {
+        for _, bids in site.rankings(place, width, browser) {
+          expect not deleted.has(bids[bids.size - 1].line)
+        }
       }
     }
   }
