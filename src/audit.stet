@@ -246,13 +246,16 @@ fn Audit.has_matched(self, rule: Size) -> Bool {
   any selector in 0..@sheet.rules[rule].selectors.size { @matched.has((rule, selector)) }
 }
 
-// The whole rule is unused only if all its selectors are understood, and none has matched.
+// The whole rule is unused only if none of its selectors has matched, and no unchecked selector
+// is beside them or nested in it.
 spec fn is_unmatched(audit: Audit, each: Unmatched) -> Bool {
   audit.sheet.rules.get(each.rule) is some(rule)
     and each.selector < rule.selectors.size
     and not audit.matched.has((each.rule, each.selector))
     and each.is_whole_rule
-      == (rule.support is :full and not is_matched(each.rule, audit.sheet, audit.matched))
+      == (rule.support is :full
+        and not rule.has_nested_rule
+        and not is_matched(each.rule, audit.sheet, audit.matched))
 }
 
 // The selectors that selected nothing on any page.
@@ -278,7 +281,7 @@ pub fn Audit.unmatched(self) -> List<Unmatched> {
   for at, rule in @sheet.rules {
     invariant every each in unmatched { is_unmatched(self, each) }
 
-    is_whole_rule = rule.support.may_be_dead and not @has_matched(at)
+    is_whole_rule = rule.support.may_be_dead and not rule.has_nested_rule and not @has_matched(at)
     for selector in 0..rule.selectors.size {
       invariant every each in unmatched { is_unmatched(self, each) }
 

@@ -62,6 +62,11 @@ test "an unsupported selector defeats nothing, and keeps its own rule alive" {
   expect findings(`.x, p:hover { color: red }`, [note]) == "unmatched .x"
 }
 
+test "a rule isn't wholly unused if it holds a nested one, which may select something" {
+  expect findings(`.x { top: 0; p:not(&) { color: red } }`, [note]) == "unmatched .x"
+  expect findings(`.x { top: 0; *zoom: 1 }`, [note]) == "unused .x"
+}
+
 test "the supported selectors beside it still count, unless a browser may drop the rule" {
   expect findings(`p { color: red } p, p:hover { color: blue }`, [note]) == "red<blue"
   expect findings(`p { color: red } p, p:-moz-focusring { color: blue }`, [note]) == ""

@@ -5,7 +5,12 @@ import ./unchecked { Unchecked }
 import ./values
 
 pub data Declaration { position: Position, property: Text, value: Text, is_important: Bool }
-pub data Block { declarations: List<Declaration> = [], unchecked: List<Unchecked> = [] }
+
+pub data Block {
+  declarations: List<Declaration> = [],
+  unchecked: List<Unchecked> = [],
+  has_nested_rule: Bool = false,
+}
 
 // Whether it competes for a property. Any other shorthand only competes with itself.
 pub spec fn Declaration.sets(self, property: Str) -> Bool {
@@ -39,6 +44,7 @@ pub fn read_block(source: [Token]) -> Block {
 
     if rest.get(end)?.kind is some(:block(_, _)) {
       block.unchecked.push(Unchecked.new(rest[..max(end, 1)], "nested rules aren't supported"))
+      block.has_nested_rule = true
       rest = rest[end + 1..]
     } else {
       block.add(rest[..end])

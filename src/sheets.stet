@@ -18,8 +18,9 @@ pub data Rule {
   selector_list: Text,
   selectors: List<Written>,  // only the supported ones
   support: Support,
-  conditions: List<Condition>,  // from each @media that it's in
-  declarations: List<Size>,     // positions in the sheet's list
+  conditions: List<Condition>,    // from each @media that it's in
+  declarations: List<Size>,       // positions in the sheet's list
+  has_nested_rule: Bool = false,  // which may select something though this one doesn't
 }
 
 pub data Written { position: Position, text: Text, selector: Selector }
@@ -117,6 +118,7 @@ fn Sheet.add_style_rule(edit self, prelude: [Token], body: [Token], conditions: 
   }
 
   block = declarations.read_block(body)
+  rule.has_nested_rule = block.has_nested_rule
   @unchecked.append(block.unchecked)
   for declaration in block.declarations {
     rule.declarations.push(@declarations.size)
