@@ -18,7 +18,7 @@ pub data Page { elements: List<Element> }
 
 pub data Malformed { line: Int, message: Text }
 
-type Section = before_head | head | body
+type Section = before_head | head | after_head | body
 
 type Builder {
   elements: List<Element> = [],
@@ -106,6 +106,8 @@ fn Builder.start(edit self, take tag: Tag) {
       "html" if @open.is_empty() => return @open_element(tag)
       "head" if @section is :before_head => return @begin_head(tag)
       "body" => return @begin_body(tag)
+      // Other metadata goes back in the head.
+      "noscript" if @section is :after_head => @begin_body()
       else => if nesting.is_metadata(tag.name) { @begin_head() } else { @begin_body() }
     }
   }
@@ -157,6 +159,7 @@ fn Builder.end(edit self, name: Str) {
       if not nesting.may_omit_end_tag(@elements[at].tag.name) { fail @never_closed(at) }
     }
 
+    if name == "head" and @section is :head { @section = :after_head }
     return
   }
 

@@ -26,6 +26,7 @@ test "html, head and body are there with or without their tags" {
   expect outline("text <link>") == "html(head body(link))"
   expect outline("<head><noscript><img></noscript></head><link><body></body><script></script>")
     == "html(head(noscript(img) link) body(script))"
+  expect outline("<head></head><noscript></noscript>") == "html(head body(noscript))"
 }
 
 test "void elements, scripts, comments and templates hold no elements" {
