@@ -50,9 +50,36 @@ test "a long selector doesn't backtrack in a deep page" {
 // The model reads a selector from right to left, and tries every element for every step.
 type Name = b | i
 type Closes = Int where 0 <= it <= 2
-data Node { closes: Closes, name: Name, has_class: Bool }
-data Part { combinator: Combinator, name: Name?, has_class: Bool }
-data Plain { name: Text, has_class: Bool = false, parent: Int? }
+type Id = x | xy
+data Node { closes: Closes, name: Name, has_class: Bool, id: Id? }
+data Part { combinator: Combinator, name: Name?, has_class: Bool, extra: Extra? }
+data Plain { name: Text, has_class: Bool = false, id: Id? = none, parent: Int? }
+
+table Extra   | css: Str {
+  id          | "#x"
+  has_id      | "[id]"
+  id_equals   | "[id=x]"
+  id_ends     | "[id$=Y i]"
+  root        | ":root"
+  first_child | ":first-child"
+  last_child  | ":last-child"
+  only_child  | ":only-child"
+}
+
+fn model_passes(tree: [Plain], extra: Extra, at: Int) -> Bool {
+  element = tree[at]
+  is_first = tree[..at].all(other => other.parent != element.parent)
+  is_last = tree[at + 1..].all(other => other.parent != element.parent)
+  match extra {
+    :id | :id_equals => element.id == :x
+    :has_id => element.id is not none
+    :id_ends => element.id == :xy
+    :root => at == 0
+    :first_child => is_first
+    :last_child => is_last
+    :only_child => is_first and is_last
+  }
+}
 
 fn is_joined(tree: [Plain], left: Int, combinator: Combinator, right: Int) -> Bool {
   are_siblings = left < right and tree[left].parent == tree[right].parent
@@ -70,6 +97,7 @@ fn model_selects(tree: [Plain], parts: [Part], at: Int) -> Bool {
   last = parts[parts.size - 1]
   if last.name is some(name) and name.name != tree[at].name { return false }
   if last.has_class and not tree[at].has_class { return false }
+  if last.extra is some(extra) and not model_passes(tree, extra, at) { return false }
   parts.size == 1 or any left in 0..at {
     is_joined(tree, left, last.combinator, at)
       and model_selects(tree, parts[..parts.size - 1], left)
@@ -79,6 +107,15 @@ fn model_selects(tree: [Plain], parts: [Part], at: Int) -> Bool {
 type Parts = List<Part> where 1 <= it.size <= 4
 
 test "combinators agree with a plain model" (nodes: List<Node>, parts: Parts) {
+  compare_with_model(nodes, parts.map(part => Part { ..part, extra: none }))
+}
+
+// A long selector with these seldom selects anything, so each of its beginnings is tried too.
+test "ids, attributes and positions agree with it too" (nodes: List<Node>, parts: Parts) {
+  for size in 1..=parts.size { compare_with_model(nodes, parts[..size]) }
+}
+
+fn compare_with_model(nodes: [Node], parts: [Part]) {
   var tree: List<Plain> = [
     Plain { name: "html", parent: none },
     Plain { name: "head", parent: 0 },
@@ -90,8 +127,15 @@ test "combinators agree with a plain model" (nodes: List<Node>, parts: Parts) {
       if open.pop() is some(at) { source.add("</{tree[at].name}>") }
     }
 
-    source.add("<{node.name.name} class='{if node.has_class { "x" } else { "" }}'>")
-    tree.push(Plain { name: node.name.name, has_class: node.has_class, parent: open.last() else 2 })
+    id = node.id.map(each => "id={each.name}") else ""
+    source.add("<{node.name.name} {id} class='{if node.has_class { "x" } else { "" }}'>")
+    tree.push(Plain {
+      name: node.name.name,
+      has_class: node.has_class,
+      id: node.id,
+      parent: open.last() else 2,
+    })
+
     open.push(tree.size - 1)
   }
 
@@ -101,6 +145,7 @@ test "combinators agree with a plain model" (nodes: List<Node>, parts: Parts) {
     if number > 0 { css.add([" ", ">", "+", "~"][Int(part.combinator)]) }
     css.add(part.name?.name else "*")
     if part.has_class { css.add(".x") }
+    if part.extra is some(extra) { css.add(extra.css) }
   }
 
   expected = List<Size>.filled_by(tree.size, at => at).filter(at => model_selects(tree, parts, at))
