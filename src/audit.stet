@@ -14,7 +14,7 @@ pub type Audit {
   tally: Tally,
   matched: Set<(Size, Size)> = Set(),  // a rule's position, and a selector's in that rule
   seen: Set<Sample> = Set(),
-  page_count: Int = 0,
+  pub readonly page_count: Int = 0,
   sampled: ProofOnly<List<Sampled>> = proof_only([]),  // every element so far, repeats included
 }
   // The tally is what it would be if every element had had its own contest at every width.

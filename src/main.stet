@@ -46,6 +46,14 @@ fn read_page(file: cli.File) -> Page {
 
 // One bad page stops the run, since a rule that only that page uses would look dead without it.
 fn check(options: Options) -> Report {
+  claim before report.write(audited, _) {
+    audited.page_count == options.pages.size
+      and (every width in options.widths { audited.widths.has(width) })
+      and every width in audited.widths {
+        any given in options.widths { given == width }
+      }
+  }
+
   css = read_css(options.sheet)
   sheet = sheets.read(css) catch e {
     fail BadInput { message: "{options.sheet.text()}:{e.line}:{e.column}: {e.message}" }
