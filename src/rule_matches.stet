@@ -1,22 +1,16 @@
 // Turns what each selector selects into the rules that select each element.
 import ./cascade { Specificity }
-import ./matching
+import ./matching { selects }
 import ./pages { Page }
-import ./selectors { Selector }
 import ./sheets { Sheet }
 
 pub data Match { rule: Size, specificity: Specificity }
-
-// The claims here take the matcher's word for what a selector selects.
-spec fn selection(page: Page, selector: Selector) -> [Size] {
-  matching.Index.new(page).select(selector)
-}
 
 // Whether one of a rule's selectors selects anything on the page.
 pub spec fn is_used(sheet: Sheet, rule: Size, selector: Size, page: Page) -> Bool {
   sheet.rules.get(rule) is some(found)
     and found.selectors.get(selector) is some(written)
-    and not selection(page, written.selector).is_empty()
+    and any at in 0..page.elements.size { selects(page, written.selector.steps, at) }
 }
 
 // Each rule that selects the element is there once, with its most specific selector that does.
@@ -36,7 +30,7 @@ spec fn are_matches_so_far(
     and (every found in matches { is_match(found, sheet, page, at) })
     and every rule_at, rule in sheet.rules {
       every selector_at, written in rule.selectors {
-        if (rule_at, selector_at) < next and selection(page, written.selector).has(at) {
+        if (rule_at, selector_at) < next and selects(page, written.selector.steps, at) {
           covers(matches, rule_at, written.selector.specificity())
         }
       }
@@ -52,7 +46,7 @@ spec fn is_in_rule_order(matches: [Match], last_rule: Int) -> Bool {
 // Whether one of the rule's selectors selects the element, and has that specificity.
 spec fn is_match(found: Match, sheet: Sheet, page: Page, at: Int) -> Bool {
   sheet.rules.get(found.rule) is some(rule) and any written in rule.selectors {
-    selection(page, written.selector).has(at)
+    selects(page, written.selector.steps, at)
       and written.selector.specificity() == found.specificity
   }
 }
@@ -98,6 +92,8 @@ pub fn match_rules(sheet: Sheet, page: Page, edit used: Set<(Size, Size)>) -> Li
       }
 
       selected = index.select(written.selector)
+      prove if not selected.is_empty() { selects(page, written.selector.steps, selected[0]) }
+      prove (not selected.is_empty()) == is_used(sheet, rule_at, selector_at, page)
       if not selected.is_empty() { used.add((rule_at, selector_at)) }
 
       specificity = written.selector.specificity()
