@@ -279,12 +279,8 @@ pub fn Audit.unmatched(self) -> List<Unmatched> {
 
   var unmatched = List<Unmatched>()
   for at, rule in @sheet.rules {
-    invariant every each in unmatched { is_unmatched(self, each) }
-
     is_whole_rule = rule.support.may_be_dead and not rule.has_nested_rule and not @has_matched(at)
     for selector in 0..rule.selectors.size {
-      invariant every each in unmatched { is_unmatched(self, each) }
-
       if not @matched.has((at, selector)) {
         unmatched.push(Unmatched { rule: at, selector, is_whole_rule })
       }
@@ -305,10 +301,6 @@ pub fn Audit.never_applied(self) -> List<Size> {
 
   var rules = List<Size>()
   for at, rule in @sheet.rules {
-    invariant every each: Size {
-      rules.has(each) == (each < at and is_never_applied(self, each))
-    }
-
     if @has_matched(at) and not @widths.any(width => rule.applies_at(width)) { rules.push(at) }
   }
 

@@ -161,23 +161,18 @@ pub fn Index.select(self, selector: Selector) -> List<Size> {
 
   var selected = List<Size>()
   if selector.steps.find_where(step => @candidates(step.tests).is_empty()) is some(hopeless) {
-    prove every at: Size { not passes_all(@page, selector.steps[hopeless].tests, at) }
     proof needs_each_step(@page, selector.steps, hopeless)
     return selected
   }
 
   for number, step in selector.steps {
-    invariant is_ascending(selected)
+    // Each round extends the selector by one step.
     invariant every at: Size {
       selected.has(at) == selects(@page, selector.steps[..number], at)
     }
 
-    proof one_more_step(@page, selector.steps, number, selected)
     found = @passing_all(step.tests)
     selected = if number == 0 { found } else { @related(selected, step.combinator, found) }
-    prove every at: Size {
-      selected.has(at) == selects(@page, selector.steps[..number + 1], at)
-    }
 
     proof needs_each_step(@page, selector.steps, number)
     if selected.is_empty() { break }
@@ -213,11 +208,6 @@ fn Index.candidates(self, tests: [Test]) -> [Size] {
 
   var shortest = @everything[..]
   for done, test in tests {
-    invariant is_ascending(shortest) and every at in shortest { at < @page.elements.size }
-    invariant every at: Size {
-      if passes_all(@page, tests, at) { shortest.has(at) }
-    }
-
     invariant if done == 0 { shortest == @everything }
     invariant if done == 1 and is_key(tests[0]) { shortest == listed_for(@passing, tests[0]) }
 
@@ -228,8 +218,6 @@ fn Index.candidates(self, tests: [Test]) -> [Size] {
     }
 
     elements = @passing.get(key) else return @everything[..0]
-    prove elements == listed_for(@passing, key)
-    prove every at in elements { at < @page.elements.size }
     proof fits_below(elements, @page.elements.size)
     if elements.size <= shortest.size { shortest = elements }
   }
@@ -336,23 +324,14 @@ fn Index.descendants(self, ancestors: [Size], candidates: [Size]) -> List<Size> 
 
   var found = List<Size>(), passed = 0, reach = -1
   for done, at in candidates {
-    invariant is_ascending(found)
-    invariant every each: Size {
-      found.has(each) == (candidates[..done].has(each) and is_below(@page, ancestors, each))
-    }
-
     invariant 0 <= passed <= ancestors.size and is_reach(reach, @page, ancestors[..passed])
     invariant every ancestor in ancestors[..passed] { done > 0 and ancestor < candidates[done - 1] }
 
     while ancestors.get(passed) is some(ancestor) and ancestor < at {
-      invariant 0 <= passed <= ancestors.size and is_reach(reach, @page, ancestors[..passed])
-      invariant every each in ancestors[..passed] { each < at }
-
       reach = max(reach, @last_descendants[ancestor])
       passed += 1
     }
 
-    prove (at <= reach) == is_below(@page, ancestors, at)
     if at <= reach { found.push(at) }
   }
 

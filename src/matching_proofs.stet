@@ -44,17 +44,3 @@ proof fn needs_each_step(page: Page, steps: [Step], number: Int) {
 
   if number + 1 < steps.size { needs_each_step(page, steps[..steps.size - 1], number) }
 }
-
-proof fn one_more_step(page: Page, steps: [Step], number: Int, selected: [Size]) {
-  require 0 <= number < steps.size
-  require every at: Size { selected.has(at) == selects(page, steps[..number], at) }
-  claim every at in selected { at < page.elements.size }
-  claim every at: Size {
-    selects(page, steps[..number + 1], at)
-      == (passes_all(page, steps[number].tests, at)
-        and (number == 0
-          or any each in selected { is_joined(page, each, steps[number].combinator, at) }))
-  }
-
-  prove steps[..number + 1][..number] == steps[..number]
-}

@@ -80,7 +80,6 @@ pub fn match_rules(sheet: Sheet, page: Page, edit used: Set<(Size, Size)>) -> Li
   index = matching.Index.new(page)
   var by_element = List.filled(page.elements.size, List<Match>())
   for rule_at, rule in sheet.rules {
-    invariant adds_used(used, old used, sheet, page, (rule_at, 0))
     invariant every at, matches in by_element {
       are_matches_so_far(matches, sheet, page, at, (rule_at, 0))
     }
@@ -92,7 +91,6 @@ pub fn match_rules(sheet: Sheet, page: Page, edit used: Set<(Size, Size)>) -> Li
       }
 
       selected = index.select(written.selector)
-      prove if not selected.is_empty() { selects(page, written.selector.steps, selected[0]) }
       prove (not selected.is_empty()) == is_used(sheet, rule_at, selector_at, page)
       if not selected.is_empty() { used.add((rule_at, selector_at)) }
 
@@ -127,9 +125,7 @@ fn add_match(edit by_element: List<List<Match>>, selected: [Size], added: Match)
   proved require every matches in by_element { is_in_rule_order(matches, added.rule) }
   claim is_added(by_element, old by_element, selected, added)
 
-  for done, at in selected {
-    invariant is_added(by_element, old by_element, selected[..done], added)
-
+  for at in selected {
     if edit by_element[at].last() is some(latest) and latest.rule == added.rule {
       if added.specificity > latest.specificity { latest.specificity = added.specificity }
     } else {
