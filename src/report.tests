@@ -59,6 +59,12 @@ test "a shorthand shows what beats each part, and where" {
   expect report_on(css, "<p style='margin-left: 0'>").text.lines()[1..10].join("\n") == expected
 }
 
+test "a loss lists its widths in order, though the wider one was seen first" {
+  css = `p { top: 0 } .a { top: 1px } @media (max-width: 599px) { #x { top: 2px } }`
+  text = report_on(css, "<p class=a id=x>\n<p class=a>").text
+  expect text.contains("which is more specific; at 400px, 800px; as on p.html:1\n")
+}
+
 test "a likely fallback is pointed out" {
   expect report_on(`p { height: 100vh; height: 100dvh }`, "<p>").text.contains("fallback")
   expect not report_on(`p { height: 0; height: 0 }`, "<p>").text.contains("fallback")
