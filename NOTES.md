@@ -18,6 +18,8 @@
 4. Each property's winner is decided by importance, then specificity, then order.
 5. A declaration that competes and never wins is reported, with the rule that really beats it.
 6. A selector is called unmatched only if it selects nothing on any page.
+7. A whole rule is called unused only if none of its selectors matches, and it has no unsupported
+   selector and no nested rule.
 
 ## Other rules
 - At least one page and one width are required. Widths are whole pixels above 0.
@@ -35,7 +37,10 @@
 - A page's own `<style>` and `<link>` elements are ignored, and so is a `style` attribute that
   can't be read. Ignoring them can only keep more alive.
 - What's inside a `<template>` isn't matched. What's inside a `<noscript>` is.
-- Classes and ids are case-sensitive, even on a page with no doctype.
+- A page with no doctype is read as if it had one. So classes and ids are case-sensitive, and a
+  `<table>` ends a paragraph.
 - An unmatched selector is reported whether or not its `@media` holds at any of the widths.
-- The report names at most five of the ways that a declaration loses, and counts the rest. It cuts
-  a selector or a value short after 100 bytes.
+- The report names at most five of the ways that a declaration loses, and counts the rest. Those
+  that it names have a winner for each part of a shorthand. It cuts a selector or a value short
+  after 100 bytes.
+- A loss's example element shows it for at least one of the parts and widths that it lists.

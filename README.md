@@ -47,18 +47,44 @@ Other selectors, at-rules and nested rules are listed as unchecked. They're neve
 never defeat another rule.
 
 ## What's proved, and what's tested
-Proved, given the declarations that reach each element at each width:
+The proofs start from the rules that were read from the sheet and the tree that was built for each
+page, and end at the lists that the report is written from. They cover the runs that finish.
+
+**Proved:**
+- A selector selects just the elements that its steps and combinators describe, and its specificity
+  is its count of ids, of classes and their like, and of types.
+- Every element of a page counts at every width. Skipping one that's just like an earlier one
+  changes no verdict. A report covers as many pages as you named, at just the widths that you gave.
+- What competes on an element is its `style` attribute and the rules that select it, each with its
+  most specific selector that does. A rule doesn't compete if it's marked as one that a browser may
+  drop, or if any `@media` around it doesn't hold. `margin` and `padding` compete for all four sides.
 - Each property goes to the declaration that's first by importance, then specificity, then order,
   with a `style` attribute more specific than any selector.
-- One win keeps a declaration alive, whatever it loses before or afterward. A win by any one part
-  of a shorthand is enough.
-- The declarations found dead are exactly those that competed and never won, apart from any whose
-  rule is marked as having an unsupported selector.
-- Each dead declaration has a recorded defeat, and each recorded defeat names the real winner.
+- A declaration is never found dead if any part of it wins on any element at any width. Every other
+  one that competed is found dead, unless its rule is marked as having an unsupported selector.
+- Each dead declaration has a recorded defeat. Each recorded defeat happened, at its width, to an
+  element on its example's page and line, and has the real winner and the real reason.
+- The selectors found unmatched are exactly the supported ones that select nothing on any page. A
+  whole rule is found unused just when none of its selectors matches, and it's marked as having no
+  unsupported selector and no nested rule.
+- The rules found not to apply are exactly those that select something, but whose `@media` holds at
+  none of the widths.
 
-Finding the declarations that reach an element is only tested. That covers reading the CSS and the
-HTML, counting specificity, marking unsupported selectors and keeping them from competing, expanding
-shorthands, media conditions, matching, and skipping an element that's just like an earlier one. The
-list of unmatched selectors and the printed report are only tested too. The combinators and the
-whole audit are compared with plain models on generated input, and a script runs a sheet of 20,000
-rules against 150,000 elements.
+**Only tested:**
+- Reading CSS, in the sheet and in `style` attributes. That includes numbering the declarations,
+  tying each to its rule, the marks above, setting suspect values aside and listing what's unchecked.
+- Whether one `@media` condition holds at a width, and whether an attribute's value fits a test such
+  as `^=`. The proofs take both answers as given.
+- Reading the files and building a page's tree. The proofs take its links as given, and take an
+  element's descendants to be those that follow it, up to its last one.
+- The printed report and the exit code.
+
+On generated sites, every finding is compared with a plain model, and the printed report is read
+back and compared too, including that it shows a winner for each part of a dead shorthand. Deleting
+what's dead or unused has to change no element, whatever a browser makes of what's unchecked.
+Generated valid pages have to give the same tree with and without their optional tags, and the
+matcher has a model of its own. A script runs a sheet of 20,000 rules against 150,000 elements.
+Nothing is compared with a real browser.
+
+**Checked at run time:** some indexes and counts. If one were out of range, the run would stop with
+a panic and no report.
