@@ -88,3 +88,10 @@ test "a selector is unmatched only if no page has it, whatever the width" {
   expect findings(css, ["<b></b>", note]) == "unused i, unapplied p"
   expect findings(css, [""]) == "unused .note, unused b, unused i, unused p"
 }
+
+test "a page with no doctype, or an old one, is matched as a browser's quirks mode does" {
+  doctype = each("", `<!DOCTYPE HTML PUBLIC "-//W3C//DTD HTML 4.01 Transitional//EN">`)
+  page = "{doctype}<p class=nav id=TOP><table></table>"
+  expect findings(`.Nav { top: 0 } #top { left: 0 } p table { top: 0 }`, [page]) == ""
+  expect findings(`p, .Nav { color: red } body p { color: blue }`, [page]) == "blue<red"
+}
