@@ -5,8 +5,8 @@ fn positions(source: Str, css: Str) -> List<Size> {
   Index.new(page).select(selectors.read(tokens.read(css)))
 }
 
-const sample = `<ul id=menu class="nav  wide nav"><li lang=en-GB><a href="/a.PDF" rel=Next></a>`
-  + `<li class=on data-x="">text<li title="a b"></ul>`
+const sample = `<!doctype html><ul id=menu class="nav  wide nav"><li lang=en-GB>`
+  + `<a href="/a.PDF" rel=Next></a><li class=on data-x="">text<li title="a b"></ul>`
 
 table Case        | css: Str                  | selected: Str {
   tag             | "LI"                      | "4 6 7"
@@ -150,4 +150,35 @@ fn compare_with_model(nodes: [Node], parts: [Part]) {
 
   expected = List<Size>.filled_by(tree.size, at => at).filter(at => model_selects(tree, parts, at))
   expect positions(source, css) == expected
+}
+
+// Only ASCII letters are ever compared without their case.
+table Spelling | text: Str | letters: Int {
+  lower        | "ab"      | 1
+  upper        | "AB"      | 1
+  mixed        | "aB"      | 1
+  accent       | "é"       | 2
+  upper_accent | "É"       | 3
+}
+
+test "a class or an id ignores case just in quirks mode, and an attribute's test never does" (
+  names: List<Spelling>,
+  wanted: Spelling,
+  is_quirky: Bool,
+) {
+  var source = if is_quirky { "" } else { "<!doctype html>" }
+  var exact = List<Size>(), alike = List<Size>()
+  for at, name in names {
+    source.add("<br id={name.text} class='x {name.text}'>")
+    if name == wanted { exact.push(3 + at) }
+    if name == wanted or (is_quirky and name.letters == wanted.letters) { alike.push(3 + at) }
+  }
+
+  // A lone test is looked up in the index, and one in a compound is tried on each element.
+  for start in ["", "br"] {
+    expect positions(source, "{start}.{wanted.text}") == alike
+    expect positions(source, "{start}#{wanted.text}") == alike
+    expect positions(source, "{start}[class~={wanted.text}]") == exact
+    expect positions(source, "{start}[id={wanted.text}]") == exact
+  }
 }

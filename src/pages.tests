@@ -86,3 +86,37 @@ test "any tags give a whole page, or are refused" (tags: List<(Name, Bool)>) {
   expect page.elements.filter(each => each.parent == 0).map(each => copy each.tag.name)
     == ["head", "body"]
 }
+
+table Opening    | source: Str                     | is_quirky: Bool {
+  nothing        | ""                              | true
+  standard       | "<!doctype html>"               | false
+  shouted        | "<!DOCTYPE\n HTML >"            | false
+  minified       | "<!doctypehtml>"                | false
+  after_comment  | "\u{feff}<?xml?>\n<!-- saved -->\n<!doctype html>" | false
+  only_comment   | "<!--doctype html-->"           | true
+  too_late       | "<html><!doctype html>"         | true
+  after_text     | "a<!doctype html>"              | true
+  second         | "<!doctype html><!doctype old>" | false
+  unnamed        | "<!doctype>"                    | true
+  misnamed       | "<!doctype html5>"              | true
+  junk           | "<!doctype html 5>"             | true
+  compatible     | `<!doctype html SYSTEM 'about:legacy-compat'>` | false
+  no_id          | `<!doctype html public>`        | true
+  open_quote     | `<!doctype html public "a>`     | true
+  junk_after_id  | `<!doctype html public "a" b>`  | true
+  html_2         | `<!doctype html public "-//IETF//DTD HTML 2.0//EN">` | true
+  html_3         | `<!doctype html public "-//W3C//DTD HTML 3.2 Final//EN">` | true
+  strict_4       | `<!doctype html public "-//W3C//DTD HTML 4.0//EN">` | false
+  loose_4        | `<!doctype html public "-//W3C//DTD HTML 4.0 Transitional//EN" "a.dtd">` | true
+  strict_401     | `<!doctype html public "-//W3C//DTD HTML 4.01//EN">` | false
+  loose_401      | `<!doctype html public "-//W3C//DTD HTML 4.01 Transitional//EN">` | true
+  frames_401     | `<!doctype html public '-//w3c//dtd html 4.01 frameset//en'>` | true
+  loose_with_dtd | `<!doctype html public "-//W3C//DTD HTML 4.01 Transitional//EN" "a.dtd">` | false
+  xhtml          | `<!doctype html public "-//W3C//DTD XHTML 1.0 Transitional//EN">` | false
+}
+
+test "a table stays in its paragraph just when the page's opening asks for quirks mode" {
+  opening = each(Opening.all)
+  expected = if opening.is_quirky { "p(table) div" } else { "p table div" }
+  expect outline("{opening.source}<p><table></table><div></div>") == "html(head body({expected}))"
+}
