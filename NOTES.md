@@ -37,8 +37,9 @@
 - A page's own `<style>` and `<link>` elements are ignored, and so is a `style` attribute that
   can't be read. Ignoring them can only keep more alive.
 - What's inside a `<template>` isn't matched. What's inside a `<noscript>` is.
-- A page with no doctype is read as if it had one. So classes and ids are case-sensitive, and a
-  `<table>` ends a paragraph.
+- A page with no doctype or an old one is read in quirks mode, as a browser reads it. There, a
+  class or an id matches whatever its case, and a `<table>` doesn't end a paragraph. So a page has
+  to be saved with its doctype.
 - An unmatched selector is reported whether or not its `@media` holds at any of the widths.
 - The report names at most five of the ways that a declaration loses, and counts the rest. Those
   that it names have a winner for each part of a shorthand. It cuts a selector or a value short

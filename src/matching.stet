@@ -37,9 +37,9 @@ spec fn meets(page: Page, at: Int, test: Test) -> Bool {
   tag = element.tag
   match test {
     :tag(name) => tag.name == name
-    :id(id) => tag.get("id") == id
+    :id(id) => tag.get("id") is some(own) and folded(page, own) == folded(page, id)
     :class(class) => tag.get("class") is some(classes)
-      and any word in classes.word_list() { word == class }
+      and any word in classes.word_list() { folded(page, word) == folded(page, class) }
     :has_attribute(name) => any each in tag.attributes { each.0 == name }
     :attribute(attribute) => tag.attributes.first_where(each => each.0 == attribute.name)
         is some((_, value))
@@ -55,6 +55,11 @@ spec fn meets(page: Page, at: Int, test: Test) -> Bool {
       }
     }
   }
+}
+
+// In quirks mode, a class or an id may differ from its selector in the case of its ASCII letters.
+spec fn folded(page: Page, name: [u8]) -> List<u8> {
+  if page.is_quirky { name.lower_ascii() } else { name }
 }
 
 // The claims take `fits` at its word. To a proof, this is none if that call doesn't return.
@@ -80,9 +85,27 @@ spec fn last_descendant(page: Page, at: Int) -> Int {
 
 spec fn is_key(test: Test) -> Bool { test is :tag(_) | :id(_) | :class(_) | :has_attribute(_) }
 
+// The spelling that a class or an id is indexed and compared by.
+fn fold(page: Page, name: Str) -> Text {
+  claim result.bytes == folded(page, name)
+
+  if page.is_quirky { name.lower_ascii() } else { name }
+}
+
+// The key that lists every element that could pass the test, if there's one.
+fn key_for(page: Page, test: Test) -> Test? {
+  match test {
+    :position(_) => none
+    :attribute(attribute) => :has_attribute(attribute.name)
+    :id(id) => :id(fold(page, id))
+    :class(class) => :class(fold(page, class))
+    :tag(_) | :has_attribute(_) => test
+  }
+}
+
 // The tests that an element is indexed by.
 fn keys_of(page: Page, at: Size) -> Set<Test> {
-  claim every test: Test { result.has(test) == (is_key(test) and meets(page, at, test)) }
+  claim every test: Test { result.has(test) == has_key(page, at, test) }
 
   tag = page.elements[at].tag
   var tests = Set<Test>()
@@ -98,7 +121,7 @@ fn keys_of(page: Page, at: Size) -> Set<Test> {
     tests.add(:has_attribute(name))
   }
 
-  if tag.get("id") is some(id) { tests.add(:id(id)) }
+  if tag.get("id") is some(id) { tests.add(:id(fold(page, id))) }
   if tag.get("class") is some(classes) {
     spec before = tests
     spec words = classes.word_list()
@@ -109,10 +132,12 @@ fn keys_of(page: Page, at: Size) -> Set<Test> {
         tests.has(test)
           == (before.has(test)
             or (test is :class(wanted)
-              and any word in words[..words.size - _rest.remaining().size] { word == wanted }))
+              and any word in words[..words.size - _rest.remaining().size] {
+                folded(page, word) == wanted
+              }))
       }
 
-      tests.add(:class(class))
+      tests.add(:class(fold(page, class)))
     }
   }
 
@@ -209,14 +234,11 @@ fn Index.candidates(self, tests: [Test]) -> [Size] {
   var shortest = @everything[..]
   for done, test in tests {
     invariant if done == 0 { shortest == @everything }
-    invariant if done == 1 and is_key(tests[0]) { shortest == listed_for(@passing, tests[0]) }
-
-    key: Test = match test {
-      :position(_) => continue
-      :attribute(attribute) => :has_attribute(attribute.name)
-      :tag(_) | :id(_) | :class(_) | :has_attribute(_) => test
+    invariant if done == 1 and key_for(@page, tests[0]) is some(first) {
+      shortest == listed_for(@passing, first)
     }
 
+    key = key_for(@page, test) else continue
     elements = @passing.get(key) else return @everything[..0]
     proof fits_below(elements, @page.elements.size)
     if elements.size <= shortest.size { shortest = elements }
@@ -232,8 +254,9 @@ fn passes(page: Page, at: Size, test: Test) -> Bool {
   tag = page.elements[at].tag
   match test {
     :tag(name) => tag.name == name
-    :id(id) => tag.get("id") == id
-    :class(class) => tag.get("class") is some(classes) and classes.words().has(class)
+    :id(id) => tag.get("id") is some(own) and fold(page, own) == fold(page, id)
+    :class(class) => tag.get("class") is some(classes)
+      and classes.words().any(word => fold(page, word) == fold(page, class))
     :has_attribute(name) => tag.attributes.any(each => each.0 == name)
     :attribute(attribute) => tag.attributes.first_where(each => each.0 == attribute.name)
         is some((_, value))

@@ -11,10 +11,23 @@ spec fn listed_for(passing: Map<Test, List<Size>>, key: Test) -> [Size] {
   if passing.get(key) is some(listed) { listed } else { [] }
 }
 
-// Whether it lists just the elements before `end` that pass each key.
+spec fn has_key(page: Page, at: Int, key: Test) -> Bool {
+  opaque
+
+  element = page.elements.get(at) else return false
+  tag = element.tag
+  match key {
+    :id(id) => tag.get("id") is some(own) and folded(page, own) == id
+    :class(class) => tag.get("class") is some(classes)
+      and any word in classes.word_list() { folded(page, word) == class }
+    else => is_key(key) and meets(page, at, key)
+  }
+}
+
+// Whether it lists just the elements before `end` that have each key.
 spec fn is_indexed(passing: Map<Test, List<Size>>, page: Page, end: Int) -> Bool {
   (every key: Test { is_ascending(listed_for(passing, key)) }) and every key: Test, at: Size {
-    listed_for(passing, key).has(at) == (at < end and is_key(key) and meets(page, at, key))
+    listed_for(passing, key).has(at) == (at < end and has_key(page, at, key))
   }
 }
 

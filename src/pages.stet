@@ -2,6 +2,7 @@
 // would have to repair is refused, since a guess at its tree could make a live rule look dead.
 import html { Tag }
 import scan
+import ./doctypes
 import ./nesting
 
 // Elements refer to each other by their position in the page.
@@ -14,13 +15,14 @@ pub data Element {
 }
 
 // The elements are in the order of their start tags, so the first is <html>.
-pub data Page { elements: List<Element> }
+pub data Page { elements: List<Element>, is_quirky: Bool }
 
 pub data Malformed { line: Int, message: Text }
 
 type Section = before_head | head | after_head | body
 
 type Builder {
+  is_quirky: Bool,
   elements: List<Element> = [],
   open: List<Size> = [],
   section: Section = :before_head,
@@ -29,7 +31,7 @@ type Builder {
 
 pub fn read(source: Str) -> Page {
   lines = scan.LineIndex.new(source)
-  var builder = Builder {}, input = html.tokenizer(source)
+  var builder = Builder { is_quirky: doctypes.is_quirky(source) }, input = html.tokenizer(source)
   loop {
     builder.line = lines.line_at(input.position)
     match input.next() else break {
@@ -45,7 +47,7 @@ pub fn read(source: Str) -> Page {
 
   builder.end("html")
   builder.begin_body()
-  Page { elements: take builder.elements }
+  Page { is_quirky: builder.is_quirky, elements: take builder.elements }
 }
 
 // No selector reaches into a template. One that holds a saved shadow tree isn't an element at all.
@@ -125,8 +127,10 @@ fn Builder.start(edit self, take tag: Tag) {
 
 fn is_xml_root(tag: Tag) -> Bool { tag.name is "svg" | "math" }
 
-// Ends the elements that `tag` ends, and opens those that it implies.
-fn Builder.make_room_for(edit self, tag: Tag) {
+fn Builder.end_those_ended_by(edit self, tag: Tag) {
+  // All that a table could end is a paragraph, and in quirks mode it goes inside that.
+  if @is_quirky and tag.name == "table" { return }
+
   for depth in reverse 0..@open.size {
     open = @elements[@open[depth]].tag.name
     if nesting.start_tag_ends(tag.name, open) {
@@ -139,7 +143,11 @@ fn Builder.make_room_for(edit self, tag: Tag) {
       break
     }
   }
+}
 
+// Ends the elements that `tag` ends, and opens those that it implies.
+fn Builder.make_room_for(edit self, tag: Tag) {
+  @end_those_ended_by(tag)
   while nesting.implied_between(@current().name, tag.name) is some(name) {
     @open_element(Tag { name })
   }
