@@ -95,3 +95,18 @@ test "a page with no doctype, or an old one, is matched as a browser's quirks mo
   expect findings(`.Nav { top: 0 } #top { left: 0 } p table { top: 0 }`, [page]) == ""
   expect findings(`p, .Nav { color: red } body p { color: blue }`, [page]) == "blue<red"
 }
+
+test "a hack or a slip that a browser drops defeats nothing" {
+  (property, value) = each(
+    ("filter", "alpha(opacity=50)"),
+    ("width", "expression(a.b)"),
+    ("width", "calc(100%-10px)"),
+    ("margin", "calc(1pz)"),
+    ("margin", "var(gap)"),
+    ("border", "1 solid"),
+    ("background", "url(my photo.png)"),
+    ("background", "linear-gradient(#12345, red)"),
+    ("--gap", "1px !ie"),
+  )
+  expect findings("p \{ {property}: initial } .note \{ {property}: {value} }", [note]) == ""
+}
