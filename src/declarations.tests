@@ -71,3 +71,106 @@ test "a declaration that a browser may drop is unchecked" {
   expect parse(css).declarations.is_empty()
   expect parse(css).unchecked.map(skipped => copy skipped.text) == [css]
 }
+
+fn is_accepted(css: Str) -> Bool {
+  block = parse(css)
+  expect block.declarations.size + block.unchecked.size == 1
+  block.unchecked.is_empty()
+}
+
+type Type = length | color | image
+
+// `valid` and `slip` have the same type, but no browser that's in use accepts `slip`.
+table Sample | kind: Type | valid: Str                   | slip: Str {
+  unit       | :length    | "1px"                        | "1pz"
+  prefix     | :length    | "calc(1px)"                  | "-moz-calc(1px)"
+  script     | :length    | "var(--a, 1px)"              | "expression(a)"
+  variable   | :length    | "var( --a )"                 | "var(a)"
+  no_spaces  | :length    | "calc(9% - 1px)"             | "calc(9%-1px)"
+  one_space  | :length    | "calc(9% + -1px)"            | "calc(9%+ 1px)"
+  dangling   | :length    | "calc(2*(1px + 1em)/3)"      | "calc(2*(1px + )/3)"
+  empty      | :length    | "clamp(1px, 2vw + 1px, 3px)" | "clamp(1px, , 3px)"
+  sass       | :length    | "env(safe-area-inset-top)"   | "$gap"
+  hex        | :color     | "#1234"                      | "#12345"
+  misspelled | :color     | "RGB(0 0 0 / 50%)"           | "rbg(0 0 0 / 50%)"
+  backslash  | :color     | "red"                        | `red\9`
+  space      | :image     | `url( a\ b\20 c.png )`       | "url(a b.png)"
+  quote      | :image     | `url("it's.png")`            | "url(it's.png)"
+  bracket    | :image     | `url(a\(.png)`               | "url(a(.png)"
+}
+
+// Returns a larger value that holds this one, and its type.
+fn wrap(value: Str, kind: Type, changes_type: Bool) -> (Text, Type) {
+  match (kind, changes_type) {
+    (:length, false) => ("max(1px, 2 * ({value}))", :length)
+    (:length, true) => ("linear-gradient(red {value}, blue)", :image)
+    (:color, false) => ("color-mix(in srgb, {value}, red)", :color)
+    (:color, true) => ("radial-gradient(red, {value})", :image)
+    (:image, _) => ("cross-fade({value} 50%, red)", :image)
+  }
+}
+
+type Wrappings = List<Bool> where it.size <= 3
+
+test "a slip is found however deep it is, and the same value without it is accepted" (
+  wrappings: Wrappings,
+) {
+  for sample in Sample.all {
+    for (start, is_valid) in [(sample.valid, true), (sample.slip, false)] {
+      var value = Text(start), kind = sample.kind
+      for changes_type in wrappings { (value, kind) = wrap(value, kind, changes_type) }
+
+      property = ["width", "color", "background-image"][Int(kind)]
+      expect is_accepted("{property}: {value}") == is_valid
+    }
+  }
+}
+
+test "a length needs its unit in any property, unless it's 0" {
+  start = each(
+    "border: solid",
+    "border-top-width:",
+    "border-top-left-radius:",
+    "border-spacing:",
+    "outline-offset:",
+    "box-shadow: 0",
+    "text-shadow: 0",
+    "letter-spacing:",
+    "text-indent:",
+    "flex-basis:",
+    "column-gap:",
+    "column-width:",
+    "inset:",
+    "margin-inline:",
+    "inline-size:",
+    "background-position:",
+    "background-size:",
+    "grid-template-columns:",
+    "vertical-align:",
+  )
+  expect is_accepted("{start} 2px") and is_accepted("{start} 0") and not is_accepted("{start} 2")
+}
+
+test "a plain number is accepted where it's meant" {
+  property = each(
+    "line-height",
+    "opacity",
+    "font-weight",
+    "flex",
+    "flex-grow",
+    "order",
+    "grid-column-end",
+    "column-count",
+    "aspect-ratio",
+    "stroke-width",
+    "animation-iteration-count",
+    "-webkit-line-clamp",
+    "--any",
+  )
+  expect is_accepted("{property}: 2")
+}
+
+test "a custom property takes anything but a stray ! or a broken address" {
+  expect is_accepted("--a: 1pz #1 f(!) $b -moz-c !important")
+  expect not is_accepted(each("--a: b !ie", "--a: b !important !important", "--a: f(url(b c))"))
+}
