@@ -30,9 +30,11 @@
 - In `a, a:hover { … }`, `a` is matched and can defeat other rules, but the rule's declarations are
   never called dead. If the unsupported selector isn't a common pseudo-class or pseudo-element, a
   browser may drop the whole rule, so none of it defeats anything.
-- A suspect declaration is listed as unchecked: an empty value, a vendor-prefixed value, an old
-  browser's hack, an unknown unit, a length with no unit, a bad hex color, `revert-layer`, or a
-  margin or padding that doesn't fit its grammar.
+- A suspect declaration is listed as unchecked: an empty value, `revert-layer`, a margin or padding
+  whose terms don't fit its grammar, or a number other than 0 with no unit, outside brackets, in a
+  property that isn't known to take one. So is a value that has, at any depth, a vendor prefix, an
+  old browser's hack, an unknown unit or function, a bad hex color, a `url(` that needs quotes, or
+  arithmetic with a missing operator, operand or space.
 - Nothing after a default `@namespace` is checked.
 - A page's own `<style>` and `<link>` elements are ignored, and so is a `style` attribute that
   can't be read. Ignoring them can only keep more alive.

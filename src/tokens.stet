@@ -10,7 +10,8 @@ pub type Kind =
   | hash(Text)  // # and any other name, as in #123
   | string(Text)
   | number(digits: Text, unit: Text)
-  | url  // only without quotes, since url("…") is a function
+  | url      // only without quotes, since url("…") is a function
+  | bad_url  // one that needed quotes
   | mark(u8)
   | function(name: Text, List<Token>)  // the name is in lower case
   | block(opener: u8, List<Token>)
@@ -189,13 +190,23 @@ fn read_word(edit input: Scanner) -> Kind {
   is_quoted = input.rest.trim_start().get(0) is some('"' | '\'')
   if is_quoted or not name.equals_no_case_ascii("url") { return :function(name.lower_ascii(), []) }
 
-  // An address without quotes may hold anything, such as ; or /*.
-  while not input.eat(")") {
-    _ = input.eat("\\")
-    if input.next() is none { fail input.error_at(start, "this url( is never closed") }
-  }
+  read_url(edit input, start)
+}
 
-  :url
+// An address without quotes may hold ; or /*, but no space, quote or bracket unless it's escaped.
+fn read_url(edit input: Scanner, start: Size) -> Kind {
+  var kind = Kind.url
+  input.skip_while(spaces)
+  loop {
+    has_space = not input.eat_while(spaces).is_empty()
+    is_escape = starts_escape(input.rest)
+    next = input.next() else fail input.error_at(start, "this url( is never closed")
+    if next == ')' { return kind }
+    if is_escape { _ = read_escape(edit input) }
+
+    needs_escape = next is '"' | '\'' | '(' | '\\' | '\u{1}'..='\u{1f}' | '\u{7f}'
+    if has_space or (needs_escape and not is_escape) { kind = :bad_url }
+  }
 }
 
 pub fn Token.is_mark(self, mark: u8) -> Bool { @kind is :mark(found) and found == mark }
