@@ -110,3 +110,7 @@ test "a hack or a slip that a browser drops defeats nothing" {
   )
   expect findings("p \{ {property}: initial } .note \{ {property}: {value} }", [note]) == ""
 }
+
+test "HTML's comment marks between rules mean nothing" {
+  expect findings(`<!-- p { color: red } --> p { color: blue }`, [note]) == "red<blue"
+}
