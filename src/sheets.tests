@@ -67,3 +67,23 @@ test "any balanced CSS is read" (pieces: List<Piece>) {
   css = pieces.map(piece => piece.text).join("")
   _ = read("{css} a \{{css}} @media all \{{css}}")
 }
+
+// All that CSS lets stand between the rules of a sheet.
+table Filler | text: Str {
+  space      | "\t\u{c}\r\n"
+  comment    | "/* a \{} */"
+  opener     | "<!--"
+  closer     | "-->"
+}
+
+test "nothing that may stand between rules changes them" (gaps: [List<Filler>; 4]) {
+  [a, b, c, d] = gaps.map(gap => gap.map(filler => filler.text).join("")) else panic("four gaps")
+  sheet = read("{a}a-->b \{}{b}@media all \{ i \{} }{c}.c \{}{d}")
+  expect sheet.rules.map(rule => copy rule.selector_list) == ["a-->b", "i", ".c"]
+  expect sheet.unchecked.is_empty()
+}
+
+test "HTML's comment marks spoil a rule anywhere else, as they do in a browser" {
+  css = each(`@media all { --> a {} }`, `@media all { <!-- a {} }`, `a --> b {}`)
+  expect read(css).rules.map(rule => rule.support) == [:maybe_invalid]
+}
