@@ -51,6 +51,12 @@ fn Sheet.skip(edit self, source: [Token], reason: Str) {
 fn Sheet.add_rules(edit self, source: [Token], conditions: [Condition]) {
   var rest = tokens.trim(source)
   while not rest.is_empty() {
+    // A browser skips these between rules, but not inside an @media.
+    if rest[0].kind is :html_comment_mark and conditions.is_empty() {
+      rest = tokens.trim(rest[1..])
+      continue
+    }
+
     is_at_rule = rest[0].kind is :at_keyword(_)
     end = rest.find_where(token => {
       token.kind is :block('{', _) or (is_at_rule and token.is_mark(';'))

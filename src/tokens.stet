@@ -13,6 +13,7 @@ pub type Kind =
   | url      // only without quotes, since url("…") is a function
   | bad_url  // one that needed quotes
   | mark(u8)
+  | html_comment_mark                  // <!-- or -->
   | function(name: Text, List<Token>)  // the name is in lower case
   | block(opener: u8, List<Token>)
 
@@ -89,6 +90,7 @@ fn closer_of(kind: Kind) -> Literal? {
 // Reads one token, but leaves the contents of a function or a block for the caller.
 fn read_kind(edit input: Scanner, first: u8) -> Kind {
   if not input.eat_while(spaces).is_empty() { return :space }
+  if input.eat("<!--") or input.eat("-->") { return :html_comment_mark }
   if starts_number(input.rest) { return read_number(edit input) }
   if starts_identifier(input.rest) { return read_word(edit input) }
 

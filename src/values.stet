@@ -86,7 +86,7 @@ fn is_suspect(term: Token) -> Bool {
     :number(_, unit) => not length_units.words().has(unit) and not other_units.words().has(unit)
     :id(color) | :hash(color) => color.size is not 3 | 4 | 6 | 8 or color.parse_digits(16) is none
     :mark(mark) => mark is not ',' | '/'
-    :at_keyword(_) | :bad_url => true
+    :at_keyword(_) | :bad_url | :html_comment_mark => true
   }
 }
 
