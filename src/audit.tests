@@ -114,3 +114,9 @@ test "a hack or a slip that a browser drops defeats nothing" {
 test "HTML's comment marks between rules mean nothing" {
   expect findings(`<!-- p { color: red } --> p { color: blue }`, [note]) == "red<blue"
 }
+
+test "a script goes where a browser puts it, after a column or a no-break space" {
+  css = `col:last-child, table > script { top: 0 }`
+  expect findings(css, ["<!doctype html><table><col><script></script></table>"]) == ""
+  expect findings(`body > script { top: 0 }`, ["<!doctype html>&nbsp;<script></script>"]) == ""
+}
