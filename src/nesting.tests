@@ -8,6 +8,8 @@ data Node { name: Text, children: List<Node> = [] }
 
 const phrasing = "text b br script ins object ruby a button select"
 const blocks = "p p p div ul dl table table h1 hr form address blockquote"
+const may_have_scripts = "table thead tbody tfoot tr ul dl select optgroup"
+const texts: List<Text> = ["x", "&nbsp;", "\u{200b}", "\u{3000}"]  // None is a space to HTML.
 const ends_a_paragraph = "p div ul dl table h1 hr form address blockquote"
 
 fn is_in(names: Str, name: Str) -> Bool { names.words().has(name) }
@@ -68,6 +70,10 @@ fn draw(edit rng: Rng, path: [Text], budget: Int) -> Node {
     node.children.push(draw(edit rng, path + [choices[pick]], budget - 1 - rng.below(2)))
   }
 
+  if is_in(may_have_scripts, name) and rng.below(2) == 0 {
+    node.children.insert(rng.below(node.children.size + 1), Node { name: "script" })
+  }
+
   node
 }
 
@@ -75,7 +81,8 @@ fn draw(edit rng: Rng, path: [Text], budget: Int) -> Node {
 fn may_omit_end(name: Str, next: Str, parent: Str) -> Bool {
   is_last = next.is_empty()
   match name {
-    "html" | "head" | "body" | "caption" | "colgroup" => true
+    "html" | "head" | "body" | "colgroup" => true
+    "caption" => next != "script"  // A browser would put that in the caption.
     "p" => is_in(ends_a_paragraph, next) or (is_last and not is_in("a ins", parent))
     "dt" => is_in("dt dd", next)
     "dd" => is_last or is_in("dt dd", next)
@@ -112,7 +119,7 @@ fn write(nodes: [Node], parent: Str, edit rng: Rng, quarters: Int) -> Text {
     omits_end =
       may_omit_end(name, nodes.get(at + 1)?.name else "", parent) and rng.below(4) < quarters
     if not omits_start {
-      source.add(if name == "text" { "x" } else { "<{name}>" })
+      source.add(if name == "text" { copy texts[rng.below(texts.size)] } else { "<{name}>" })
     }
 
     source.add(write(node.children, name, edit rng, quarters))
