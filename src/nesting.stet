@@ -47,8 +47,8 @@ pub fn end_tag_ends(outer: Str, open: Str) -> Bool {
 
 // Whether a start tag ends an open element, and doesn't go inside it.
 pub fn start_tag_ends(name: Str, open: Str) -> Bool {
+  if open == "colgroup" { return name is not "col" | "template" }
   if table_depth(name) is some(depth) and table_depth(open) is some(open_depth) {
-    if open == "colgroup" { return name != "col" }
     return open == "caption" or name == "col" or depth <= open_depth
   }
 

@@ -38,7 +38,7 @@ pub fn read(source: Str) -> Page {
       :start(tag) if tag.name == "template" and not tag.foreign => builder.template(tag, edit input)
       :start(tag) => builder.start(tag)
       :end(name) => builder.end(name)
-      :text(text) => if not text.is_blank() and builder.is_outside_content() {
+      :text(text) => if not text.trim().is_empty() and builder.is_outside_content() {
         builder.begin_body()
       }
       :comment(_) => {}
