@@ -120,3 +120,11 @@ test "a script goes where a browser puts it, after a column or a no-break space"
   expect findings(css, ["<!doctype html><table><col><script></script></table>"]) == ""
   expect findings(`body > script { top: 0 }`, ["<!doctype html>&nbsp;<script></script>"]) == ""
 }
+
+test "an old or a broken page is matched as a browser builds it, or is refused" {
+  expect findings(`html > frameset > frame { top: 0 }`, ["<frameset><frame></frameset>"]) == ""
+  expect findings(`p + xmp { top: 0 }`, ["<p><xmp></xmp>"]) == ""
+  expect findings(`select + input { top: 0 }`, ["<select><input></select>"]) fails pages.Malformed {
+    ..,
+  }
+}
