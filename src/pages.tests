@@ -120,3 +120,65 @@ test "a table stays in its paragraph just when the page's opening asks for quirk
   expected = if opening.is_quirky { "p(table) div" } else { "p table div" }
   expect outline("{opening.source}<p><table></table><div></div>") == "html(head body({expected}))"
 }
+
+// The tests below go through the lists of tags in the standard's "Tree construction", old ones too.
+
+test "just the tags that the standard lists end a paragraph" {
+  enders = """
+    address article aside blockquote center details dialog dir div dl fieldset figcaption figure
+    footer header hgroup main menu nav ol p search section summary ul h1 h2 h3 h4 h5 h6 pre listing
+    form li dd dt table xmp
+    """
+  others = """
+    a b big code em font i nobr s small strike strong tt u applet marquee object button textarea
+    iframe noembed noframes noscript select optgroup option ruby math svg script style title x-y
+    """
+  for name in "{enders} {others}".words() {
+    expected = if enders.words().has(name) { "p {name}" } else { "p({name})" }
+    expect outline("<!doctype html><p><{name}></{name}>") == "html(head body({expected}))"
+  }
+}
+
+test "all that the standard keeps in the head stays there" {
+  for name in "base basefont bgsound link meta noframes noscript script style template title".words() {
+    expect outline("<{name}></{name}><p>") == "html(head({name}) body(p))"
+  }
+}
+
+test "a ruby's parts end each other" {
+  first = each("rb", "rp", "rt", "rtc")
+  second = each("rb", "rp", "rt", "rtc")
+  is_inside = first == "rtc" and second is "rp" | "rt"
+  expected = if is_inside { "{first}({second})" } else { "{first} {second}" }
+  expect outline("<ruby><{first}><{second}></ruby>") == "html(head body(ruby({expected})))"
+}
+
+test "a frameset takes the place of the body" {
+  expect outline("<frameset><frame><frameset></frameset><noframes><p></noframes></frameset>")
+    == "html(head frameset(frame frameset noframes))"
+  expect outline("<frameset></frameset><noframes></noframes>") == "html(head frameset noframes)"
+}
+
+test "a tag that a browser would drop, move or rename is refused" {
+  source = each(
+    "<p><frameset></frameset>",
+    "<p><frame>",
+    "<frameset><p></frameset>",
+    "<frameset><script></script></frameset>",
+    "<frameset></frameset><p>",
+    "<image></image>",
+    "<nobr><b><nobr></nobr></b></nobr>",
+    "<select><input></select>",
+    "<select><option><textarea></textarea></select>",
+    "<select><keygen></select>",
+    "<select><select></select></select>",
+    "<form><button><form></form></button></form>",
+    "<form><object><form></form></object></form>",
+  )
+  expect read(source) fails Malformed { .. }
+}
+
+test "a template is an element unless it holds a shadow tree" {
+  expect body("<p><template shadowrootmode=CLOSED></template>") == "body(p)"
+  expect body("<p><template shadowrootmode=''></template>") == "body(p(template))"
+}
