@@ -2,7 +2,8 @@
 
 pub table is_metadata(name: Str) -> Bool {
   "base" or "link" or "meta" or "noscript" or "script" or "style" or "template" or "title" => true
-  else => false
+  "basefont" or "bgsound" or "noframes" => true
+  else                                  => false
 }
 
 table is_heading(name: Str) -> Bool {
@@ -16,7 +17,8 @@ table is_block(name: Str) -> Bool {
   "dd" or "dir" or "div" or "dl" or "dt" or "fieldset" or "figcaption" or "figure" => true
   "footer" or "form" or "header" or "hgroup" or "hr" or "li" or "main" or "menu" or "nav" => true
   "ol" or "p" or "pre" or "search" or "section" or "summary" or "table" or "ul" => true
-  else => is_heading(name)
+  "listing" or "xmp" => true
+  else               => is_heading(name)
 }
 
 // How far below its <table> a part of one is.
@@ -29,9 +31,11 @@ table table_depth(name: Str) -> Int? {
 
 // An element that's only ever ended by a tag directly inside it.
 table is_inline_item(name: Str) -> Bool {
-  "option" or "optgroup" or "rp" or "rt" => true
-  else                                   => false
+  "option" or "optgroup" or "rb" or "rp" or "rt" or "rtc" => true
+  else => false
 }
+
+fn ends_a_select(name: Str) -> Bool { name is "input" | "keygen" | "select" | "textarea" }
 
 pub fn may_omit_end_tag(name: Str) -> Bool {
   name is "html" | "head" | "body" | "p" | "li" | "dd" | "dt"
@@ -54,9 +58,11 @@ pub fn start_tag_ends(name: Str, open: Str) -> Bool {
 
   match open {
     "p" => is_block(name)
-    "li" | "a" | "button" | "form" => name == open
+    "li" | "a" | "button" | "nobr" => name == open
     "dd" | "dt" => name is "dd" | "dt"
-    "rp" | "rt" => name is "rp" | "rt"
+    "rb" | "rp" | "rt" => name is "rb" | "rp" | "rt" | "rtc"
+    "rtc" => name is "rb" | "rtc"
+    "select" => ends_a_select(name)
     "option" => name is "option" | "optgroup" | "hr"
     "optgroup" => name is "optgroup" | "hr"
     else => false
@@ -66,10 +72,9 @@ pub fn start_tag_ends(name: Str, open: Str) -> Bool {
 // Whether an open element keeps a start tag from ending anything further out.
 pub fn shields(open: Str, name: Str) -> Bool {
   if table_depth(name) is not none { return open == "table" }
-  if name == "form" { return open is "button" | "object" }
   if open is "table" | "object" | "foreignobject" { return true }
   if open == "select" and name == "hr" { return true }
-  if name is "a" | "button" { return false }
+  if name is "a" | "button" | "nobr" or ends_a_select(name) { return false }
   if name is "li" | "dd" | "dt" and open is "div" | "address" { return false }
   not is_block(name) or is_block(open) or open == "button"
 }
@@ -82,8 +87,10 @@ pub table implied_between(parent: Str, name: Str) -> Literal? {
   _                             | _                    => none
 }
 
-// Whether a browser leaves the element where it was written.
+// Whether a browser leaves the element as it was written, and where.
 pub fn may_hold(parent: Str, name: Str) -> Bool {
+  if parent == "html" { return name == "noframes" }  // The parent is only this after a frameset.
+  if parent == "frameset" { return name is "frameset" | "frame" | "noframes" }
   if name is "script" | "style" | "template" { return true }
   match parent {
     "table" => table_depth(name) == 1
@@ -91,7 +98,7 @@ pub fn may_hold(parent: Str, name: Str) -> Bool {
     "thead" | "tbody" | "tfoot" => name == "tr"
     "tr" => name is "td" | "th"
     else => table_depth(name) is none
-      and name is not "html" | "head" | "body"
+      and name is not "html" | "head" | "body" | "frameset" | "frame" | "image"
       and not (is_heading(parent) and is_heading(name))
   }
 }

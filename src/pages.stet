@@ -62,7 +62,7 @@ fn Builder.template(edit self, tag: Tag, edit input: html.Tokenizer) {
     }
   }
 
-  if tag.get("shadowrootmode") is none {
+  if tag.get("shadowrootmode")?.lower_ascii() is not some("open" | "closed") {
     @start(tag)
     @end("template")
   }
@@ -107,7 +107,7 @@ fn Builder.start(edit self, take tag: Tag) {
     match tag.name {
       "html" if @open.is_empty() => return @open_element(tag)
       "head" if @section is :before_head => return @begin_head(tag)
-      "body" => return @begin_body(tag)
+      "body" | "frameset" => return @begin_body(tag)
       // Other metadata goes back in the head.
       "noscript" if @section is :after_head => @begin_body()
       else => if nesting.is_metadata(tag.name) { @begin_head() } else { @begin_body() }
@@ -147,6 +147,10 @@ fn Builder.end_those_ended_by(edit self, tag: Tag) {
 
 // Ends the elements that `tag` ends, and opens those that it implies.
 fn Builder.make_room_for(edit self, tag: Tag) {
+  if tag.name == "form" and @open.any(at => @elements[at].tag.name == "form") {
+    fail Malformed { line: @line, message: "<form> can't be inside <form>" }
+  }
+
   @end_those_ended_by(tag)
   while nesting.implied_between(@current().name, tag.name) is some(name) {
     @open_element(Tag { name })
@@ -154,7 +158,8 @@ fn Builder.make_room_for(edit self, tag: Tag) {
 
   parent = @current()
   is_in_xml = (parent.foreign or is_xml_root(parent)) and not html.is_integration_tag(parent.name)
-  is_hidden_input = tag.name == "input" and tag.get("type") == "hidden"
+  is_hidden_input =
+    tag.name == "input" and tag.get("type") == "hidden" and parent.name is not "html" | "frameset"
   if is_in_xml or not (nesting.may_hold(parent.name, tag.name) or is_hidden_input) {
     fail Malformed { line: @line, message: "<{tag.name}> can't be inside <{parent.name}>" }
   }

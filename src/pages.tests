@@ -166,6 +166,7 @@ test "a tag that a browser would drop, move or rename is refused" {
     "<frameset><p></frameset>",
     "<frameset><script></script></frameset>",
     "<frameset></frameset><p>",
+    "<frameset><input type=hidden></frameset>",
     "<image></image>",
     "<nobr><b><nobr></nobr></b></nobr>",
     "<select><input></select>",
