@@ -128,3 +128,8 @@ test "an old or a broken page is matched as a browser builds it, or is refused" 
     ..,
   }
 }
+
+test "a selector doesn't see an SVG attribute that has a namespace" {
+  expect findings(`svg { fill: red } svg[xmlns] { fill: blue }`, ["<svg xmlns=a></svg>"])
+    == "unused svg[xmlns]"
+}
