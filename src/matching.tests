@@ -182,3 +182,17 @@ test "a class or an id ignores case just in quirks mode, and an attribute's test
     expect positions(source, "{start}[id={wanted.text}]") == exact
   }
 }
+
+// The first list is the standard's, from "adjust foreign attributes".
+test "a selector sees every attribute but those that SVG and MathML put in a namespace" {
+  adjusted = """
+    xlink:actuate xlink:arcrole xlink:href xlink:role xlink:show xlink:title xlink:type xml:lang
+    xml:space xmlns xmlns:xlink
+    """
+  for name in "{adjusted} href lang xml:base xmlns:x x-on:click".words() {
+    source = "<p {name}><svg {name}><g {name}></g><foreignObject><b {name}></b></foreignObject>"
+      + "</svg><math {name}></math>"
+    expected: List<Size> = if adjusted.words().has(name) { [3, 7] } else { [3, 4, 5, 7, 8] }
+    expect positions(source, "[{name.replace(":", `\:`)}]") == expected
+  }
+}
