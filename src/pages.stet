@@ -120,12 +120,23 @@ fn Builder.start(edit self, take tag: Tag) {
     fail Malformed { line: @line, message: "<{tag.name}/> doesn't close itself in HTML" }
   }
 
+  if is_xml {
+    tag.attributes.retain(attribute => not has_namespace(attribute.0))
+  }
+
   if not tag.foreign { @make_room_for(tag) }
   @open_element(tag)
   if is_empty { _ = @open.pop() }
 }
 
 fn is_xml_root(tag: Tag) -> Bool { tag.name is "svg" | "math" }
+
+// SVG and MathML put these attributes in a namespace, where no supported selector can see them.
+table has_namespace(attribute: Str) -> Bool {
+  "xlink:actuate" or "xlink:arcrole" or "xlink:href" or "xlink:role" or "xlink:show" => true
+  "xlink:title" or "xlink:type" or "xml:lang" or "xml:space" or "xmlns" or "xmlns:xlink" => true
+  else => false
+}
 
 fn Builder.end_those_ended_by(edit self, tag: Tag) {
   // All that a table could end is a paragraph, and in quirks mode it goes inside that.
