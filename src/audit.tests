@@ -133,3 +133,7 @@ test "a selector doesn't see an SVG attribute that has a namespace" {
   expect findings(`svg { fill: red } svg[xmlns] { fill: blue }`, ["<svg xmlns=a></svg>"])
     == "unused svg[xmlns]"
 }
+
+test "a style attribute has no nested rules, so braces spoil the declaration after them" {
+  expect findings(`p { color: red }`, [`<p style="{{extra}} color: blue">`]) == ""
+}
