@@ -137,3 +137,21 @@ test "a selector doesn't see an SVG attribute that has a namespace" {
 test "a style attribute has no nested rules, so braces spoil the declaration after them" {
   expect findings(`p { color: red }`, [`<p style="{{extra}} color: blue">`]) == ""
 }
+
+table Junk | text: Str {
+  braces   | `{}`
+  rule     | `b { top: 0; }`
+  brackets | "[;]"
+  word     | "x "
+  colon    | "x:"
+  hack     | "*"
+  unclosed | "("
+}
+
+test "in a style attribute, a declaration that doesn't start cleanly defeats nothing" (
+  first: Junk,
+  more: List<Junk>,
+) {
+  junk = first.text + more.map(each => each.text).join("")
+  expect findings(`p { color: red }`, ["<p style='{junk}color: blue'>"]) == ""
+}
