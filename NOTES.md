@@ -37,7 +37,7 @@
   arithmetic with a missing operator, operand or space.
 - Nothing after a default `@namespace` is checked.
 - A page's own `<style>` and `<link>` elements are ignored, and so is a `style` attribute that
-  can't be read. Ignoring them can only keep more alive.
+  can't be read or that holds a rule. Ignoring them can only keep more alive.
 - What's inside a `<template>` isn't matched. What's inside a `<noscript>` is.
 - A page with no doctype or an old one is read in quirks mode, as a browser reads it. There, a
   class or an id matches whatever its case, and a `<table>` doesn't end a paragraph. So a page has

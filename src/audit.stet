@@ -221,7 +221,8 @@ fn contest(sheet: Sheet, sample: Sample, width: Int) -> List<Entry> {
 // An attribute that can't be read defeats nothing, which can only keep more alive.
 fn read_style(attribute: Str) -> List<Declaration> {
   style = tokens.read(attribute) catch _ { return [] }
-  declarations.read_block(style).declarations
+  block = declarations.read_block(style)
+  if block.has_nested_rule { [] } else { block.declarations }
 }
 
 fn enter(
