@@ -2,13 +2,27 @@
 
 ## Open questions
 - **Should values be checked in full?** A browser drops a declaration whose value it doesn't know,
-  such as `color: bleu`, and the one that it would have beaten then wins. SPEC.md names only
-  importance, specificity and order, so a value counts as valid unless it's plainly suspect. The
-  report prints the winner's value, so that a reader can see a typo.
+  such as `color: bleu`, `cursor: hand`, `width: -1px` or `calc(100% - 10)`, and the one that it
+  would have beaten then wins, though it's reported as dead. SPEC.md names only importance,
+  specificity and order, so a value counts as valid unless it's plainly suspect. The report prints
+  the winner's value, so that a reader can see a typo. The alternative is a grammar for each
+  property.
 - **Is a fallback dead?** In `height: 100vh; height: 100dvh`, the first always loses, so it's
   reported, with a warning that it may be there for older browsers.
 - **Is a rule dead if its `@media` holds at none of the widths?** It never competed, so it isn't
   called dead. It's listed apart.
+- **Should a file with no tags count as a page?** It does, as an empty one. So a failed download is
+  accepted, and in `deadstyle a.css b.css p.html`, b.css is read as a page and isn't checked. The
+  alternative is to refuse it.
+- **Does case matter on SVG elements?** `PATH` selects `<path>`, and can defeat `path`. The standard
+  says that it shouldn't, but browsers are thought to differ. The same goes for attribute names, and
+  for values such as `type`'s. The alternative is to follow the standard.
+- **Are scripts on or off?** A `<noscript>` keeps what it holds, even an `<img>` in the head, which
+  a browser with scripts off moves to the body. So `body > img` doesn't select it. The alternative
+  is to check each page both ways.
+- **May an unmatched selector be deleted from a rule that holds a nested one?** In
+  `#gone, p { & b { … } }`, `#gone` is reported, since it selects nothing. But deleting it makes the
+  nested rule less specific. The alternative is to list it as unchecked.
 
 ## Rules that must always hold
 1. A declaration that wins on any sampled element, at any width, is never called dead.
@@ -26,6 +40,8 @@
 - A page or a sheet that can't be read stops the run with no report, since a partial sample makes
   live rules look dead. That includes CSS with an unclosed bracket, string or comment, or with
   brackets nested some 500 deep, and HTML such as `<div/>`.
+- A tag that a browser would drop, move or rename, such as a `<form>` in a form, an `<input>` in a
+  `<select>` or `<image>`, makes a page unreadable.
 - The sheet is UTF-8. A page is UTF-8, or in the charset that it declares.
 - In `a, a:hover { … }`, `a` is matched and can defeat other rules, but the rule's declarations are
   never called dead. If the unsupported selector isn't a common pseudo-class or pseudo-element, a

@@ -31,6 +31,8 @@ It exits with 0 if nothing is unmatched or dead, 1 if something is, and 2 if it 
 
 "Dead" only means dead on these pages, on a screen, at these widths. A rule may still matter on
 another page, in print, or once a script adds a class, so sample widely before you delete it.
+Values aren't checked in full, so look at the winner too: a typo such as `color: bleu` wins here,
+though a browser drops it.
 
 ## What it understands
 - **Selectors:** `*`, types, `.class`, `#id`, attributes (`[a]`, `=`, `~=`, `|=`, `^=`, `$=`, `*=`
@@ -41,7 +43,8 @@ another page, in print, or once a script adds a class, so sample widely before y
 - **The cascade:** `!important`, `style` attributes, specificity and order. `margin` and `padding`
   are expanded to their four sides. Any other shorthand only competes with itself.
 - **Pages:** well-formed HTML, which may leave out the tags that HTML lets it, such as `</li>` and
-  `<tbody>`. A page that a browser would have to repair is refused, with the line at fault.
+  `<tbody>`. A page that a browser would have to repair is refused, with the line at fault. One
+  with no doctype, or an old one, is read in quirks mode, as a browser would.
 
 Other selectors, at-rules and nested rules are listed as unchecked. They're never called dead, and
 never defeat another rule.
@@ -52,7 +55,8 @@ page, and end at the lists that the report is written from. They cover the runs 
 
 **Proved:**
 - A selector selects just the elements that its steps and combinators describe, and its specificity
-  is its count of ids, of classes and their like, and of types.
+  is its count of ids, of classes and their like, and of types. A class or an id ignores ASCII case
+  just on a page that's marked as being in quirks mode.
 - Every element of a page counts at every width. Skipping one that's just like an earlier one
   changes no verdict. A report covers as many pages as you named, at just the widths that you gave.
 - What competes on an element is its `style` attribute and the rules that select it, each with its
@@ -75,8 +79,9 @@ page, and end at the lists that the report is written from. They cover the runs 
   tying each to its rule, the marks above, setting suspect values aside and listing what's unchecked.
 - Whether one `@media` condition holds at a width, and whether an attribute's value fits a test such
   as `^=`. The proofs take both answers as given.
-- Reading the files and building a page's tree. The proofs take its links as given, and take an
-  element's descendants to be those that follow it, up to its last one.
+- Reading the files, building a page's tree, and telling from its doctype whether it's in quirks
+  mode. The proofs take its links as given, and take an element's descendants to be those that
+  follow it, up to its last one.
 - The printed report and the exit code.
 
 On generated sites, every finding is compared with a plain model, and the printed report is read
