@@ -1,25 +1,9 @@
 # Notes
 
 ## Open questions
-- **Should values be checked in full?** A browser drops a declaration whose value it doesn't know,
-  such as `color: bleu`, `cursor: hand`, `width: -1px` or `calc(100% - 10)`, and the one that it
-  would have beaten then wins, though it's reported as dead. SPEC.md names only importance,
-  specificity and order, so a value counts as valid unless it's plainly suspect. The report prints
-  the winner's value, so that a reader can see a typo. The alternative is a grammar for each
-  property.
-- **Is a fallback dead?** In `height: 100vh; height: 100dvh`, the first always loses, so it's
-  reported, with a warning that it may be there for older browsers.
-- **Is a rule dead if its `@media` holds at none of the widths?** It never competed, so it isn't
-  called dead. It's listed apart.
 - **Should a file with no tags count as a page?** It does, as an empty one. So a failed download is
   accepted, and in `deadstyle a.css b.css p.html`, b.css is read as a page and isn't checked. The
   alternative is to refuse it.
-- **Does case matter on SVG elements?** `PATH` selects `<path>`, and can defeat `path`. The standard
-  says that it shouldn't, but browsers are thought to differ. The same goes for attribute names, and
-  for values such as `type`'s. The alternative is to follow the standard.
-- **Are scripts on or off?** A `<noscript>` keeps what it holds, even an `<img>` in the head, which
-  a browser with scripts off moves to the body. So `body > img` doesn't select it. The alternative
-  is to check each page both ways.
 - **May an unmatched selector be deleted from a rule that holds a nested one?** In
   `#gone, p { & b { … } }`, `#gone` is reported, since it selects nothing. But deleting it makes the
   nested rule less specific. The alternative is to list it as unchecked.
@@ -46,6 +30,11 @@
 - In `a, a:hover { … }`, `a` is matched and can defeat other rules, but the rule's declarations are
   never called dead. If the unsupported selector isn't a common pseudo-class or pseudo-element, a
   browser may drop the whole rule, so none of it defeats anything.
+- A fallback, such as the first of `height: 100vh; height: 100dvh`, is reported as dead, with a
+  warning that it may be there for older browsers.
+- A rule that matches, but whose `@media` holds at none of the widths, is listed apart. It isn't
+  called dead.
+- A value counts as valid unless it's plainly suspect. There's no grammar for each property.
 - A suspect declaration is listed as unchecked: an empty value, `revert-layer`, a margin or padding
   whose terms don't fit its grammar, or a number other than 0 with no unit, outside brackets, in a
   property that isn't known to take one. So is a value that has, at any depth, a vendor prefix, an
@@ -54,7 +43,11 @@
 - Nothing after a default `@namespace` is checked.
 - A page's own `<style>` and `<link>` elements are ignored, and so is a `style` attribute that
   can't be read or that holds a rule. Ignoring them can only keep more alive.
-- What's inside a `<template>` isn't matched. What's inside a `<noscript>` is.
+- Names ignore case on SVG elements, as they do on HTML's. That goes for tags, for attributes, and
+  for values such as `type`'s.
+- What's inside a `<template>` isn't matched.
+- A `<noscript>` keeps what it holds, which is matched there. Each page is checked once, and not
+  with scripts both on and off.
 - A page with no doctype or an old one is read in quirks mode, as a browser reads it. There, a
   class or an id matches whatever its case, and a `<table>` doesn't end a paragraph. So a page has
   to be saved with its doctype.

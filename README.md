@@ -31,8 +31,6 @@ It exits with 0 if nothing is unmatched or dead, 1 if something is, and 2 if it 
 
 "Dead" only means dead on these pages, on a screen, at these widths. A rule may still matter on
 another page, in print, or once a script adds a class, so sample widely before you delete it.
-Values aren't checked in full, so look at the winner too: a typo such as `color: bleu` wins here,
-though a browser drops it.
 
 ## What it understands
 - **Selectors:** `*`, types, `.class`, `#id`, attributes (`[a]`, `=`, `~=`, `|=`, `^=`, `$=`, `*=`
@@ -48,6 +46,16 @@ though a browser drops it.
 
 Other selectors, at-rules and nested rules are listed as unchecked. They're never called dead, and
 never defeat another rule.
+
+## Where a browser may differ
+- **A value counts as valid unless it's plainly suspect,** so look at the winner too. `color: bleu`,
+  `cursor: hand` and `width: -1px` win here, though a browser drops them, and the live declaration
+  that they beat is called dead.
+- **Names ignore case on SVG elements,** as they do on HTML's. So `PATH` selects `<path>`, and can
+  defeat `path`, though the standard says that it shouldn't. The same goes for attributes' names.
+- **A `<noscript>` keeps what it holds, and each page is checked once.** With scripts on, a browser
+  has no elements in it. With scripts off, it moves an `<img>` from one in the head to the body,
+  where `body > img` selects it, though here that selector is called unmatched.
 
 ## What's proved, and what's tested
 The proofs start from the rules that were read from the sheet and the tree that was built for each
