@@ -85,3 +85,20 @@ test "a reader that goes away ends the tool with 141" with scenarios {
     expect process.wait_for_exit(1m) == 141
   })
 }
+
+const small_page = "<!doctype html><title>t</title>\n<p class=a><b class=x>a</b>\n"
+
+test "a second sheet, an empty file or a failed download isn't a page" with scenarios {
+  with_tool(() => {
+    write_file("a.css", ".a \{ color: red }\n.cart \{ color: blue }\n")
+    write_file("b.css", `.gone { background: url("data:image/svg+xml,<svg><path/></svg>") }`)
+    write_file("p.html", small_page)
+    expect run_command("a.css b.css p.html -w 800") == refusal("b.css: isn't an HTML page")
+
+    write_file("shop.html", "")
+    expect run_command("a.css p.html shop.html -w 800") == refusal("shop.html: isn't an HTML page")
+
+    write_file("shop.html", "\n\{\"error\":\"not found\"}\n")
+    expect run_command("a.css shop.html p.html -w 800") == refusal("shop.html: isn't an HTML page")
+  })
+}
