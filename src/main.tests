@@ -102,3 +102,76 @@ test "a second sheet, an empty file or a failed download isn't a page" with scen
     expect run_command("a.css shop.html p.html -w 800") == refusal("shop.html: isn't an HTML page")
   })
 }
+
+// The tests below draw how a file begins, and what it's called.
+
+table Blank       | text: Str {
+  space           | " "
+  tab             | "\t"
+  form_feed       | "\u{c}"
+  line_feed       | "\n"
+  carriage_return | "\r"
+}
+
+table Content    | text: Str                     | is_page: Bool {
+  doctype        | "<!doctype html><p>"          | true
+  tag            | "<p>it's"                     | true
+  xml            | "<?xml version='1.0'?><html>" | true
+  bracket        | "<"                           | true
+  half_comment   | "<!- a -><p>"                 | true
+  comment        | "<!-- saved --><p>"           | true
+  nothing        | ""                            | false
+  rule           | `p { content: "<p>" }`        | false
+  css_comment    | "/* <p> */"                   | false
+  json           | `{"error":"not found"}`       | false
+  words          | "Not found<p>"                | false
+  entity         | "&lt;p>"                      | false
+  vertical_tab   | "\u{b}<p>"                    | false
+  no_break_space | "\u{a0}<p>"                   | false
+  null           | "\u{0}<p>"                    | false
+  late_mark      | " \u{feff}<p>"                | false
+}
+
+table Name | text: Str {
+  css      | "x.css"
+  html     | "x.html"
+  bare     | "x"
+}
+
+type Encoding = plain | utf8_with_mark | utf16_little | utf16_big
+
+fn encode(text: Str, encoding: Encoding) -> List<u8> {
+  marked = "\u{feff}{text}"
+  match encoding {
+    :plain => copy text.bytes
+    :utf8_with_mark => copy marked.bytes
+    :utf16_little => marked.to_utf16().flat_map(unit => copy unit.le_bytes()[..])
+    :utf16_big => marked.to_utf16().flat_map(unit => copy unit.be_bytes()[..])
+  }
+}
+
+type FewPages = Int where 0 <= it <= 2
+
+test "only a file that begins with markup counts as a page, wherever it comes" (
+  blanks: List<Blank>,
+  encoding: Encoding,
+  name: Name,
+  before: FewPages,
+  after: FewPages,
+) with scenarios {
+  with_tool(() => {
+    write_file("s.css", "body \{ top: 0 }")
+    files = "{"p.html ".repeat(before)}{name.text}{" p.html".repeat(after)}"
+    count = (before + 1 + after).with_noun("page", "pages")
+    for content in Content.all {
+      write_file(name.text, encode(blanks.map(each => each.text).join("") + content.text, encoding))
+      expected = if content.is_page {
+        CommandResult { stdout: "Checked {count} at 1px: {nothing_found}" }
+      } else {
+        refusal("{name.text}: isn't an HTML page")
+      }
+
+      expect run_command("s.css {files} -w 1") == expected
+    }
+  })
+}
