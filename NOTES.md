@@ -1,9 +1,6 @@
 # Notes
 
 ## Open questions
-- **Should a file with no tags count as a page?** It does, as an empty one. So a failed download is
-  accepted, and in `deadstyle a.css b.css p.html`, b.css is read as a page and isn't checked. The
-  alternative is to refuse it.
 - **May an unmatched selector be deleted from a rule that holds a nested one?** In
   `#gone, p { & b { … } }`, `#gone` is reported, since it selects nothing. But deleting it makes the
   nested rule less specific. The alternative is to list it as unchecked.
@@ -26,7 +23,8 @@
   brackets nested some 500 deep, and HTML such as `<div/>`.
 - A tag that a browser would drop, move or rename, such as a `<form>` in a form, an `<input>` in a
   `<select>` or `<image>`, makes a page unreadable.
-- The sheet is UTF-8. A page is UTF-8, or in the charset that it declares.
+- The sheet is UTF-8. A page is UTF-8, or in the charset that it declares. A file that can't be
+  decoded is refused for that, whatever it begins with.
 - In `a, a:hover { … }`, `a` is matched and can defeat other rules, but the rule's declarations are
   never called dead. If the unsupported selector isn't a common pseudo-class or pseudo-element, a
   browser may drop the whole rule, so none of it defeats anything.

@@ -32,6 +32,15 @@ It exits with 0 if nothing is unmatched or dead, 1 if something is, and 2 if it 
 "Dead" only means dead on these pages, on a screen, at these widths. A rule may still matter on
 another page, in print, or once a script adds a class, so sample widely before you delete it.
 
+## The wrong kind of file
+A file's kind is told by its first character once it's decoded, after any byte order mark and any
+spaces, tabs, form feeds and line ends. Its name doesn't count. If any file is refused, the run
+exits with 2 and prints no report.
+- **A page has to begin with `<`.** Any other file, such as a second sheet, an empty file or the
+  JSON that a failed download left, is refused with `isn't an HTML page`.
+
+It guesses no further, so a server's error page in HTML still counts as a page.
+
 ## What it understands
 - **Selectors:** `*`, types, `.class`, `#id`, attributes (`[a]`, `=`, `~=`, `|=`, `^=`, `$=`, `*=`
   and the `i` flag), `:root`, `:first-child`, `:last-child`, `:only-child`, and the combinators

@@ -28,6 +28,9 @@ Options is cli.Cli {
 
 type BadInput { message: Text }
 
+// This takes decoded text, with no byte order mark.
+fn looks_like_page(text: Str) -> Bool { text.trim_start().starts_with("<") }
+
 fn read_css(file: cli.File) -> Text {
   text = io.read_text(file.path()) catch e { fail BadInput { message: "{e.unquoted()}" } }
   text.trim_prefix("\u{feff}")
@@ -37,6 +40,10 @@ fn read_page(file: cli.File) -> Page {
   bytes = io.read(file.path()) catch e { fail BadInput { message: "{e.unquoted()}" } }
   source = mime.decode_web_page_strict(bytes, "text/html") catch _ {
     fail BadInput { message: "{file.text()}: isn't valid in UTF-8, or in a charset that it names" }
+  }
+
+  if not looks_like_page(source) {
+    fail BadInput { message: "{file.text()}: isn't an HTML page" }
   }
 
   pages.read(source) catch e {

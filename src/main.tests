@@ -34,7 +34,7 @@ test "a sheet that's all in use exits with 0" with scenarios {
 
 test "a dead declaration exits with 1" with scenarios {
   with_tool(() => {
-    write_file("empty.html", "")
+    write_file("empty.html", "<html>")
     result = run_command("s.css empty.html p.html -w 600")
     expect result.exit_code == 1 and result.stderr == ""
     expect result.stdout.contains(
