@@ -103,6 +103,23 @@ test "a second sheet, an empty file or a failed download isn't a page" with scen
   })
 }
 
+test "a page isn't a sheet" with scenarios {
+  with_tool(() => {
+    write_file("about.html", "\u{feff}\n{small_page}")
+    write_file("home.html", small_page)
+    expect run_command("about.html home.html -w 800") == refusal("about.html: isn't a style sheet")
+  })
+}
+
+test "a sheet may begin with <!--, and neither kind of file goes by its name" with scenarios {
+  with_tool(() => {
+    write_file("old.txt", "\n<!--\np \{ color: red }\n-->\n")
+    write_file("saved", "\u{feff} \t\r\n\u{c}<!-- saved -->\n<p>a\n")
+    expect run_command("old.txt saved -w 800")
+      == CommandResult { stdout: "Checked 1 page at 800px: {nothing_found}" }
+  })
+}
+
 // The tests below draw how a file begins, and what it's called.
 
 table Blank       | text: Str {
