@@ -130,23 +130,24 @@ table Blank       | text: Str {
   carriage_return | "\r"
 }
 
-table Content    | text: Str                     | is_page: Bool {
-  doctype        | "<!doctype html><p>"          | true
-  tag            | "<p>it's"                     | true
-  xml            | "<?xml version='1.0'?><html>" | true
-  bracket        | "<"                           | true
-  half_comment   | "<!- a -><p>"                 | true
-  comment        | "<!-- saved --><p>"           | true
-  nothing        | ""                            | false
-  rule           | `p { content: "<p>" }`        | false
-  css_comment    | "/* <p> */"                   | false
-  json           | `{"error":"not found"}`       | false
-  words          | "Not found<p>"                | false
-  entity         | "&lt;p>"                      | false
-  vertical_tab   | "\u{b}<p>"                    | false
-  no_break_space | "\u{a0}<p>"                   | false
-  null           | "\u{0}<p>"                    | false
-  late_mark      | " \u{feff}<p>"                | false
+// The apostrophe makes `tag` an error in CSS.
+table Content    | text: Str                     | is_page: Bool | is_sheet: Bool {
+  doctype        | "<!doctype html><p>"          | true          | false
+  tag            | "<p>it's"                     | true          | false
+  xml            | "<?xml version='1.0'?><html>" | true          | false
+  bracket        | "<"                           | true          | false
+  half_comment   | "<!- a -><p>"                 | true          | false
+  comment        | "<!-- saved --><p>"           | true          | true
+  nothing        | ""                            | false         | true
+  rule           | `p { content: "<p>" }`        | false         | true
+  css_comment    | "/* <p> */"                   | false         | true
+  json           | `{"error":"not found"}`       | false         | true
+  words          | "Not found<p>"                | false         | true
+  entity         | "&lt;p>"                      | false         | true
+  vertical_tab   | "\u{b}<p>"                    | false         | true
+  no_break_space | "\u{a0}<p>"                   | false         | true
+  null           | "\u{0}<p>"                    | false         | true
+  late_mark      | " \u{feff}<p>"                | false         | true
 }
 
 table Name | text: Str {
@@ -189,6 +190,25 @@ test "only a file that begins with markup counts as a page, wherever it comes" (
       }
 
       expect run_command("s.css {files} -w 1") == expected
+    }
+  })
+}
+
+test "a file is refused as the sheet just if it begins with markup other than <!--" (
+  blanks: List<Blank>,
+  has_mark: Bool,
+  name: Name,
+) with scenarios {
+  with_tool(() => {
+    encoding: Encoding = if has_mark { :utf8_with_mark } else { :plain }
+    for content in Content.all {
+      write_file(name.text, encode(blanks.map(each => each.text).join("") + content.text, encoding))
+      result = run_command("{name.text} p.html -w 1")
+      if content.is_sheet {
+        expect result.exit_code == 0 and result.stdout.contains("Checked 1 page at 1px")
+      } else {
+        expect result == refusal("{name.text}: isn't a style sheet")
+      }
     }
   })
 }
