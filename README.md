@@ -38,8 +38,11 @@ spaces, tabs, form feeds and line ends. Its name doesn't count. If any file is r
 exits with 2 and prints no report.
 - **A page has to begin with `<`.** Any other file, such as a second sheet, an empty file or the
   JSON that a failed download left, is refused with `isn't an HTML page`.
+- **The sheet can't begin with `<`,** unless it begins with `<!--`. So a page in its place is
+  refused with `isn't a style sheet`. An empty sheet is read.
 
-It guesses no further, so a server's error page in HTML still counts as a page.
+It guesses no further. So a server's error page in HTML still counts as a page, and a file that
+begins with `<!--` passes as either kind.
 
 ## What it understands
 - **Selectors:** `*`, types, `.class`, `#id`, attributes (`[a]`, `=`, `~=`, `|=`, `^=`, `$=`, `*=`

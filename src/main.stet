@@ -28,12 +28,21 @@ Options is cli.Cli {
 
 type BadInput { message: Text }
 
-// This takes decoded text, with no byte order mark.
+// These take decoded text, with no byte order mark. Either kind of file may begin with <!--.
 fn looks_like_page(text: Str) -> Bool { text.trim_start().starts_with("<") }
+
+fn looks_like_sheet(text: Str) -> Bool {
+  not looks_like_page(text) or text.trim_start().starts_with("<!--")
+}
 
 fn read_css(file: cli.File) -> Text {
   text = io.read_text(file.path()) catch e { fail BadInput { message: "{e.unquoted()}" } }
-  text.trim_prefix("\u{feff}")
+  css = text.trim_prefix("\u{feff}")
+  if not looks_like_sheet(css) {
+    fail BadInput { message: "{file.text()}: isn't a style sheet" }
+  }
+
+  css
 }
 
 fn read_page(file: cli.File) -> Page {
