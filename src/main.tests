@@ -120,6 +120,24 @@ test "a sheet may begin with <!--, and neither kind of file goes by its name" wi
   })
 }
 
+test "an unmatched selector warns of its rule's nested rules" with scenarios {
+  with_tool(() => {
+    write_file("s.css", `#gone, p { & b { color: red } } p b.x { color: blue }`)
+    write_file("p.html", small_page)
+    expected = `
+      Selectors that match nothing (1)
+        s.css:1:1  #gone  (check its nested rules before you delete it)
+
+      Unchecked (1)
+        s.css:1:12  & b  (nested rules aren't supported)
+
+      Checked 1 page at 800px: 1 unmatched selector, 0 dead declarations, 0 not applied, 1 unchecked.
+      `
+    expect run_command("s.css p.html -w 800")
+      == CommandResult { exit_code: 1, stdout: expected + "\n" }
+  })
+}
+
 // The tests below draw how a file begins, and what it's called.
 
 table Blank       | text: Str {

@@ -39,6 +39,28 @@ test "each kind of finding has a section of its own" {
   expect report_on(css, "\n<p class=a>") == Report { text: expected + "\n", has_dead_rules: true }
 }
 
+test "a nested at-rule with a block is warned of too, and other rules keep their notes" {
+  css = `
+    .u, .v { top: 0; @media print { top: 1px } }
+    .w, p { left: 0 }
+    .y { left: 0 }
+    `
+  expected = `
+    Selectors that match nothing (4)
+      s.css:1:1  .u  (check its nested rules before you delete it)
+      s.css:1:5  .v  (check its nested rules before you delete it)
+      s.css:2:1  .w  (keep the rest of the rule)
+      s.css:3:1  .y  (the whole rule is unused)
+
+    Unchecked (1)
+      s.css:1:18  @media print  (nested rules aren't supported)
+
+    Checked 1 page at 400px, 800px: 4 unmatched selectors, 0 dead declarations, 0 not applied, 1 unchecked.
+    `
+  expect report_on(css, "<p class=a><b class=x>a</b>")
+    == Report { text: expected + "\n", has_dead_rules: true }
+}
+
 test "a shorthand shows what beats each part, and where" {
   css = `
     p { margin: 0 }
