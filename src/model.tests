@@ -63,8 +63,25 @@ pub table Value     | text: Str           | is_important: Bool | is_suspect: Boo
   suspect_important | "5 !important"      | true               | true
 }
 
+// What comes before the block of a rule that's nested in another.
+pub table Prelude | text: Str {
+  same            | "&"
+  next            | "& + p"
+  others          | "p:not(&)"
+  media           | "@media all"
+}
+
 pub data Declaration { property: Property, value: Value }
-pub data Rule { media: Nested, first: Selector, second: Selector?, declarations: Declarations }
+pub data Inner { prelude: Prelude, declaration: Declaration }
+
+pub data Rule {
+  media: Nested,
+  first: Selector,
+  second: Selector?,
+  declarations: Declarations,
+  inner: Inner? = none,
+}
+
 pub data Element { has_a: Bool, has_b: Bool, has_id: Bool, style: Declaration? }
 pub data Site { rules: List<Rule>, pages: List<List<Element>>, widths: List<Int> }
 
@@ -83,6 +100,7 @@ pub fn Site.new(rules: [Rule], drawn: [Elements], has_narrow: Bool) -> Site {
 // Each rule takes ten lines, and each element one.
 pub fn selector_line(rule: Int, at: Int) -> Int { rule * 10 + 2 + at }
 pub fn declaration_line(rule: Int, at: Int) -> Int { rule * 10 + 5 + at }
+fn inner_line(rule: Int) -> Int { rule * 10 + 8 }
 pub const style_attribute = 0  // This stands in for a declaration's line.
 
 pub fn Rule.selectors(self) -> List<Selector> {
@@ -119,6 +137,10 @@ fn Site.css(self) -> Text {
       lines[declaration_line(number, at)] = declaration.css()
     }
 
+    if rule.inner is some(inner) {
+      lines[inner_line(number)] = "{inner.prelude.text} \{ {inner.declaration.css()} };"
+    }
+
     lines[number * 10 + 10] = "}".repeat(rule.media.size + 1)
   }
 
@@ -143,7 +165,21 @@ pub fn Site.check<R: Owned>(self, inspect: fn(Audit) -> R) -> R {
 }
 
 // What the checker can't know. It reasons as if each were false.
-data Browser { is_hovered: Bool = false, knows_vendor: Bool = false, knows_suspect: Bool = false }
+data Browser {
+  is_hovered: Bool = false,
+  knows_vendor: Bool = false,
+  knows_suspect: Bool = false,
+  knows_nesting: Bool = false,
+}
+
+fn every_browser() -> List<Browser> {
+  List.filled_by(16, bits => Browser {
+    is_hovered: bits % 2 == 1,
+    knows_vendor: bits % 4 > 1,
+    knows_suspect: bits % 8 > 3,
+    knows_nesting: bits > 7,
+  })
+}
 
 fn Site.selects(self, selector: Selector, place: Place, browser: Browser = Browser {}) -> Bool {
   page = @pages[place.page]
@@ -171,6 +207,26 @@ fn Site.places(self) -> List<Place> {
   places
 }
 
+// Returns none if the rule doesn't select the element.
+fn Site.weight(self, rule: Rule, place: Place, browser: Browser) -> Int? {
+  rule.selectors().filter(each => @selects(each, place, browser)).map(each => each.weight).max()
+}
+
+// By the standard, & weighs as much as the outer rule's heaviest selector, matched or not.
+fn Site.inner_weight(self, outer: Rule, prelude: Prelude, place: Place, browser: Browser) -> Int? {
+  heaviest = try outer.selectors().map(each => each.weight).max()
+  own = @weight(outer, place, browser)
+  follows_one =
+    place.line > 1 and @weight(outer, Place { ..place, line: place.line - 1 }, browser) is not none
+  match prelude {
+    :same if own is not none => heaviest
+    :next if follows_one => heaviest + 1
+    :others if own is none => heaviest + 1
+    :media => own
+    else => none
+  }
+}
+
 data Bid { is_important: Bool, weight: Int, line: Int }
 
 Bid is Ordered
@@ -183,11 +239,13 @@ fn Site.rankings(self, place: Place, width: Int, browser: Browser) -> Map<Text, 
       continue
     }
 
-    weight = rule.selectors()
-        .filter(each => @selects(each, place, browser))
-        .map(each => each.weight)
-        .max()
-      else continue
+    if browser.knows_nesting
+        and rule.inner is some(inner)
+        and @inner_weight(rule, inner.prelude, place, browser) is some(inner_weight) {
+      offers.push((inner.declaration, inner_weight, inner_line(number)))
+    }
+
+    weight = @weight(rule, place, browser) else continue
     for at, declaration in rule.declarations {
       offers.push((declaration, weight, declaration_line(number, at)))
     }
@@ -208,6 +266,29 @@ fn Site.rankings(self, place: Place, width: Int, browser: Browser) -> Map<Text, 
 
   for _, edit bids in rankings { bids.sort() }
   rankings
+}
+
+// All that competes on each element, at each width and in each browser.
+pub fn Site.every_ranking(self) -> List<Map<Text, List<Bid>>> {
+  var all_rankings = List<Map<Text, List<Bid>>>()
+  for browser in every_browser() {
+    for place in @places() {
+      for width in @widths { all_rankings.push(@rankings(place, width, browser)) }
+    }
+  }
+
+  all_rankings
+}
+
+// These two take a selector's line. Every declaration that's left stays on its own.
+pub fn Site.delete_rule(edit self, line: Int) {
+  @rules[line / 10] = Rule { media: [], first: :paragraph, second: none, declarations: [] }
+}
+
+pub fn Site.delete_selector(edit self, line: Int) {
+  // A browser drops a rule that's left with no selector.
+  second = @rules[line / 10].second.take() else return @delete_rule(line)
+  if line == selector_line(line / 10, 0) { @rules[line / 10].first = second }
 }
 
 fn reason(winner: Bid, loser: Bid) -> Advantage {
@@ -258,7 +339,7 @@ pub fn Site.expected(self) -> Findings {
       if not is_supported(selector) {
         found.unchecked.push(line)
       } else if not used.has(selector) {
-        found.unmatched.push((line, is_understood and used.is_empty()))
+        found.unmatched.push((line, is_understood and used.is_empty() and rule.inner is none))
       }
     }
 
@@ -270,6 +351,8 @@ pub fn Site.expected(self) -> Findings {
       if declaration.value.is_suspect { found.unchecked.push(declaration_line(number, at)) }
       if not is_understood { spared.add(declaration_line(number, at)) }
     }
+
+    if rule.inner is not none { found.unchecked.push(inner_line(number)) }
   }
 
   found.defeats.retain((defeat, _) => not spared.has(defeat.loser))
@@ -327,13 +410,7 @@ test "deleting what's dead or unused changes no element, in any browser, even un
     }
   }
 
-  for bits in 0..8 {
-    browser = Browser {
-      is_hovered: bits % 2 == 1,
-      knows_vendor: bits % 4 > 1,
-      knows_suspect: bits > 3,
-    }
-
+  for browser in every_browser() {
     for place in site.places() {
       for width in site.widths {
         for _, bids in site.rankings(place, width, browser) {

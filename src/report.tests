@@ -207,9 +207,13 @@ fn check_dead_item(item: [Text], site: Site, expected: Findings) {
   }
 }
 
-fn check_report(site: Site) {
+fn report_on_site(site: Site) -> Report {
   names = Names { sheet: "s.css", pages: List.filled_by(site.pages.size, at => "page{at}") }
-  Report { text, has_dead_rules } = site.check(checked => write(checked, names))
+  site.check(checked => write(checked, names))
+}
+
+fn check_report(site: Site) {
+  Report { text, has_dead_rules } = report_on_site(site)
   expected = site.expected()
 
   unmatched = section(text, "Selectors that match nothing")
@@ -238,6 +242,20 @@ test "all that the report says is true, and it leaves no finding out" (
   has_narrow: Bool,
 ) {
   check_report(Site(rules, drawn, has_narrow))
+}
+
+test "deleting what the notes say to changes nothing that competes, nested rules included" (
+  rules: model.Rules,
+  drawn: model.Pages,
+) {
+  site = Site(rules, drawn, true)
+  var edited = copy site
+  for item in section(report_on_site(site).text, "Selectors that match nothing") {
+    if item[0].ends_with("(the whole rule is unused)") { edited.delete_rule(line_in(item[0])) }
+    if item[0].ends_with("(keep the rest of the rule)") { edited.delete_selector(line_in(item[0])) }
+  }
+
+  expect edited.every_ranking() == site.every_ranking()
 }
 
 // Few drawn sheets have a shorthand that loses in more ways than are shown, so this one starts so.
