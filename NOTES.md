@@ -1,9 +1,11 @@
 # Notes
 
 ## Open questions
-- **May an unmatched selector be deleted from a rule that holds a nested one?** In
-  `#gone, p { & b { … } }`, `#gone` is reported, since it selects nothing. But deleting it makes the
-  nested rule less specific. The alternative is to list it as unchecked.
+- **Should the report warn of a misplaced `@import` or `@namespace`?** A browser ignores either one
+  after a style rule. So in `.gone { top: 0 } @import "x.css";`, deleting the unused rule switches
+  the import on, which breaks rule 9. The ticket also says that other rules keep their notes and
+  that the report is otherwise as before, so `.gone` is still marked "the whole rule is unused", and
+  README.md warns of it. The alternative is a fourth note, for the rules before such a line.
 
 ## Rules that must always hold
 1. A declaration that wins on any sampled element, at any width, is never called dead.
@@ -15,6 +17,10 @@
 6. A selector is called unmatched only if it selects nothing on any page.
 7. A whole rule is called unused only if none of its selectors matches, and it has no unsupported
    selector and no nested rule.
+8. No report is printed if any file is refused, wherever it comes among the arguments.
+9. Deleting every rule marked "the whole rule is unused" and every selector marked "keep the rest of
+   the rule" changes no element's style on the sampled pages, nested rules included. The open
+   question above is the one exception that's known.
 
 ## Other rules
 - At least one page and one width are required. Widths are whole pixels above 0.

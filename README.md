@@ -27,10 +27,16 @@ Unchecked (1)
 Checked 2 pages at 375px, 1280px: 2 unmatched selectors, 1 dead declaration, 1 not applied, 1 unchecked.
 ```
 
+If a rule holds a nested rule, or a nested at-rule with a block, each of its unmatched selectors is
+marked `(check its nested rules before you delete it)`. In `#gone, p { & b { … } }`, for example,
+deleting `#gone` makes the nested rule less specific.
+
 It exits with 0 if nothing is unmatched or dead, 1 if something is, and 2 if it couldn't check.
 
 "Dead" only means dead on these pages, on a screen, at these widths. A rule may still matter on
 another page, in print, or once a script adds a class, so sample widely before you delete it.
+And if an `@import` or a `@namespace` comes after a rule, a browser ignores it, so deleting all the
+rules before it switches it on. The report only lists it as unchecked.
 
 ## The wrong kind of file
 A file's kind is told by its first character once it's decoded, after any byte order mark and any
@@ -90,7 +96,8 @@ page, and end at the lists that the report is written from. They cover the runs 
   element on its example's page and line, and has the real winner and the real reason.
 - The selectors found unmatched are exactly the supported ones that select nothing on any page. A
   whole rule is found unused just when none of its selectors matches, and it's marked as having no
-  unsupported selector and no nested rule.
+  unsupported selector and no nested rule. A selector gets the warning about nested rules, in place
+  of any advice to delete, just when its rule is marked as holding one.
 - The rules found not to apply are exactly those that select something, but whose `@media` holds at
   none of the widths.
 
@@ -107,6 +114,7 @@ page, and end at the lists that the report is written from. They cover the runs 
 On generated sites, every finding is compared with a plain model, and the printed report is read
 back and compared too, including that it shows a winner for each part of a dead shorthand. Deleting
 what's dead or unused has to change no element, whatever a browser makes of what's unchecked.
+So does deleting each rule and selector that the printed notes say may go, with nested rules applied.
 Generated valid pages have to give the same tree with and without their optional tags, and the
 matcher has a model of its own. A script runs a sheet of 20,000 rules against 150,000 elements.
 Nothing is compared with a real browser.

@@ -79,8 +79,12 @@ spec fn loses_on(
   widths.has(defeat.width) and happened(loser, defeat, contest(sheet, sample, defeat.width))
 }
 
+// What to do about an unmatched selector. A nested rule takes its specificity from all the outer
+// rule's selectors, matched or not, and may select something though none of them does.
+pub type Advice = delete_rule | delete_selector | check_nested_rules
+
 // Rules and declarations are given by their position in the sheet.
-pub data Unmatched { rule: Size, selector: Size, is_whole_rule: Bool }
+pub data Unmatched { rule: Size, selector: Size, advice: Advice }
 pub data Dead { declaration: Size, defeats: Map<Defeat, Place> }
 
 pub fn Audit.new(sheet: Sheet, widths: [Int]) -> Audit {
@@ -248,12 +252,13 @@ fn Audit.has_matched(self, rule: Size) -> Bool {
 }
 
 // The whole rule is unused only if none of its selectors has matched, and no unchecked selector
-// is beside them or nested in it.
+// is beside them or nested in it. No deletion is advised in a rule that holds a nested one.
 spec fn is_unmatched(audit: Audit, each: Unmatched) -> Bool {
   audit.sheet.rules.get(each.rule) is some(rule)
     and each.selector < rule.selectors.size
     and not audit.matched.has((each.rule, each.selector))
-    and each.is_whole_rule
+    and (each.advice is :check_nested_rules) == rule.has_nested_rule
+    and (each.advice is :delete_rule)
       == (rule.support is :full
         and not rule.has_nested_rule
         and not is_matched(each.rule, audit.sheet, audit.matched))
@@ -271,7 +276,7 @@ pub fn Audit.unmatched(self) -> List<Unmatched> {
 
   // The harm: a user deletes a whole rule that selects a sampled element.
   claim every each in result {
-    if each.is_whole_rule {
+    if each.advice is :delete_rule {
       every element in @sampled {
         every found in element.sample.matches { found.rule != each.rule }
       }
@@ -280,10 +285,17 @@ pub fn Audit.unmatched(self) -> List<Unmatched> {
 
   var unmatched = List<Unmatched>()
   for at, rule in @sheet.rules {
-    is_whole_rule = rule.support.may_be_dead and not rule.has_nested_rule and not @has_matched(at)
+    advice: Advice = if rule.has_nested_rule {
+      :check_nested_rules
+    } else if rule.support.may_be_dead and not @has_matched(at) {
+      :delete_rule
+    } else {
+      :delete_selector
+    }
+
     for selector in 0..rule.selectors.size {
       if not @matched.has((at, selector)) {
-        unmatched.push(Unmatched { rule: at, selector, is_whole_rule })
+        unmatched.push(Unmatched { rule: at, selector, advice })
       }
     }
   }

@@ -16,7 +16,12 @@ fn findings(css: Str, sources: [Str], widths: [Int] = [400, 800]) -> Text {
   }
 
   for each in audit.unmatched() {
-    kind = if each.is_whole_rule { "unused" } else { "unmatched" }
+    kind = match each.advice {
+      :delete_rule => "unused"
+      :delete_selector => "unmatched"
+      :check_nested_rules => "nesting"
+    }
+
     found.push("{kind} {sheet.rules[each.rule].selectors[each.selector].text}")
   }
 
@@ -63,7 +68,7 @@ test "an unsupported selector defeats nothing, and keeps its own rule alive" {
 }
 
 test "a rule isn't wholly unused if it holds a nested one, which may select something" {
-  expect findings(`.x { top: 0; p:not(&) { color: red } }`, [note]) == "unmatched .x"
+  expect findings(`.x { top: 0; p:not(&) { color: red } }`, [note]) == "nesting .x"
   expect findings(`.x { top: 0; *zoom: 1 }`, [note]) == "unused .x"
 }
 

@@ -1,6 +1,6 @@
 // A slow, plain model of SPEC.md. It shares no code with the checker, which only sees the CSS and
 // HTML that the model's values are written as. Selectors and declarations go by their line.
-import ./audit { Audit }
+import ./audit { Advice, Audit }
 import ./cascade { Advantage, Place }
 import ./pages
 import ./sheets { Sheet }
@@ -301,12 +301,18 @@ pub data Defeat { loser: Int, longhand: Text, width: Int, winner: Int, reason: A
 
 pub data Findings {
   defeats: Map<Defeat, Place> = Map(),  // of dead declarations, with the first place for each
-  unmatched: List<(Int, Bool)> = [],    // with whether the whole rule is unused
-  unapplied: List<Int> = [],            // by the first supported selector
+  unmatched: List<(Int, Advice)> = [],
+  unapplied: List<Int> = [],  // by the first supported selector
   unchecked: List<Int> = [],
 }
 
 fn is_supported(selector: Selector) -> Bool { selector is not :hover | :vendor }
+
+table advice(has_inner: Bool, is_understood: Bool, selectors_used: Int) -> Advice {
+  true  | _    | _ => :check_nested_rules
+  false | true | 0 => :delete_rule
+  false | _    | _ => :delete_selector
+}
 
 pub fn Site.expected(self) -> Findings {
   var found = Findings {}, spared = Set.of([style_attribute])
@@ -339,7 +345,7 @@ pub fn Site.expected(self) -> Findings {
       if not is_supported(selector) {
         found.unchecked.push(line)
       } else if not used.has(selector) {
-        found.unmatched.push((line, is_understood and used.is_empty() and rule.inner is none))
+        found.unmatched.push((line, advice(rule.inner is not none, is_understood, used.size)))
       }
     }
 
@@ -385,7 +391,7 @@ fn findings_of(checked: Audit) -> Findings {
   Findings {
     defeats,
     unmatched: checked.unmatched().map(each => {
-      (Int(sheet.rules[each.rule].selectors[each.selector].position.line), each.is_whole_rule)
+      (Int(sheet.rules[each.rule].selectors[each.selector].position.line), each.advice)
     }),
     unapplied: checked.never_applied().map(at => Int(sheet.rules[at].selectors[0].position.line)),
     unchecked: sheet.unchecked.map(each => Int(each.position.line)),
@@ -404,8 +410,8 @@ test "deleting what's dead or unused changes no element, in any browser, even un
   site = Site(rules, drawn, true)
   found = site.check(checked => findings_of(checked))
   var deleted = Set.of(found.defeats.map((defeat, _) => defeat.loser))
-  for (line, is_whole_rule) in found.unmatched {
-    if is_whole_rule {
+  for (line, advised) in found.unmatched {
+    if advised is :delete_rule {
       deleted.extend([0, 1, 2].map(at => declaration_line(line / 10, at)))
     }
   }

@@ -1,7 +1,7 @@
 // Words an audit's findings for a terminal.
 import printf
 import scan { Position }
-import ./audit { Audit, Dead }
+import ./audit { Advice, Audit, Dead }
 import ./cascade { Advantage, Origin, Place }
 import ./sheets { Rule }
 
@@ -33,13 +33,7 @@ pub fn write(audit: Audit, names: Names) -> Report {
   writer.heading("Selectors that match nothing", unmatched.size)
   for each in unmatched {
     written = sheet.rules[each.rule].selectors[each.selector]
-    extent = if each.is_whole_rule {
-      "the whole rule is unused"
-    } else {
-      "keep the rest of the rule"
-    }
-
-    writer.item(written.position, "{shorten(written.text)}  ({extent})")
+    writer.item(written.position, "{shorten(written.text)}  ({note_for(each.advice)})")
   }
 
   dead = audit.dead()
@@ -67,6 +61,12 @@ pub fn write(audit: Audit, names: Names) -> Report {
   ]
   writer.paragraph("Checked {pages} at {describe_widths(audit.widths)}: {counts.join(", ")}.")
   Report { text: take writer.text, has_dead_rules: unmatched.size + dead.size > 0 }
+}
+
+table note_for(advice: Advice) -> Str {
+  :delete_rule        => "the whole rule is unused"
+  :delete_selector    => "keep the rest of the rule"
+  :check_nested_rules => "check its nested rules before you delete it"
 }
 
 // The sheet and the file names are other people's text, and mustn't control the terminal.

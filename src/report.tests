@@ -132,6 +132,15 @@ fn line_in(item: Str) -> Int {
   item.split(':').get(1)?.to_int() else panic("it has a position")
 }
 
+fn advice_in(item: Str) -> Advice {
+  match item.split_text("  ").last() else "" {
+    "(the whole rule is unused)" => :delete_rule
+    "(keep the rest of the rule)" => :delete_selector
+    "(check its nested rules before you delete it)" => :check_nested_rules
+    else => panic("a note is worded as usual")
+  }
+}
+
 data Shown { parts: List<Text>, winner: Int, reason: Advantage, widths: List<Int>, place: Place }
 
 table reason_for(words: Str) -> Advantage? {
@@ -217,8 +226,7 @@ fn check_report(site: Site) {
   expected = site.expected()
 
   unmatched = section(text, "Selectors that match nothing")
-  expect unmatched.map(item => (line_in(item[0]), item[0].ends_with("(the whole rule is unused)")))
-    == expected.unmatched
+  expect unmatched.map(item => (line_in(item[0]), advice_in(item[0]))) == expected.unmatched
   expect unmatched.all(item => item[0].contains("  {site.selector_at(line_in(item[0])).text}  ("))
 
   unapplied = section(text, "Rules that match but apply at none of these widths")
@@ -251,8 +259,11 @@ test "deleting what the notes say to changes nothing that competes, nested rules
   site = Site(rules, drawn, true)
   var edited = copy site
   for item in section(report_on_site(site).text, "Selectors that match nothing") {
-    if item[0].ends_with("(the whole rule is unused)") { edited.delete_rule(line_in(item[0])) }
-    if item[0].ends_with("(keep the rest of the rule)") { edited.delete_selector(line_in(item[0])) }
+    match advice_in(item[0]) {
+      :delete_rule => edited.delete_rule(line_in(item[0]))
+      :delete_selector => edited.delete_selector(line_in(item[0]))
+      :check_nested_rules => {}
+    }
   }
 
   expect edited.every_ranking() == site.every_ranking()
