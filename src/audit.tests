@@ -72,6 +72,12 @@ test "a rule isn't wholly unused if it holds a nested one, which may select some
   expect findings(`.x { top: 0; *zoom: 1 }`, [note]) == "unused .x"
 }
 
+test "a nested rule may begin with --, as a custom property does" {
+  expect findings(`#gone, p { --x, & b { color: red } }`, [note]) == "nesting #gone"
+  expect findings(`.x { --x, p:not(&) { color: red } }`, [note]) == "nesting .x"
+  expect findings(`.x { --x: { color: red } }`, [note]) == "unused .x"
+}
+
 test "the supported selectors beside it still count, unless a browser may drop the rule" {
   expect findings(`p { color: red } p, p:hover { color: blue }`, [note]) == "red<blue"
   expect findings(`p { color: red } p, p:-moz-focusring { color: blue }`, [note]) == ""
