@@ -87,3 +87,29 @@ test "HTML's comment marks spoil a rule anywhere else, as they do in a browser" 
   css = each(`@media all { --> a {} }`, `@media all { <!-- a {} }`, `a --> b {}`)
   expect read(css).rules.map(rule => rule.support) == [:maybe_invalid]
 }
+
+// What a rule's block may hold. `is_rule` is from the CSS Syntax standard's "block's contents".
+table Item       | text: Str                  | is_rule: Bool {
+  declaration    | "top: 0;"                  | false
+  hack           | "*zoom: 1;"                | false
+  quoted_braces  | `content: "{}";`           | false
+  custom         | `--a: b {};`               | false
+  spaced_custom  | `--a /**/ :hover {} b {};` | false
+  no_colon       | "--a b;"                   | false
+  statement      | "@apply a;"                | false
+  ampersand      | `& b {}`                   | true
+  combinator     | `> b {}`                   | true
+  class          | `.a {}`                    | true
+  pseudo_class   | `a:hover {}`               | true
+  dashed         | `--a {}`                   | true
+  dashed_list    | `--a, &:hover {}`          | true
+  escaped_dashes | `\-\-a & {}`               | true
+  at_rule        | `@supports (top: 0) {}`    | true
+}
+
+type Items = List<Item> where it.size <= 4
+
+test "a rule is marked as holding a nested one just if it does" (items: Items) {
+  sheet = read("p \{ {items.map(item => item.text).join(" ")} }")
+  expect sheet.rules.map(rule => rule.has_nested_rule) == [items.any(item => item.is_rule)]
+}
