@@ -10,6 +10,8 @@ pub data Block {
   declarations: List<Declaration> = [],
   unchecked: List<Unchecked> = [],
   has_nested_rule: Bool = false,
+  // A nested rule such as `--a, & b {}`, which is set aside as a broken custom property.
+  has_dashed_rule: Bool = false,
 }
 
 // Whether it competes for a property. Any other shorthand only competes with itself.
@@ -59,6 +61,7 @@ fn Block.add(edit self, source: [Token]) {
   after_name = tokens.trim(source[1..])
   :word(name) = source[0].kind else return @skip(source, "it isn't a standard declaration")
   if after_name.first()?.kind is not some(:mark(':')) {
+    if after_name.any(token => token.kind is :block('{', _)) { @has_dashed_rule = true }
     return @skip(source, "it isn't a standard declaration")
   }
 

@@ -124,7 +124,7 @@ fn Sheet.add_style_rule(edit self, prelude: [Token], body: [Token], conditions: 
   }
 
   block = declarations.read_block(body)
-  rule.has_nested_rule = block.has_nested_rule
+  rule.has_nested_rule = block.has_nested_rule or block.has_dashed_rule
   @unchecked.append(block.unchecked)
   for declaration in block.declarations {
     rule.declarations.push(@declarations.size)
