@@ -77,7 +77,8 @@ never defeat another rule.
 
 ## What's proved, and what's tested
 The proofs start from the rules that were read from the sheet and the tree that was built for each
-page, and end at the lists that the report is written from. They cover the runs that finish.
+page, and end at the lists that the report is written from, apart from the one about refusals. They
+cover the runs that finish.
 
 **Proved:**
 - A selector selects just the elements that its steps and combinators describe, and its specificity
@@ -85,6 +86,7 @@ page, and end at the lists that the report is written from. They cover the runs 
   just on a page that's marked as being in quirks mode.
 - Every element of a page counts at every width. Skipping one that's just like an earlier one
   changes no verdict. A report covers as many pages as you named, at just the widths that you gave.
+- No report is printed if reading the sheet or any of the pages ends in a refusal.
 - What competes on an element is its `style` attribute and the rules that select it, each with its
   most specific selector that does. A rule doesn't compete if it's marked as one that a browser may
   drop, or if any `@media` around it doesn't hold. `margin` and `padding` compete for all four sides.
@@ -106,10 +108,11 @@ page, and end at the lists that the report is written from. They cover the runs 
   tying each to its rule, the marks above, setting suspect values aside and listing what's unchecked.
 - Whether one `@media` condition holds at a width, and whether an attribute's value fits a test such
   as `^=`. The proofs take both answers as given.
-- Reading the files, building a page's tree, and telling from its doctype whether it's in quirks
-  mode. The proofs take its links as given, and take an element's descendants to be those that
-  follow it, up to its last one.
-- The printed report and the exit code.
+- Reading the files, and deciding which to refuse, such as one of the wrong kind.
+- Building a page's tree, and telling from its doctype whether it's in quirks mode. The proofs take
+  its links as given, and take an element's descendants to be those that follow it, up to its last
+  one.
+- The report's text and the exit code.
 
 On generated sites, every finding is compared with a plain model, and the printed report is read
 back and compared too, including that it shows a winner for each part of a dead shorthand. Deleting

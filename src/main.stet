@@ -62,6 +62,10 @@ fn read_page(file: cli.File) -> Page {
 
 // One bad page stops the run, since a rule that only that page uses would look dead without it.
 fn check(options: Options) -> Report {
+  claim if succeeds {
+    read_css never failed and sheets.read never failed and read_page never failed
+  }
+
   claim before report.write(audited, _) {
     audited.page_count == options.pages.size
       and (every width in options.widths { audited.widths.has(width) })
@@ -86,6 +90,10 @@ fn check(options: Options) -> Report {
 }
 
 fn main() -> u8 {
+  // No report is printed if any file is refused.
+  claim before io.with_stdout(_) { check returned _ }
+  claim never uses Stdout except [io.with_stdout, cli.read, cli.report]
+
   options = cli.read<Options>("deadstyle") catch e { return cli.report(e) }
   found = check(options) catch e {
     return io.report(2, "deadstyle: {system.unquoted_line(e.message)}")
