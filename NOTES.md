@@ -44,9 +44,9 @@
   property that isn't known to take one. So is a value that has, at any depth, a vendor prefix, an
   old browser's hack, an unknown unit or function, a bad hex color, a `url(` that needs quotes, or
   arithmetic with a missing operator, operand or space.
-- A nested rule whose selector begins with `--`, such as `--a, & b { … }`, is listed as a declaration
-  that isn't standard, up to the next `;`. It gets the outer rule's selectors the note on nested
-  rules, but doesn't make a `style` attribute count as holding a rule.
+- A nested rule whose selector begins with `--`, such as `--a, & b { … }`, is listed as a
+  declaration that isn't standard, up to the next `;`. The outer rule's unmatched selectors still
+  get the note about nested rules. A `style` attribute isn't ignored for holding one.
 - Nothing after a default `@namespace` is checked.
 - A page's own `<style>` and `<link>` elements are ignored, and so is a `style` attribute that
   can't be read or that holds a rule. Ignoring them can only keep more alive.

@@ -98,8 +98,8 @@ cover the runs that finish.
   element on its example's page and line, and has the real winner and the real reason.
 - The selectors found unmatched are exactly the supported ones that select nothing on any page. A
   whole rule is found unused just when none of its selectors matches, and it's marked as having no
-  unsupported selector and no nested rule. A selector gets the warning about nested rules, in place
-  of any advice to delete, just when its rule is marked as holding one.
+  unsupported selector and no nested rule. An unmatched selector is found to need the warning about
+  nested rules, in place of any advice to delete, just when its rule is marked as holding one.
 - The rules found not to apply are exactly those that select something, but whose `@media` holds at
   none of the widths.
 
@@ -116,8 +116,8 @@ cover the runs that finish.
 
 On generated sites, every finding is compared with a plain model, and the printed report is read
 back and compared too, including that it shows a winner for each part of a dead shorthand. Deleting
-what's dead or unused has to change no element, whatever a browser makes of what's unchecked.
-So does deleting each rule and selector that the printed notes say may go, with nested rules applied.
+what's dead or unused has to change no element, whatever a browser makes of what's unchecked. The
+same goes for each rule and selector that the printed notes say to delete, nested rules included.
 Generated valid pages have to give the same tree with and without their optional tags, and the
 matcher has a model of its own. A script runs a sheet of 20,000 rules against 150,000 elements.
 Nothing is compared with a real browser.
