@@ -1,26 +1,30 @@
 # Notes
 
 ## Open questions
-- **Should the report warn of a misplaced `@import` or `@namespace`?** A browser ignores either one
-  after a style rule. So in `.gone { top: 0 } @import "x.css";`, deleting the unused rule switches
-  the import on, which breaks rule 9. The ticket also says that other rules keep their notes and
-  that the report is otherwise as before, so `.gone` is still marked "the whole rule is unused", and
-  README.md warns of it. The alternative is a fourth note, for the rules before such a line.
+- **Should `--keep .a.b` or `--keep .a,.b` be refused?** The ticket's `.md:open` shows that a name is
+  a class as a script writes it, and classes such as `w-1.5` are common. So each of those is taken
+  as one class, and keeps neither `.a` nor `.b`. README.md says to give one name at a time.
 
 ## Rules that must always hold
 1. A declaration that wins on any sampled element, at any width, is never called dead.
 2. A shorthand is dead only if all its parts lose.
-3. An unsupported selector is listed as unchecked. It never defeats another rule, and nothing that
-   it might keep alive is called dead.
+3. An unsupported selector, or one that's kept for scripts, is listed as unchecked. It never defeats
+   another rule, and nothing that it might keep alive is called dead.
 4. Each property's winner is decided by importance, then specificity, then order.
 5. A declaration that competes and never wins is reported, with the rule that really beats it.
 6. A selector is called unmatched only if it selects nothing on any page.
-7. A whole rule is called unused only if none of its selectors matches, and it has no unsupported
-   selector and no nested rule.
+7. A whole rule is called unused only if none of its selectors matches, and it has no unsupported or
+   kept selector, no nested rule, and no top-level `@import` or `@namespace` after it.
 8. No report is printed if any file is refused, wherever it comes among the arguments.
 9. Deleting every rule marked "the whole rule is unused" and every selector marked "keep the rest of
-   the rule" changes no element's style on the sampled pages, nested rules included. The open
-   question above is the one exception that's known.
+   the rule" changes no element's style on the sampled pages, nested rules included.
+10. The trimmed sheet gives every element of the sampled pages the same style as the original does,
+    at any width, on screen and in print, however a script changes the kept classes and attributes.
+    README.md's limits on where a browser may differ still apply.
+11. Trimming a trimmed sheet, with the same pages and options, cuts nothing.
+12. Trimming only cuts. Every other byte is copied.
+13. No file that exists is ever changed. If OUT exists or can't be written, or any input is refused,
+    no report is printed and no file is left.
 
 ## Other rules
 - At least one page and one width are required. Widths are whole pixels above 0.
@@ -63,3 +67,12 @@
   that it names have a winner for each part of a shorthand. It cuts a selector or a value short
   after 100 bytes.
 - A loss's example element shows it for at least one of the parts and widths that it lists.
+- A `--keep` name may have CSS escapes, so `.md:open` and `.md\:open` are the same. It's refused if
+  it's empty, or has white space or a `*` before its end that isn't escaped. So is an attribute's
+  name with `=`, a quote or a square bracket. `.*` covers every class.
+- Any top-level `@import` or `@namespace` holds back the cuts before it, even one that's malformed
+  or ends the sheet with no `;`. Unused rules in an `@media` before it get its note too.
+- A comment inside what's cut goes with it, as does one between a value and its `;`.
+- A rule or an `@media` that was empty to begin with isn't cut for that, and nor is a rule that's
+  left with a stray `;`.
+- OUT stays if it was written and the report then can't be printed.
