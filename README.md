@@ -31,12 +31,13 @@ If a rule holds a nested rule, or a nested at-rule with a block, each of its unm
 marked `(check its nested rules before you delete it)`. In `#gone, p { & b { … } }`, for example,
 deleting `#gone` makes the nested rule less specific.
 
+A browser ignores an `@import` or a `@namespace` that comes after a rule. So an unused rule before
+one is marked `(deleting it may switch on a later at-rule)`.
+
 It exits with 0 if nothing is unmatched or dead, 1 if something is, and 2 if it couldn't check.
 
 "Dead" only means dead on these pages, on a screen, at these widths. A rule may still matter on
 another page, in print, or once a script adds a class, so sample widely before you delete it.
-And if an `@import` or a `@namespace` comes after a rule, a browser ignores it, so deleting all the
-rules before it switches it on. The report only lists it as unchecked.
 
 ## The wrong kind of file
 A file's kind is told by its first character once it's decoded, after any byte order mark and any

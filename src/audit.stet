@@ -81,7 +81,7 @@ spec fn loses_on(
 
 // What to do about an unmatched selector. A nested rule takes its specificity from all the outer
 // rule's selectors, matched or not, and may select something though none of them does.
-pub type Advice = delete_rule | delete_selector | check_nested_rules
+pub type Advice = delete_rule | delete_selector | check_nested_rules | check_later_at_rule
 
 // Rules and declarations are given by their position in the sheet.
 pub data Unmatched { rule: Size, selector: Size, advice: Advice }
@@ -252,16 +252,19 @@ fn Audit.has_matched(self, rule: Size) -> Bool {
 }
 
 // The whole rule is unused only if none of its selectors has matched, and no unchecked selector
-// is beside them or nested in it. No deletion is advised in a rule that holds a nested one.
+// is beside them or nested in it. No deletion is advised in a rule that holds a nested one, or of
+// a whole rule before an @import or a @namespace.
 spec fn is_unmatched(audit: Audit, each: Unmatched) -> Bool {
   audit.sheet.rules.get(each.rule) is some(rule)
     and each.selector < rule.selectors.size
     and not audit.matched.has((each.rule, each.selector))
     and (each.advice is :check_nested_rules) == rule.has_nested_rule
-    and (each.advice is :delete_rule)
+    and (each.advice is :delete_rule | :check_later_at_rule)
       == (rule.support is :full
         and not rule.has_nested_rule
         and not is_matched(each.rule, audit.sheet, audit.matched))
+    and (each.advice is not :delete_rule or each.rule >= audit.sheet.rules_before_import)
+    and (each.advice is not :check_later_at_rule or each.rule < audit.sheet.rules_before_import)
 }
 
 // The selectors that selected nothing on any page.
@@ -288,7 +291,7 @@ pub fn Audit.unmatched(self) -> List<Unmatched> {
     advice: Advice = if rule.has_nested_rule {
       :check_nested_rules
     } else if rule.support.may_be_dead and not @has_matched(at) {
-      :delete_rule
+      if at < @sheet.rules_before_import { :check_later_at_rule } else { :delete_rule }
     } else {
       :delete_selector
     }

@@ -20,6 +20,7 @@ fn findings(css: Str, sources: [Str], widths: [Int] = [400, 800]) -> Text {
       :delete_rule => "unused"
       :delete_selector => "unmatched"
       :check_nested_rules => "nesting"
+      :check_later_at_rule => "early"
     }
 
     found.push("{kind} {sheet.rules[each.rule].selectors[each.selector].text}")
@@ -76,6 +77,23 @@ test "a nested rule may begin with --, as a custom property does" {
   expect findings(`#gone, p { --x, & b { color: red } }`, [note]) == "nesting #gone"
   expect findings(`.x { --x, p:not(&) { color: red } }`, [note]) == "nesting .x"
   expect findings(`.x { --x: { color: red } }`, [note]) == "unused .x"
+}
+
+test "an unused rule before a top-level @import or @namespace isn't for deleting" {
+  at_rule = each(
+    `@import "x";`,
+    `@IMPORT url(x)`,
+    `<!-- @\69mport"x";`,
+    "@namespace svg url(x);",
+    "@namespace url(x);",
+  )
+  expect findings(`@import "y"; .x {} @media print { .y {} } .z { & b {} }` + at_rule, [note])
+    == "early .x, early .y, nesting .z"
+}
+
+test "no other at-rule holds an unused rule back" {
+  at_rule = each(`@media all { @import "x"; }`, `p { @import "x"; }`, "@layer a;", "@imports;")
+  expect findings(`.x {}` + at_rule, [note]) == "unused .x"
 }
 
 test "the supported selectors beside it still count, unless a browser may drop the rule" {

@@ -138,6 +138,29 @@ test "an unmatched selector warns of its rule's nested rules" with scenarios {
   })
 }
 
+test "an unused rule before an @import warns that deleting it may switch that on" with scenarios {
+  with_tool(() => {
+    write_file(
+      "s.css",
+      ".gone \{ top: 0 }\n.u, p \{ top: 0 }\n@import \"x.css\";\n.old \{ top: 0 }\n",
+    )
+    write_file("p.html", small_page)
+    expected = `
+      Selectors that match nothing (3)
+        s.css:1:1  .gone  (deleting it may switch on a later at-rule)
+        s.css:2:1  .u  (keep the rest of the rule)
+        s.css:4:1  .old  (the whole rule is unused)
+
+      Unchecked (1)
+        s.css:3:1  @import "x.css"  (@import isn't supported)
+
+      Checked 1 page at 800px: 3 unmatched selectors, 0 dead declarations, 0 not applied, 1 unchecked.
+      `
+    expect run_command("s.css p.html -w 800")
+      == CommandResult { exit_code: 1, stdout: expected + "\n" }
+  })
+}
+
 // The tests below draw how a file begins, and what it's called.
 
 table Blank       | text: Str {

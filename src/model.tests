@@ -83,18 +83,27 @@ pub data Rule {
 }
 
 pub data Element { has_a: Bool, has_b: Bool, has_id: Bool, style: Declaration? }
-pub data Site { rules: List<Rule>, pages: List<List<Element>>, widths: List<Int> }
+
+// An @import comes before the rule with that number, if there's one.
+pub data Extras { import_before: RuleNumber? = none }
+pub data Site { rules: List<Rule>, pages: List<List<Element>>, widths: List<Int>, extras: Extras }
 
 // The types that tests draw from.
+type RuleNumber = Int where 0 <= it <= 4
 type Nested = List<Media> where it.size <= 2
 type Declarations = List<Declaration> where it.size <= 3
 type Elements = List<Element> where it.size <= 3
 pub type Rules = List<Rule> where it.size <= 10
 pub type Pages = List<Elements> where it.size <= 4
 
-pub fn Site.new(rules: [Rule], drawn: [Elements], has_narrow: Bool) -> Site {
+pub fn Site.new(
+  rules: [Rule],
+  drawn: [Elements],
+  has_narrow: Bool,
+  extras: Extras = Extras {},
+) -> Site {
   widths: List<Int> = if has_narrow { [599, 600] } else { [600] }
-  Site { rules, pages: drawn.map(elements => copy elements[..]), widths }
+  Site { rules, pages: drawn.map(elements => copy elements[..]), widths, extras }
 }
 
 // Each rule takes ten lines, and each element one.
@@ -130,6 +139,7 @@ fn Site.css(self) -> Text {
   var lines = List.filled(@rules.size * 10 + 1, Text(""))
   for number, rule in @rules {
     lines[number * 10 + 1] = rule.media.map(each => "@media {each.text} \{").join(" ")
+    if @extras.import_before == number { lines[number * 10 + 1].insert(0, `@import "x";`) }
     lines[selector_line(number, 0)] = rule.first.text
     if rule.second is some(second) { lines[selector_line(number, 1)] = ", {second.text}" }
     lines[number * 10 + 4] = "\{"
@@ -308,10 +318,15 @@ pub data Findings {
 
 fn is_supported(selector: Selector) -> Bool { selector is not :hover | :vendor }
 
-table advice(has_inner: Bool, is_understood: Bool, selectors_used: Int) -> Advice {
-  true  | _    | _ => :check_nested_rules
-  false | true | 0 => :delete_rule
-  false | _    | _ => :delete_selector
+fn Site.precedes_import(self, rule: Int) -> Bool {
+  @extras.import_before is some(next) and rule < next < @rules.size
+}
+
+table advice(has_inner: Bool, is_understood: Bool, selectors_used: Int, is_early: Bool) -> Advice {
+  true  | _    | _ | _     => :check_nested_rules
+  false | true | 0 | true  => :check_later_at_rule
+  false | true | 0 | false => :delete_rule
+  false | _    | _ | _     => :delete_selector
 }
 
 pub fn Site.expected(self) -> Findings {
@@ -340,12 +355,14 @@ pub fn Site.expected(self) -> Findings {
     selectors = rule.selectors()
     is_understood = selectors.all(each => is_supported(each))
     used = selectors.filter(each => @places().any(place => @selects(each, place)))
+    advised = advice(rule.inner is not none, is_understood, used.size, @precedes_import(number))
+    if @extras.import_before == number { found.unchecked.push(number * 10 + 1) }
     for at, selector in selectors {
       line = selector_line(number, at)
       if not is_supported(selector) {
         found.unchecked.push(line)
       } else if not used.has(selector) {
-        found.unmatched.push((line, advice(rule.inner is not none, is_understood, used.size)))
+        found.unmatched.push((line, advised))
       }
     }
 
@@ -398,8 +415,13 @@ fn findings_of(checked: Audit) -> Findings {
   }
 }
 
-test "every finding agrees with the model" (rules: Rules, drawn: Pages, has_narrow: Bool) {
-  site = Site(rules, drawn, has_narrow)
+test "every finding agrees with the model" (
+  rules: Rules,
+  drawn: Pages,
+  has_narrow: Bool,
+  extras: Extras,
+) {
+  site = Site(rules, drawn, has_narrow, extras)
   expect site.check(checked => findings_of(checked)) == site.expected()
 }
 

@@ -64,9 +64,10 @@ pub fn write(audit: Audit, names: Names) -> Report {
 }
 
 table note_for(advice: Advice) -> Str {
-  :delete_rule        => "the whole rule is unused"
-  :delete_selector    => "keep the rest of the rule"
-  :check_nested_rules => "check its nested rules before you delete it"
+  :delete_rule         => "the whole rule is unused"
+  :delete_selector     => "keep the rest of the rule"
+  :check_nested_rules  => "check its nested rules before you delete it"
+  :check_later_at_rule => "deleting it may switch on a later at-rule"
 }
 
 // The sheet and the file names are other people's text, and mustn't control the terminal.

@@ -137,6 +137,7 @@ fn advice_in(item: Str) -> Advice {
     "(the whole rule is unused)" => :delete_rule
     "(keep the rest of the rule)" => :delete_selector
     "(check its nested rules before you delete it)" => :check_nested_rules
+    "(deleting it may switch on a later at-rule)" => :check_later_at_rule
     else => panic("a note is worded as usual")
   }
 }
@@ -248,8 +249,9 @@ test "all that the report says is true, and it leaves no finding out" (
   rules: model.Rules,
   drawn: model.Pages,
   has_narrow: Bool,
+  extras: model.Extras,
 ) {
-  check_report(Site(rules, drawn, has_narrow))
+  check_report(Site(rules, drawn, has_narrow, extras))
 }
 
 test "deleting what the notes say to changes nothing that competes, nested rules included" (
@@ -262,7 +264,7 @@ test "deleting what the notes say to changes nothing that competes, nested rules
     match advice_in(item[0]) {
       :delete_rule => edited.delete_rule(line_in(item[0]))
       :delete_selector => edited.delete_selector(line_in(item[0]))
-      :check_nested_rules => {}
+      :check_nested_rules | :check_later_at_rule => {}
     }
   }
 

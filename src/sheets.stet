@@ -10,6 +10,9 @@ pub data Sheet {
   rules: List<Rule> = [],
   declarations: List<Placed> = [],  // in the order they were written
   unchecked: List<Unchecked> = [],
+  // How many rules come before the last top-level @import or @namespace. A browser ignores either
+  // one after a rule, so deleting these could switch it on.
+  rules_before_import: Size = 0,
 }
 
 pub data Placed { rule: Size, declaration: Declaration }
@@ -57,6 +60,10 @@ fn Sheet.add_rules(edit self, source: [Token], conditions: [Condition]) {
       continue
     }
 
+    if conditions.is_empty() and begins_import_or_namespace(rest[0]) {
+      @rules_before_import = @rules.size
+    }
+
     is_at_rule = rest[0].kind is :at_keyword(_)
     end = rest.find_where(token => {
       token.kind is :block('{', _) or (is_at_rule and token.is_mark(';'))
@@ -77,6 +84,10 @@ fn Sheet.add_rules(edit self, source: [Token], conditions: [Condition]) {
 
     rest = tokens.trim(rest[end + 1..])
   }
+}
+
+fn begins_import_or_namespace(token: Token) -> Bool {
+  token.kind is :at_keyword(name) and name.lower_ascii() is "import" | "namespace"
 }
 
 fn is_default_namespace(prelude: [Token]) -> Bool {
