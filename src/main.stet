@@ -1,4 +1,4 @@
-// deadstyle SHEET PAGE... --width PIXELS...
+// deadstyle SHEET PAGE... --width PIXELS... [--keep NAME]...
 //
 // Reads the files, audits the sheet against each page, and prints the report.
 import cli
@@ -6,6 +6,7 @@ import io
 import system
 import extra/mime
 import ./audit { Audit }
+import ./keeping
 import ./pages { Page }
 import ./report { Report }
 import ./sheets
@@ -13,9 +14,10 @@ import ./sheets
 // Finds the parts of a style sheet that select nothing on the saved pages, or always lose there.
 // Exits with 0 if there are none, 1 if there are some, and 2 if it couldn't check.
 data Options {
-  sheet: cli.File,  // the style sheet, in UTF-8
-  pages: Pages,     // saved HTML pages
-  widths: Widths,   // a screen width to check at
+  sheet: cli.File,   // the style sheet, in UTF-8
+  pages: Pages,      // saved HTML pages
+  widths: Widths,    // a screen width to check at
+  kept: List<Text>,  // a class or an attribute that a script changes: .open, .is-* or [data-*]
 }
 
 type Pages = List<cli.File> where it.size > 0, "name at least one page"
@@ -23,7 +25,7 @@ type Widths = List<Width> where it.size > 0, "give at least one screen width"
 type Width = Int where it > 0, "must be above 0"
 
 Options is cli.Cli {
-  sheet as "SHEET", pages as "PAGE", widths as "-w --width PIXELS"
+  sheet as "SHEET", pages as "PAGE", widths as "-w --width PIXELS", kept as "--keep NAME"
 }
 
 type BadInput { message: Text }
@@ -33,6 +35,10 @@ fn looks_like_page(text: Str) -> Bool { text.trim_start().starts_with("<") }
 
 fn looks_like_sheet(text: Str) -> Bool {
   not looks_like_page(text) or text.trim_start().starts_with("<!--")
+}
+
+fn read_kept(written: Str) -> keeping.Name {
+  keeping.read(written) catch e { fail BadInput { message: "--keep {written}: {e.message}" } }
 }
 
 fn read_css(file: cli.File) -> Text {
@@ -74,8 +80,9 @@ fn check(options: Options) -> Report {
       }
   }
 
+  kept = options.kept.map(written => read_kept(written))
   css = read_css(options.sheet)
-  sheet = sheets.read(css) catch e {
+  sheet = sheets.read(css, kept) catch e {
     fail BadInput { message: "{options.sheet.text()}:{e.line}:{e.column}: {e.message}" }
   }
 

@@ -161,6 +161,47 @@ test "an unused rule before an @import warns that deleting it may switch that on
   })
 }
 
+test "a selector that tests a kept name is unchecked, and defeats nothing" with scenarios {
+  with_tool(() => {
+    sheet = `
+      p { color: red }
+      p.a { color: blue }
+      .is-open b, .gone { top: 0 }
+      b[aria-expanded=true] { top: 0 }
+      [class^=icon] { top: 0 }
+      .is-open:hover { top: 0 }
+      .isle { top: 0 }
+      `
+    write_file("s.css", sheet + "\n")
+    write_file("p.html", small_page)
+    expected = `
+      Selectors that match nothing (2)
+        s.css:3:13  .gone  (keep the rest of the rule)
+        s.css:7:1  .isle  (the whole rule is unused)
+
+      Unchecked (5)
+        s.css:2:1  p.a  (kept for scripts)
+        s.css:3:1  .is-open b  (kept for scripts)
+        s.css:4:1  b[aria-expanded=true]  (kept for scripts)
+        s.css:5:1  [class^=icon]  (kept for scripts)
+        s.css:6:1  .is-open:hover  (:hover isn't supported)
+
+      Checked 1 page at 800px: 2 unmatched selectors, 0 dead declarations, 0 not applied, 5 unchecked.
+      `
+    expect run_command("s.css p.html -w 800 --keep .A --keep '.is-*' --keep '[aria-*]'")
+      == CommandResult { exit_code: 1, stdout: expected + "\n" }
+  })
+}
+
+test "a name that can't be kept is refused" with scenarios {
+  with_tool(() => {
+    expect run_command("s.css p.html -w 800 --keep .a --keep open")
+      == refusal("--keep open: isn't a name such as .open, .is-*, [aria-expanded] or [data-*]")
+    expect run_command("s.css p.html -w 800 --keep '[i*]'")
+      == refusal("--keep [i*]: can't cover the attribute class, id or style")
+  })
+}
+
 // The tests below draw how a file begins, and what it's called.
 
 table Blank       | text: Str {

@@ -2,6 +2,7 @@
 // HTML that the model's values are written as. Selectors and declarations go by their line.
 import ./audit { Advice, Audit }
 import ./cascade { Advantage, Place }
+import ./keeping
 import ./pages
 import ./sheets { Sheet }
 
@@ -15,6 +16,8 @@ pub table Selector | text: Str          | weight: Int {
   id               | "#x"               | 100
   first            | "p:first-child"    | 11
   after_a          | ".a + p"           | 11
+  class_word       | "[class~=b]"       | 10
+  open             | "[open]"           | 10
   hover            | "p:hover"          | 11
   vendor           | "p:-moz-focusring" | 11
 }
@@ -82,10 +85,25 @@ pub data Rule {
   inner: Inner? = none,
 }
 
-pub data Element { has_a: Bool, has_b: Bool, has_id: Bool, style: Declaration? }
+pub data Element {
+  has_a: Bool,
+  has_b: Bool,
+  has_id: Bool,
+  style: Declaration?,
+  is_open: Bool = false,
+}
+
+// What scripts change.
+pub table Kept | names: Str  | has_a: Bool | has_b: Bool | has_open: Bool {
+  nothing      | ""          | false       | false       | false
+  class_a      | ".A"        | true        | false       | false
+  classes      | ".*"        | true        | true        | false
+  attribute    | "[op*]"     | false       | false       | true
+  mixed        | ".b [open]" | false       | true        | true
+}
 
 // An @import comes before the rule with that number, if there's one.
-pub data Extras { import_before: RuleNumber? = none }
+pub data Extras { import_before: RuleNumber? = none, kept: Kept = :nothing }
 pub data Site { rules: List<Rule>, pages: List<List<Element>>, widths: List<Int>, extras: Extras }
 
 // The types that tests draw from.
@@ -160,12 +178,13 @@ fn Site.css(self) -> Text {
 fn Element.html(self) -> Text {
   classes = "{if @has_a { "a" } else { "" }} {if @has_b { "b" } else { "" }}"
   id = if @has_id { "x" } else { "y" }
-  "<p class='{classes}' id={id} style='{@style.map(own => own.css()) else ""}'>"
+  open = if @is_open { "open" } else { "" }
+  "<p class='{classes}' id={id} {open} style='{@style.map(own => own.css()) else ""}'>"
 }
 
 // Runs the checker on the site.
 pub fn Site.check<R: Owned>(self, inspect: fn(Audit) -> R) -> R {
-  sheet = sheets.read(@css())
+  sheet = sheets.read(@css(), @extras.kept.names.words().map(name => keeping.read(name)))
   var checked = Audit.new(sheet, @widths)
   for page in @pages {
     checked.add_page(pages.read(page.map(each => each.html()).join("\n")))
@@ -180,6 +199,7 @@ data Browser {
   knows_vendor: Bool = false,
   knows_suspect: Bool = false,
   knows_nesting: Bool = false,
+  sees_kept: Bool = false,
 }
 
 fn every_browser() -> List<Browser> {
@@ -188,16 +208,30 @@ fn every_browser() -> List<Browser> {
     knows_vendor: bits % 4 > 1,
     knows_suspect: bits % 8 > 3,
     knows_nesting: bits > 7,
+    sees_kept: true,
   })
 }
 
+fn Kept.covers(self, selector: Selector) -> Bool {
+  match selector {
+    :class_a | :after_a => @has_a
+    :class_b => @has_b
+    :both | :class_word => @has_a or @has_b
+    :open => @has_open
+    :paragraph | :in_body | :id | :first | :hover | :vendor => false
+  }
+}
+
 fn Site.selects(self, selector: Selector, place: Place, browser: Browser = Browser {}) -> Bool {
+  if @extras.kept.covers(selector) and not browser.sees_kept { return false }
+
   page = @pages[place.page]
   element = page[place.line - 1]
   match selector {
     :paragraph | :in_body => true
     :class_a => element.has_a
-    :class_b => element.has_b
+    :class_b | :class_word => element.has_b
+    :open => element.is_open
     :both => element.has_a and element.has_b
     :id => element.has_id
     :first => place.line == 1
@@ -316,7 +350,9 @@ pub data Findings {
   unchecked: List<Int> = [],
 }
 
-fn is_supported(selector: Selector) -> Bool { selector is not :hover | :vendor }
+fn Site.is_checked(self, selector: Selector) -> Bool {
+  selector is not :hover | :vendor and not @extras.kept.covers(selector)
+}
 
 fn Site.precedes_import(self, rule: Int) -> Bool {
   @extras.import_before is some(next) and rule < next < @rules.size
@@ -353,13 +389,13 @@ pub fn Site.expected(self) -> Findings {
 
   for number, rule in @rules {
     selectors = rule.selectors()
-    is_understood = selectors.all(each => is_supported(each))
+    is_understood = selectors.all(each => @is_checked(each))
     used = selectors.filter(each => @places().any(place => @selects(each, place)))
     advised = advice(rule.inner is not none, is_understood, used.size, @precedes_import(number))
     if @extras.import_before == number { found.unchecked.push(number * 10 + 1) }
     for at, selector in selectors {
       line = selector_line(number, at)
-      if not is_supported(selector) {
+      if not @is_checked(selector) {
         found.unchecked.push(line)
       } else if not used.has(selector) {
         found.unmatched.push((line, advised))
@@ -367,7 +403,7 @@ pub fn Site.expected(self) -> Findings {
     }
 
     if not used.is_empty() and not @widths.any(width => rule.applies(width)) {
-      found.unapplied.push(selector_line(number, if is_supported(rule.first) { 0 } else { 1 }))
+      found.unapplied.push(selector_line(number, if @is_checked(rule.first) { 0 } else { 1 }))
     }
 
     for at, declaration in rule.declarations {

@@ -1,12 +1,14 @@
 // Reads a style sheet into rules, and sets aside whatever is outside the supported subset.
 import scan { Position }
 import ./declarations { Declaration }
+import ./keeping
 import ./media { Condition }
 import ./selectors { Selector }
 import ./tokens { Token }
 import ./unchecked { Unchecked }
 
 pub data Sheet {
+  kept: List<keeping.Name> = [],  // a selector that tests one of these counts as unsupported
   rules: List<Rule> = [],
   declarations: List<Placed> = [],  // in the order they were written
   unchecked: List<Unchecked> = [],
@@ -40,8 +42,8 @@ pub fn Rule.applies_at(self, width: Int) -> Bool {
   @conditions.all(condition => condition.holds_at(width))
 }
 
-pub fn read(css: Str) -> Sheet {
-  var sheet = Sheet {}
+pub fn read(css: Str, kept: [keeping.Name] = []) -> Sheet {
+  var sheet = Sheet { kept }
   sheet.add_rules(tokens.read(css), [])
   sheet.unchecked.sort_by(each => (each.position.line, each.position.column))
   sheet
@@ -123,6 +125,12 @@ fn Sheet.add_style_rule(edit self, prelude: [Token], body: [Token], conditions: 
     selector = selectors.read(source) catch unsupported {
       @skip(if source.is_empty() { prelude } else { source }, "{unsupported.part} isn't supported")
       if not unsupported.is_surely_valid { rule.support = :maybe_invalid }
+      if rule.support is :full { rule.support = :partial }
+      continue
+    }
+
+    if keeping.is_kept(selector, @kept) {
+      @skip(source, "kept for scripts")
       if rule.support is :full { rule.support = :partial }
       continue
     }

@@ -153,7 +153,7 @@ fn read_name(edit input: Scanner) -> Text {
 }
 
 // Reads what follows a backslash.
-fn read_escape(edit input: Scanner) -> Char {
+pub fn read_escape(edit input: Scanner) -> Char {
   var code: u32 = 0, digit_count = 0
   while digit_count < 6 and input.peek_byte()?.to_digit(16) is some(digit) {
     code = code * 16 + u32(digit)
