@@ -4,7 +4,7 @@ import ./declarations { Declaration }
 import ./keeping
 import ./media { Condition }
 import ./selectors { Selector }
-import ./tokens { Token }
+import ./tokens { Span, Token }
 import ./unchecked { Unchecked }
 
 pub data Sheet {
@@ -12,15 +12,21 @@ pub data Sheet {
   rules: List<Rule> = [],
   declarations: List<Placed> = [],  // in the order they were written
   unchecked: List<Unchecked> = [],
+  outline: List<Statement> = [],
   // How many rules come before the last top-level @import or @namespace. A browser ignores either
   // one after a rule, so deleting these could switch it on.
   rules_before_import: Size = 0,
 }
 
+// What stands at the top of the sheet, or in an @media. A rule is given by its position.
+pub type Statement = rule(Size) | media(Span, List<Statement>) | other
+
 pub data Placed { rule: Size, declaration: Declaration }
 
 pub data Rule {
+  span: Span,
   selector_list: Text,
+  listed: List<Span>,        // each selector, supported or not
   selectors: List<Written>,  // only the supported ones
   support: Support,
   conditions: List<Condition>,    // from each @media that it's in
@@ -28,7 +34,8 @@ pub data Rule {
   has_nested_rule: Bool = false,  // which may select something though this one doesn't
 }
 
-pub data Written { position: Position, text: Text, selector: Selector }
+// `number` is its position among all of the rule's selectors.
+pub data Written { position: Position, number: Size, text: Text, selector: Selector }
 
 // How much of a rule's list of selectors is understood. With an unsupported one, the rule may win
 // where the checker can't see. With one that may be invalid, a browser may drop the whole rule.
@@ -44,7 +51,7 @@ pub fn Rule.applies_at(self, width: Int) -> Bool {
 
 pub fn read(css: Str, kept: [keeping.Name] = []) -> Sheet {
   var sheet = Sheet { kept }
-  sheet.add_rules(tokens.read(css), [])
+  sheet.outline = sheet.add_rules(tokens.read(css), [])
   sheet.unchecked.sort_by(each => (each.position.line, each.position.column))
   sheet
 }
@@ -53,8 +60,8 @@ fn Sheet.skip(edit self, source: [Token], reason: Str) {
   @unchecked.push(Unchecked.new(source, reason))
 }
 
-fn Sheet.add_rules(edit self, source: [Token], conditions: [Condition]) {
-  var rest = tokens.trim(source)
+fn Sheet.add_rules(edit self, source: [Token], conditions: [Condition]) -> List<Statement> {
+  var statements = List<Statement>(), rest = tokens.trim(source)
   while not rest.is_empty() {
     // A browser skips these between rules, but not inside an @media.
     if rest[0].kind is :html_comment_mark and conditions.is_empty() {
@@ -69,23 +76,32 @@ fn Sheet.add_rules(edit self, source: [Token], conditions: [Condition]) {
     is_at_rule = rest[0].kind is :at_keyword(_)
     end = rest.find_where(token => {
       token.kind is :block('{', _) or (is_at_rule and token.is_mark(';'))
-    }) else return @skip(rest, "it has no block")
+    }) else {
+      @skip(rest, "it has no block")
+      return statements + [:other]
+    }
 
     prelude = rest[..end]
     if is_default_namespace(prelude) {
-      return @skip(prelude, "it changes what selectors mean, so nothing after it is checked")
+      @skip(prelude, "it changes what selectors mean, so nothing after it is checked")
+      return statements + [:other]
     }
 
+    span = tokens.span_of(rest[..end + 1])
     if is_at_rule {
-      @add_at_rule(prelude, rest[end], conditions)
+      statements.push(@add_at_rule(prelude, rest[end], span, conditions))
     } else if prelude.is_empty() {
       @skip(rest[..1], "it has no selector")
+      statements.push(:other)
     } else if rest[end].kind is :block(_, inside) {
-      @add_style_rule(prelude, inside, conditions)
+      statements.push(:rule(@rules.size))
+      @add_style_rule(prelude, inside, span, conditions)
     }
 
     rest = tokens.trim(rest[end + 1..])
   }
+
+  statements
 }
 
 fn begins_import_or_namespace(token: Token) -> Bool {
@@ -99,29 +115,48 @@ fn is_default_namespace(prelude: [Token]) -> Bool {
 }
 
 // `ending` is the rule's block, or its semicolon.
-fn Sheet.add_at_rule(edit self, prelude: [Token], ending: Token, conditions: [Condition]) {
+fn Sheet.add_at_rule(
+  edit self,
+  prelude: [Token],
+  ending: Token,
+  span: Span,
+  conditions: [Condition],
+) -> Statement {
   name = prelude[0].source.lower_ascii()
   match ending.kind {
     :block(_, inside) if name == "@media" => {
-      condition = media.read(prelude[1..])
-        else return @skip(prelude, "its condition isn't supported, so its rules aren't checked")
-      @add_rules(inside, conditions + [condition])
+      if media.read(prelude[1..]) is some(condition) {
+        return :media(span, @add_rules(inside, conditions + [condition]))
+      }
+
+      @skip(prelude, "its condition isn't supported, so its rules aren't checked")
     }
     :block(_, _) => @skip(prelude, "{name} isn't supported, so its contents aren't checked")
     else => if name != "@charset" { @skip(prelude, "{name} isn't supported") }
   }
+
+  :other
 }
 
-fn Sheet.add_style_rule(edit self, prelude: [Token], body: [Token], conditions: [Condition]) {
+fn Sheet.add_style_rule(
+  edit self,
+  prelude: [Token],
+  body: [Token],
+  span: Span,
+  conditions: [Condition],
+) {
+  sources = tokens.split_at_commas(prelude)
   var rule = Rule {
+    span,
     selector_list: tokens.text_of(tokens.trim(prelude)),
+    listed: spans_of_selectors(prelude, sources),
     selectors: [],
     support: :full,
     conditions,
     declarations: [],
   }
 
-  for source in tokens.split_at_commas(prelude) {
+  for number, source in sources {
     selector = selectors.read(source) catch unsupported {
       @skip(if source.is_empty() { prelude } else { source }, "{unsupported.part} isn't supported")
       if not unsupported.is_surely_valid { rule.support = :maybe_invalid }
@@ -137,6 +172,7 @@ fn Sheet.add_style_rule(edit self, prelude: [Token], body: [Token], conditions: 
 
     rule.selectors.push(Written {
       position: source[0].position,
+      number,
       text: tokens.text_of(source),
       selector,
     })
@@ -151,4 +187,14 @@ fn Sheet.add_style_rule(edit self, prelude: [Token], body: [Token], conditions: 
   }
 
   @rules.push(rule)
+}
+
+// An empty selector spoils its rule, so it has to keep its place. That's just after its comma.
+fn spans_of_selectors(prelude: [Token], sources: [[Token]]) -> List<Span> {
+  commas = prelude.filter(token => token.is_mark(','))
+  List.filled_by(sources.size, number => {
+    if not sources[number].is_empty() { return tokens.span_of(sources[number]) }
+    start = if number == 0 { prelude[0].span.start } else { commas[number - 1].span.end }
+    Span { start, end: start }
+  })
 }

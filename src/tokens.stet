@@ -17,14 +17,17 @@ pub type Kind =
   | function(name: Text, List<Token>)  // the name is in lower case
   | block(opener: u8, List<Token>)
 
-// For a function or a block, `source` only goes as far as the opening bracket.
-pub data Token { kind: Kind, position: Position, source: Text }
+// The bytes of the CSS from `start` up to `end`.
+pub data Span { start: Size, end: Size }
+
+// For a function or a block, `source` only goes as far as the opening bracket. `span` is all of it.
+pub data Token { kind: Kind, position: Position, source: Text, span: Span }
 
 // The last position that was worked out. Counting on from it keeps a minified sheet, which is one
 // long line, quick to read.
 type Bookmark { offset: Size = 0, position: Position = Position { line: 1, column: 1 } }
 
-const spaces = ascii_set(" \t\n\r\u{c}")
+pub const spaces = ascii_set(" \t\n\r\u{c}")
 const digits = ascii_set("0123456789")
 
 pub fn read(css: Str) -> List<Token> {
@@ -72,7 +75,7 @@ fn read_until_closer(edit input: Scanner, edit bookmark: Bookmark) -> List<Token
       if not input.eat(closer) { fail input.error_at(offset, "this {source} is never closed") }
     }
 
-    tokens.push(Token { kind, position, source })
+    tokens.push(Token { kind, position, source, span: Span { start: offset, end: input.offset() } })
   }
 
   tokens
@@ -221,6 +224,11 @@ pub fn trim(tokens: [Token]) -> [Token] {
   start = tokens.find_where(token => token.kind is not :space) else return tokens[..0]
   last = tokens.find_last_where(token => token.kind is not :space) else panic("one was found")
   tokens[start..last + 1]
+}
+
+// There has to be a token.
+pub fn span_of(tokens: [Token]) -> Span {
+  Span { start: tokens[0].span.start, end: tokens[tokens.size - 1].span.end }
 }
 
 // Returns the trimmed parts between commas. There's always at least one.

@@ -1,0 +1,74 @@
+// Cuts what a plan names out of the sheet's text, and copies every other byte.
+import ./sheets { Statement, Sheet }
+import ./tokens { Span }
+import ./trimming { Plan }
+
+// The cuts are in order, and don't overlap.
+type Cutter { css: Str, sheet: read Sheet, plan: read Plan, cuts: List<Span> = [] }
+
+// `sheet` has to have been read from `css`.
+pub fn apply(css: Str, sheet: Sheet, plan: Plan) -> Text {
+  var cutter = Cutter { css, sheet, plan }
+  _ = cutter.cut_statements(sheet.outline)
+  without(css, cutter.cuts)
+}
+
+fn without(css: Str, cuts: [Span]) -> Text {
+  var kept = "", start = 0
+  for cut in cuts {
+    kept.add(css[start..cut.start])
+    start = cut.end
+  }
+
+  kept.add(css[start..])
+  kept
+}
+
+// Returns whether there were some statements, and they all went.
+fn Cutter.cut_statements(edit self, statements: [Statement]) -> Bool {
+  var gone = 0
+  for statement in statements {
+    earlier_cuts = @cuts.size
+    (goes, span) = match statement {
+      :rule(at) => (@cut_inside_rule(at), @sheet.rules[at].span)
+      :media(span, inside) => (@cut_statements(inside), span)
+      :other => continue
+    }
+
+    if goes {
+      @cuts.truncate(earlier_cuts)
+      @cut_with_space_before(span)
+      gone += 1
+    }
+  }
+
+  0 < gone == statements.size
+}
+
+// Returns whether the whole rule has to go.
+fn Cutter.cut_inside_rule(edit self, at: Size) -> Bool {
+  if @plan.rules.has(at) { return true }
+
+  @cut_selectors(at)
+  false
+}
+
+fn Cutter.cut_selectors(edit self, at: Size) {
+  rule = @sheet.rules[at]
+  listed = rule.listed
+  var goes = List.filled(listed.size, false)
+  for number, written in rule.selectors { goes[written.number] = @plan.selectors.has((at, number)) }
+
+  last_kept = goes.find_last_where(each => not each) else panic("only a whole rule loses them all")
+  for number, span in listed {
+    if number > last_kept {
+      @cuts.push(Span { start: listed[number - 1].end, end: span.end })
+    } else if goes[number] {
+      @cuts.push(Span { start: span.start, end: listed[number + 1].start })
+    }
+  }
+}
+
+fn Cutter.cut_with_space_before(edit self, span: Span) {
+  @cuts.push(Span { start: @css[..span.start].trim_end_chars(tokens.spaces).size, end: span.end })
+}
