@@ -1,6 +1,6 @@
 // Holds a contest for each element of each page at each width, and collects what's unused.
 import ./cascade {
-  Defeat, Entry, Origin, Place, Specificity, Tally, example, happened, is_alive, wins,
+  Advantage, Defeat, Entry, Origin, Place, Specificity, Tally, example, happened, is_alive, wins,
 }
 import ./declarations { Declaration }
 import ./pages { Page }
@@ -86,6 +86,17 @@ pub type Advice = delete_rule | delete_selector | check_nested_rules | check_lat
 // Rules and declarations are given by their position in the sheet.
 pub data Unmatched { rule: Size, selector: Size, advice: Advice }
 pub data Dead { declaration: Size, defeats: Map<Defeat, Place> }
+
+// Whether a declaration lost to another value for its own property, later in its own rule.
+pub fn may_be_fallback(sheet: Sheet, loser: Size, winner: Origin, advantage: Advantage) -> Bool {
+  :sheet(at) = winner else return false
+  lost = sheet.declarations[loser]
+  won = sheet.declarations[at]
+  advantage is :order
+    and won.rule == lost.rule
+    and won.declaration.property == lost.declaration.property
+    and won.declaration.value != lost.declaration.value
+}
 
 pub fn Audit.new(sheet: Sheet, widths: [Int]) -> Audit {
   claim identical(result.sheet, sheet) and result.widths == widths

@@ -50,7 +50,13 @@ fn Cutter.cut_inside_rule(edit self, at: Size) -> Bool {
   if @plan.rules.has(at) { return true }
 
   @cut_selectors(at)
-  false
+  rule = @sheet.rules[at]
+  dead = rule.declarations.filter(each => @plan.declarations.has(each))
+  for each in dead {
+    @cut_with_space_before(@sheet.declarations[each].declaration.span)
+  }
+
+  0 < dead.size == rule.declarations.size and not rule.has_more
 }
 
 fn Cutter.cut_selectors(edit self, at: Size) {

@@ -1,11 +1,13 @@
 import ./audit { Audit }
 import ./pages
 
-fn trimmed(css: Str) -> Text {
+const small_page = "<!doctype html><p class=a><b class=x style='left: 0'>a</b>"
+
+fn trimmed(css: Str, page: Str = small_page) -> Text {
   sheet = sheets.read(css)
   widths = [800]
   var checked = Audit.new(sheet, widths)
-  checked.add_page(pages.read("<!doctype html><p class=a><b class=x>a</b>"))
+  checked.add_page(pages.read(page))
   apply(css, sheet, trimming.plan(checked))
 }
 
@@ -50,7 +52,48 @@ test "nothing is cut from a rule that holds a nested one, or before the last @im
     `i, p { & b {} } u { @media print {} } i, p { --a, b {} }`,
     `i {} @import "x"; i, p {} @media all { i {} } @namespace a url(x);`,
     `i {} @import "x"`,
+    `p { top: 0; & b {} } p { top: 1px }`,
+    `p { top: 0 } @import "x"; p { top: 1px }`,
   )
   expect trimmed(css) == css
   expect trimmed(`i {} @import "x"; u {}`) == `i {} @import "x";`
+}
+
+test "a dead declaration goes with the white space before it, and its ;" {
+  expect trimmed(
+    `p { /* 1 */ top: 0 /* 2 */ ; /* 3 */ left: 0;top:calc(1px) /* 4 */ } .a { top: 0 }`
+  ) == `p { /* 1 */ /* 3 */ left: 0; /* 4 */ } .a { top: 0 }`
+  expect trimmed(`b { left: 1px; top: 0; --a: {;}; --a: {;} }`) == `b { top: 0; --a: {;} }`
+}
+
+test "a rule goes if the cuts leave it only white space and comments" {
+  expect trimmed(`@media all { i, b { /* c */ left: 0; } } p { /* c */ }`) == ` p { /* c */ }`
+  rest = each(";", "*zoom: 1", "top: 5")
+  expect trimmed("i, b \{ left: 0; {rest} }") == "b \{ {rest} }"
+}
+
+test "a fallback stays, even if the report leaves that loss out" {
+  expect trimmed(`p { top: 0; top: 0; left: 0; left: 1px }`) == `p { top: 0; left: 0; left: 1px }`
+  expect trimmed(`p { top: 0; top: 1px !important }`) == `p { top: 1px !important }`
+
+  var css = `p { top: 0; top: 1px }`, page = ""
+  for n in 0..6 {
+    css.add(".c{n} \{ top: 0 }")
+    page.add("<p class=c{n}>")
+  }
+
+  expect trimmed(css, page + "<p>") == css
+}
+
+test "a declaration stays if it loses under an @media that it isn't under" {
+  css = each(
+    `p { top: 0 } @media all { p { top: 1px } }`,
+    `@media all { p { top: 0 } @media screen { p { top: 1px } } }`,
+    `@media screen { p { top: 0 } } @media SCREEN { p { top: 1px } }`,
+    `p { margin: 0 } p { margin: 1px } @media screen { p { margin-top: 2px } }`,
+  )
+  expect trimmed(css) == css
+  expect trimmed(
+    `@media all { @media only  screen { p { top: 0 } } } @media only screen{p{top:1px}}`
+  ) == ` @media only screen{p{top:1px}}`
 }

@@ -1,10 +1,17 @@
 // Reads the declarations in a rule's block or a style attribute.
 import scan { Position }
-import ./tokens { Token }
+import ./tokens { Span, Token }
 import ./unchecked { Unchecked }
 import ./values
 
-pub data Declaration { position: Position, property: Text, value: Text, is_important: Bool }
+// The span includes any `;` that ends it.
+pub data Declaration {
+  position: Position,
+  span: Span,
+  property: Text,
+  value: Text,
+  is_important: Bool,
+}
 
 pub data Block {
   declarations: List<Declaration> = [],
@@ -12,6 +19,7 @@ pub data Block {
   has_nested_rule: Bool = false,
   // A nested rule such as `--a, & b {}`, which is set aside as a broken custom property.
   has_dashed_rule: Bool = false,
+  has_stray_semicolon: Bool = false,
 }
 
 // Whether it competes for a property. Any other shorthand only competes with itself.
@@ -35,8 +43,13 @@ pub fn Declaration.parts(self) -> List<Text> {
 
 pub fn read_block(source: [Token]) -> Block {
   var block = Block {}, rest = source
-  while rest.find_where(token => token.kind is not :space | :mark(';')) is some(start) {
+  while rest.find_where(token => token.kind is not :space) is some(start) {
     rest = rest[start..]
+    if rest[0].is_mark(';') {
+      block.has_stray_semicolon = true
+      rest = rest[1..]
+      continue
+    }
 
     // Braces end a nested rule, but a custom property's value may have some.
     is_custom = rest[0].kind is :word(name) and name.starts_with("--")
@@ -49,15 +62,16 @@ pub fn read_block(source: [Token]) -> Block {
       block.has_nested_rule = true
       rest = rest[end + 1..]
     } else {
-      block.add(rest[..end])
-      rest = rest[end..]
+      whole = rest.first_items(end + 1)
+      block.add(rest[..end], tokens.span_of(tokens.trim(whole)))
+      rest = rest[whole.size..]
     }
   }
 
   block
 }
 
-fn Block.add(edit self, source: [Token]) {
+fn Block.add(edit self, source: [Token], span: Span) {
   after_name = tokens.trim(source[1..])
   :word(name) = source[0].kind else return @skip(source, "it isn't a standard declaration")
   if after_name.first()?.kind is not some(:mark(':')) {
@@ -71,6 +85,7 @@ fn Block.add(edit self, source: [Token]) {
 
   @declarations.push(Declaration {
     position: source[0].position,
+    span,
     property,
     value: tokens.text_of(value),
     is_important,

@@ -3,9 +3,27 @@ fn at(column: Int) -> Position { Position { line: 1, column } }
 
 test "names lose their case, unless they're custom" {
   expect parse(" ;COLOR : Red ! /**/ IMPORTANT;; --Gap:\{a;b}; --none:").declarations == [
-    Declaration { position: at(3), property: "color", value: "Red", is_important: true },
-    Declaration { position: at(34), property: "--Gap", value: "\{a;b}", is_important: false },
-    Declaration { position: at(47), property: "--none", value: "", is_important: false },
+    Declaration {
+      position: at(3),
+      span: Span { start: 2, end: 31 },
+      property: "color",
+      value: "Red",
+      is_important: true,
+    },
+    Declaration {
+      position: at(34),
+      span: Span { start: 33, end: 45 },
+      property: "--Gap",
+      value: "\{a;b}",
+      is_important: false,
+    },
+    Declaration {
+      position: at(47),
+      span: Span { start: 46, end: 53 },
+      property: "--none",
+      value: "",
+      is_important: false,
+    },
   ]
 }
 

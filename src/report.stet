@@ -1,7 +1,7 @@
 // Words an audit's findings for a terminal.
 import printf
 import scan { Position }
-import ./audit { Advice, Audit, Dead }
+import ./audit { Advice, Audit, Dead, may_be_fallback }
 import ./cascade { Advantage, Origin, Place }
 import ./sheets { Rule }
 
@@ -144,17 +144,14 @@ fn group_defeats(dead: Dead) -> List<Loss> {
 }
 
 fn Writer.explain(self, dead: Dead, loss: Loss) -> Literal {
-  declarations = @audit.sheet.declarations
-  loser = declarations[dead.declaration]
-  is_repeat = loss.winner is :sheet(at)
-    and declarations[at].rule == loser.rule
-    and declarations[at].declaration.property == loser.declaration.property
-    and declarations[at].declaration.value != loser.declaration.value
+  if may_be_fallback(@audit.sheet, dead.declaration, loss.winner, loss.advantage) {
+    return "which follows it, so it may be a fallback for older browsers"
+  }
+
   match loss.advantage {
     :importance => "which is !important"
     :style_attribute => "which outranks any selector"
     :specificity => "which is more specific"
-    :order if is_repeat => "which follows it, so it may be a fallback for older browsers"
     :order => "which comes later"
   }
 }

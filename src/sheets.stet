@@ -32,6 +32,7 @@ pub data Rule {
   conditions: List<Condition>,    // from each @media that it's in
   declarations: List<Size>,       // positions in the sheet's list
   has_nested_rule: Bool = false,  // which may select something though this one doesn't
+  has_more: Bool = false,         // than those declarations, white space and comments
 }
 
 // `number` is its position among all of the rule's selectors.
@@ -180,6 +181,7 @@ fn Sheet.add_style_rule(
 
   block = declarations.read_block(body)
   rule.has_nested_rule = block.has_nested_rule or block.has_dashed_rule
+  rule.has_more = block.has_stray_semicolon or not block.unchecked.is_empty()
   @unchecked.append(block.unchecked)
   for declaration in block.declarations {
     rule.declarations.push(@declarations.size)
