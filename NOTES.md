@@ -75,4 +75,5 @@
 - A comment inside what's cut goes with it, as does one between a value and its `;`.
 - A rule or an `@media` that was empty to begin with isn't cut for that, and nor is a rule that's
   left with a stray `;`.
-- OUT stays if it was written and the report then can't be printed.
+- OUT stays if it was written and the report then can't be printed. A run that's killed as it writes
+  may leave part of OUT.

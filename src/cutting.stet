@@ -6,11 +6,12 @@ import ./trimming { Plan }
 // The cuts are in order, and don't overlap.
 type Cutter { css: Str, sheet: read Sheet, plan: read Plan, cuts: List<Span> = [] }
 
-// `sheet` has to have been read from `css`.
-pub fn apply(css: Str, sheet: Sheet, plan: Plan) -> Text {
+// `sheet` has to have been read from `contents`, after any byte order mark.
+pub fn apply(contents: Str, sheet: Sheet, plan: Plan) -> Text {
+  css = contents.trim_prefix(tokens.byte_order_mark)
   var cutter = Cutter { css, sheet, plan }
   _ = cutter.cut_statements(sheet.outline)
-  without(css, cutter.cuts)
+  contents[..contents.size - css.size] + without(css, cutter.cuts)
 }
 
 fn without(css: Str, cuts: [Span]) -> Text {

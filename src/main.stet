@@ -1,15 +1,19 @@
-// deadstyle SHEET PAGE... --width PIXELS... [--keep NAME]...
+// deadstyle SHEET PAGE... --width PIXELS... [--keep NAME]... [--trim OUT]
 //
-// Reads the files, audits the sheet against each page, and prints the report.
+// Reads the files, audits the sheet against each page, and prints the report. It can also write the
+// sheet with what's unused cut out.
 import cli
 import io
 import system
 import extra/mime
 import ./audit { Audit }
+import ./cutting
 import ./keeping
 import ./pages { Page }
 import ./report { Report }
 import ./sheets
+import ./tokens
+import ./trimming
 
 // Finds the parts of a style sheet that select nothing on the saved pages, or always lose there.
 // Exits with 0 if there are none, 1 if there are some, and 2 if it couldn't check.
@@ -18,6 +22,8 @@ data Options {
   pages: Pages,      // saved HTML pages
   widths: Widths,    // a screen width to check at
   kept: List<Text>,  // a class or an attribute that a script changes: .open, .is-* or [data-*]
+  // a new file to write the trimmed sheet to
+  trim: cli.FileOrDash?,
 }
 
 type Pages = List<cli.File> where it.size > 0, "name at least one page"
@@ -25,10 +31,16 @@ type Widths = List<Width> where it.size > 0, "give at least one screen width"
 type Width = Int where it > 0, "must be above 0"
 
 Options is cli.Cli {
-  sheet as "SHEET", pages as "PAGE", widths as "-w --width PIXELS", kept as "--keep NAME"
+  sheet as "SHEET",
+  pages as "PAGE",
+  widths as "-w --width PIXELS",
+  kept as "--keep NAME",
+  trim as "--trim OUT"
 }
 
 type BadInput { message: Text }
+
+data Checked { report: Report, sheet_bytes: Size, trimmed: Text? }
 
 // These take decoded text, with no byte order mark. Either kind of file may begin with <!--.
 fn looks_like_page(text: Str) -> Bool { text.trim_start().starts_with("<") }
@@ -41,14 +53,14 @@ fn read_kept(written: Str) -> keeping.Name {
   keeping.read(written) catch e { fail BadInput { message: "--keep {written}: {e.message}" } }
 }
 
+// Returns all of the file, with any byte order mark.
 fn read_css(file: cli.File) -> Text {
   text = io.read_text(file.path()) catch e { fail BadInput { message: "{e.unquoted()}" } }
-  css = text.trim_prefix("\u{feff}")
-  if not looks_like_sheet(css) {
+  if not looks_like_sheet(text.trim_prefix(tokens.byte_order_mark)) {
     fail BadInput { message: "{file.text()}: isn't a style sheet" }
   }
 
-  css
+  text
 }
 
 fn read_page(file: cli.File) -> Page {
@@ -67,7 +79,7 @@ fn read_page(file: cli.File) -> Page {
 }
 
 // One bad page stops the run, since a rule that only that page uses would look dead without it.
-fn check(options: Options) -> Report {
+fn check(options: Options) -> Checked {
   claim if succeeds {
     read_css never failed and sheets.read never failed and read_page never failed
   }
@@ -82,7 +94,7 @@ fn check(options: Options) -> Report {
 
   kept = options.kept.map(written => read_kept(written))
   css = read_css(options.sheet)
-  sheet = sheets.read(css, kept) catch e {
+  sheet = sheets.read(css.trim_prefix(tokens.byte_order_mark), kept) catch e {
     fail BadInput { message: "{options.sheet.text()}:{e.line}:{e.column}: {e.message}" }
   }
 
@@ -93,7 +105,31 @@ fn check(options: Options) -> Report {
   for file in options.pages { checked.add_page(read_page(file)) }
 
   page_names = options.pages.map(file => copy file.text())
-  report.write(checked, report.Names { sheet: options.sheet.text(), pages: page_names })
+  Checked {
+    report: report.write(checked, report.Names { sheet: options.sheet.text(), pages: page_names }),
+    sheet_bytes: css.size,
+    trimmed: options.trim.map(_ => cutting.apply(css, sheet, trimming.plan(checked))),
+  }
+}
+
+// io.save_new can fail after the file has appeared, and then doesn't say whose the file is.
+fn write_new(path: Path, contents: Str) {
+  file = io.create_new(path, replacing: none)
+  {
+    file.add(contents)
+    file.sync()
+  } catch e {
+    io.remove(path, durable: false)
+    fail e
+  }
+}
+
+// Saves the trimmed sheet if it's meant for a file, and returns what to print.
+fn deliver(found: Checked, out: cli.FileOrDash?) -> Text {
+  trimmed = found.trimmed else return found.report.text
+  file = out?.file() else return trimmed
+  write_new(file.path(), trimmed)
+  found.report.text + report.describe_written(file.text(), trimmed.size, found.sheet_bytes)
 }
 
 fn main() -> u8 {
@@ -106,9 +142,14 @@ fn main() -> u8 {
     return io.report(2, "deadstyle: {system.unquoted_line(e.message)}")
   }
 
-  io.with_stdout(print => print(found.text)) catch e {
-    return io.report(2, "deadstyle: the report is incomplete: {e}")
+  output = deliver(found, options.trim) catch e {
+    return io.report(2, "deadstyle: {system.unquoted_line("{e.unquoted()}")}")
   }
 
-  if found.has_dead_rules { 1 } else { 0 }
+  io.with_stdout(print => print(output)) catch e {
+    what = if options.trim is some(out) and out.file() is none { "trimmed sheet" } else { "report" }
+    return io.report(2, "deadstyle: the {what} is incomplete: {e}")
+  }
+
+  if found.report.has_dead_rules { 1 } else { 0 }
 }

@@ -1,5 +1,7 @@
 // These tests run the real main on a simulated machine.
-import server/scenarios { CommandResult, run_command, start_command, write_file }
+import server/scenarios {
+  CommandResult, main_host, read_file, run_command, start_command, write_file,
+}
 
 const css = `
   @charset "utf-8";
@@ -199,6 +201,193 @@ test "a name that can't be kept is refused" with scenarios {
       == refusal("--keep open: isn't a name such as .open, .is-*, [aria-expanded] or [data-*]")
     expect run_command("s.css p.html -w 800 --keep '[i*]'")
       == refusal("--keep [i*]: can't cover the attribute class, id or style")
+  })
+}
+
+test "--trim - prints the trimmed sheet in place of the report" with scenarios {
+  with_tool(() => {
+    sheet = `
+      /* base */
+      h5,
+      p,
+      h6 {
+        color: red;
+        top: 0; /* why */
+        margin-top: 1px
+      }
+
+      .gone { left: 0 }
+
+      @media print {
+        /* none */
+        .old { left: 0 }
+      }
+
+      b { color: red }
+      .u,b:hover,.v{left:0}
+      p.a, b.x { color: blue; margin: 0 }
+      `
+    expected = `
+      /* base */
+      p {
+        top: 0; /* why */
+      }
+      b:hover{left:0}
+      p.a, b.x { color: blue; margin: 0 }
+      `
+    write_file("s.css", sheet + "\n")
+    write_file("p.html", small_page)
+    expect run_command("s.css p.html -w 800 --trim -")
+      == CommandResult { exit_code: 1, stdout: expected + "\n" }
+  })
+}
+
+test "--trim writes a new file, says so, and never replaces it" with scenarios {
+  with_tool(() => {
+    sheet = `
+      p { color: red; top: 0 }
+      .gone { left: 0 }
+      p.a { color: blue }
+      `
+    expected = `
+      Selectors that match nothing (1)
+        s.css:2:1  .gone  (the whole rule is unused)
+
+      Declarations that match but never win (1)
+        s.css:1:5  p { color: red }
+            loses to s.css:3:7  p.a { color: blue }
+              which is more specific; at 800px; as on p.html:2
+
+      Checked 1 page at 800px: 1 unmatched selector, 1 dead declaration, 0 not applied, 0 unchecked.
+      Wrote out.css: kept 33 of 63 bytes.
+      `
+    write_file("s.css", sheet + "\n")
+    write_file("p.html", small_page)
+    expect run_command("s.css p.html -w 800 --trim out.css")
+      == CommandResult { exit_code: 1, stdout: expected + "\n" }
+
+    expect run_command("s.css p.html -w 800 --keep .gone --trim out.css")
+      == refusal("out.css: it already exists")
+    expect read_file("out.css") == "p \{ top: 0 }\np.a \{ color: blue }\n"
+  })
+}
+
+test "fallbacks, what may win under other media and line ends all stay" with scenarios {
+  with_tool(() => {
+    sheet = `
+      p { height: 100vh; height: 100dvh; color: red; left: 0 }
+      @media screen { p { left: 1px } }
+      @media (min-width: 600px) { p { color: blue; top: 0 } }
+      @media (min-width: 600px) { p.a { top: 1px } b { top: 0 } }
+      b.x { top: 2px }
+      `
+    expected = `
+      p { height: 100vh; height: 100dvh; color: red; left: 0 }
+      @media screen { p { left: 1px } }
+      @media (min-width: 600px) { p { color: blue; } }
+      @media (min-width: 600px) { p.a { top: 1px } }
+      b.x { top: 2px }
+      `
+    write_file("s.css", (sheet + "\n").replace("\n", "\r\n"))
+    write_file("p.html", small_page)
+    expect run_command("s.css p.html -w 800 --trim -")
+      == CommandResult { exit_code: 1, stdout: (expected + "\n").replace("\n", "\r\n") }
+  })
+}
+
+test "what's before an @import, beside a nested rule or kept for scripts stays" with scenarios {
+  with_tool(() => {
+    sheet = `
+      .old { top: 0 }
+      @import "x.css";
+      #gone, p { color: red; & b { top: 0 } }
+      .gone, .md\:open, b { left: 0 }
+      .gone { top: 0 }
+      p.a, b.x { color: blue; left: 1px }
+      `
+    expected = `
+      .old { top: 0 }
+      @import "x.css";
+      #gone, p { color: red; & b { top: 0 } }
+      .md\:open, b { left: 0 }
+      p.a, b.x { color: blue; left: 1px }
+      `
+    write_file("s.css", sheet + "\n")
+    write_file("p.html", small_page)
+    expect run_command("s.css p.html -w 800 --keep .md:open --trim -")
+      == CommandResult { exit_code: 1, stdout: expected + "\n" }
+  })
+}
+
+test "the file is written even if nothing is cut, with its byte order mark" with scenarios {
+  with_tool(() => {
+    sheet = "\u{feff}p \{ content: '\u{1b}é' }{" ".repeat(1000)}"
+    write_file("s.css", sheet)
+    wrote = "Wrote out.css: kept 1,023 of 1,023 bytes.\n"
+    expect run_command("s.css p.html -w 1 --trim out.css")
+      == CommandResult { stdout: "Checked 1 page at 1px: {nothing_found}{wrote}" }
+    expect read_file("out.css") == sheet
+
+    write_file("s.css", sheet + `.gone {}`)
+    expect run_command("s.css p.html -w 1 --trim -")
+      == CommandResult { exit_code: 1, stdout: sheet.trim_end() }
+  })
+}
+
+fn all_files() -> Map<Text, List<u8>> {
+  var files = Map<Text, List<u8>>()
+  main_host().edit_disk(disk => { files = copy disk.files })
+
+  // The fake disk still holds a file that was removed while it was open, under a key that's no
+  // path.
+  files.retain((path, _) => not path.starts_with("\u{0}"))
+  files
+}
+
+test "a refusal prints nothing, and leaves no file made or changed" with scenarios {
+  with_tool(() => {
+    write_file("bad.html", "</b>")
+    before = all_files()
+    for (arguments, culprit) in [
+      ("s.css p.html --trim s.css", "s.css"),
+      ("s.css p.html --trim p.html", "p.html"),
+      ("s.css p.html --trim nowhere/out.css", "nowhere/out.css"),
+      ("s.css p.html bad.html --trim out.css", "bad.html"),
+      ("s.css p.html bad.html --trim -", "bad.html"),
+      ("p.html p.html --trim out.css", "p.html"),
+      ("s.css p.html --keep open --trim out.css", "open"),
+      ("s.css p.html --keep open --trim -", "open"),
+    ] {
+      result = run_command("{arguments} -w 1")
+      expect result.exit_code == 2 and result.stdout == "" and result.stderr.contains(culprit)
+      expect all_files() == before
+    }
+  })
+}
+
+test "whichever step of the write fails, there's a report and a whole file or neither"
+    with scenarios {
+  step = each(0..10)
+  with_tool(() => {
+    write_file("s.css", `p {} .gone {}`)
+    var expected = all_files()
+    main_host().edit_disk(disk => { disk.failing_changes = [step] })
+    result = run_command("s.css p.html -w 1 --trim out.css")
+    if result.exit_code == 2 {
+      expect result.stdout == "" and all_files() == expected
+    } else {
+      expect result.exit_code == 1 and read_file("out.css") == `p {}`
+    }
+  })
+}
+
+test "of two runs that write the same file at once, one is refused" with scenarios {
+  with_tool(() => {
+    write_file("other.css", `p {} .gone {}`)
+    scenarios.check_concurrent(
+      "s.css p.html -w 1 --trim out.css",
+      "other.css p.html -w 1 --trim out.css",
+    )
   })
 }
 

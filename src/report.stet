@@ -63,6 +63,12 @@ pub fn write(audit: Audit, names: Names) -> Report {
   Report { text: take writer.text, has_dead_rules: unmatched.size + dead.size > 0 }
 }
 
+// The line that ends the report once a trimmed sheet has been written.
+pub fn describe_written(name: Str, kept_bytes: Int, all_bytes: Int) -> Text {
+  sizes = "{kept_bytes.with_commas()} of {all_bytes.with_commas()}"
+  "Wrote {printf.replace_control_chars(name)}: kept {sizes} bytes.\n"
+}
+
 table note_for(advice: Advice) -> Str {
   :delete_rule         => "the whole rule is unused"
   :delete_selector     => "keep the rest of the rule"

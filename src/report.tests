@@ -297,3 +297,6 @@ fn plain_rule(selector: model.Selector, properties: [model.Property]) -> model.R
   declarations = properties.map(property => model.Declaration { property, value: :zero })
   model.Rule { media: [], first: selector, second: none, declarations }
 }
+
+expect describe_written("a\u{1b}.css", 15210, 17855)
+  == "Wrote a\u{fffd}.css: kept 15,210 of 17,855 bytes.\n"

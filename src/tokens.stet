@@ -27,6 +27,7 @@ pub data Token { kind: Kind, position: Position, source: Text, span: Span }
 // long line, quick to read.
 type Bookmark { offset: Size = 0, position: Position = Position { line: 1, column: 1 } }
 
+pub const byte_order_mark = "\u{feff}"
 pub const spaces = ascii_set(" \t\n\r\u{c}")
 const digits = ascii_set("0123456789")
 

@@ -31,3 +31,22 @@ expect_text err 'no such file or folder'
 
 expect_exit 0 "$PROGRAM" --help
 expect_text out usage
+
+expect_exit 1 "$PROGRAM" site.css about.html home.html -w 375 -w 1280 --trim new.css
+expect_text out 'Wrote new.css: kept 265 of 312 bytes.'
+diff trimmed.css new.css
+expect_exit 0 "$PROGRAM" new.css about.html home.html -w 375 -w 1280 --trim -
+diff trimmed.css out
+
+# A link counts as a file, even if it leads nowhere.
+ln -s nowhere.css link.css
+expect_exit 2 "$PROGRAM" site.css home.html -w 375 --trim link.css
+[ ! -s out ]
+[ ! -e nowhere.css ]
+
+# A write that fails partway leaves no file.
+printf '/* %20000s */' '' > long.css
+mkdir empty
+(ulimit -f 4; expect_exit 2 "$PROGRAM" long.css home.html -w 375 --trim empty/part.css)
+[ ! -s out ]
+[ -z "$(ls -A empty)" ]
