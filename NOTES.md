@@ -4,6 +4,10 @@
 - **Should `--keep .a.b` or `--keep .a,.b` be refused?** The ticket's `.md:open` shows that a name is
   a class as a script writes it, and classes such as `w-1.5` are common. So each of those is taken
   as one class, and keeps neither `.a` nor `.b`. README.md says to give one name at a time.
+- **Should the report warn of a selector that only a typo keeps apart from an at-rule?** A browser
+  drops all of `.gone, @font-face { … }`, so deleting `.gone` by hand switches the at-rule on, which
+  breaks rule 9. `--trim` leaves it. The report has to stay as before, so it's still marked "keep
+  the rest of the rule", and README.md warns of it.
 
 ## Rules that must always hold
 1. A declaration that wins on any sampled element, at any width, is never called dead.
@@ -17,7 +21,9 @@
    kept selector, no nested rule, and no top-level `@import` or `@namespace` after it.
 8. No report is printed if any file is refused, wherever it comes among the arguments.
 9. Deleting every rule marked "the whole rule is unused" and every selector marked "keep the rest of
-   the rule" changes no element's style on the sampled pages, nested rules included.
+   the rule" changes no element's style on the sampled pages, nested rules included. The second
+   open question, and a `@charset` or a byte order mark that ends up first in the file, are the
+   known exceptions.
 10. The trimmed sheet gives every element of the sampled pages the same style as the original does,
     at any width, on screen and in print, however a script changes the kept classes and attributes.
     README.md's limits on where a browser may differ still apply.
@@ -75,5 +81,8 @@
 - A comment inside what's cut goes with it, as does one between a value and its `;`.
 - A rule or an `@media` that was empty to begin with isn't cut for that, and nor is a rule that's
   left with a stray `;`.
+- Rule 10 outranks the cuts that the report's notes call for. So a rule's first selector stays if
+  the rule would then begin with `@`, `<!--` or `--`, and a stray `\` keeps its line break. The
+  file's first cut isn't made if the file would then begin with `@charset "` or a byte order mark.
 - OUT stays if it was written and the report then can't be printed. A run that's killed as it writes
   may leave part of OUT.

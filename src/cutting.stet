@@ -11,7 +11,17 @@ pub fn apply(contents: Str, sheet: Sheet, plan: Plan) -> Text {
   css = contents.trim_prefix(tokens.byte_order_mark)
   var cutter = Cutter { css, sheet, plan }
   _ = cutter.cut_statements(sheet.outline)
-  contents[..contents.size - css.size] + without(css, cutter.cuts)
+  mark = contents[..contents.size - css.size]
+  trimmed = mark + without(css, cutter.cuts)
+
+  // These two only mean something at the very start of a file, so no cut may bring one there.
+  if mark.is_empty()
+      and cutter.cuts.first()?.start == 0
+      and (trimmed.starts_with(tokens.byte_order_mark) or trimmed.starts_with(`@charset "`)) {
+    return without(css, cutter.cuts[1..])
+  }
+
+  trimmed
 }
 
 fn without(css: Str, cuts: [Span]) -> Text {
@@ -66,7 +76,10 @@ fn Cutter.cut_selectors(edit self, at: Size) {
   var goes = List.filled(listed.size, false)
   for number, written in rule.selectors { goes[written.number] = @plan.selectors.has((at, number)) }
 
-  last_kept = goes.find_last_where(each => not each) else panic("only a whole rule loses them all")
+  first_kept = goes.find(false) else panic("only a whole rule loses them all")
+  if changes_how_rule_is_read(@css[listed[first_kept].start..]) { goes[0] = false }
+
+  last_kept = goes.find_last_where(each => not each) else panic("the first one was found")
   for number, span in listed {
     if number > last_kept {
       @cuts.push(Span { start: listed[number - 1].end, end: span.end })
@@ -74,6 +87,12 @@ fn Cutter.cut_selectors(edit self, at: Size) {
       @cuts.push(Span { start: span.start, end: listed[number + 1].start })
     }
   }
+}
+
+// A browser drops `.gone, @font-face {}`, but would obey it without the `.gone`. At the start of a
+// rule it also skips <!-- and -->, and takes `--a:hover` for a custom property.
+fn changes_how_rule_is_read(start: Str) -> Bool {
+  ["@", "<!--", "--"].any(each => start.starts_with(each))
 }
 
 fn Cutter.cut_with_space_before(edit self, span: Span) {

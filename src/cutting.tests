@@ -4,7 +4,7 @@ import ./pages
 const small_page = "<!doctype html><p class=a><b class=x style='left: 0'>a</b>"
 
 fn trimmed(css: Str, page: Str = small_page) -> Text {
-  sheet = sheets.read(css)
+  sheet = sheets.read(css.trim_prefix(tokens.byte_order_mark))
   widths = [800]
   var checked = Audit.new(sheet, widths)
   checked.add_page(pages.read(page))
@@ -96,4 +96,72 @@ test "a declaration stays if it loses under an @media that it isn't under" {
   expect trimmed(
     `@media all { @media only  screen { p { top: 0 } } } @media only screen{p{top:1px}}`
   ) == ` @media only screen{p{top:1px}}`
+}
+
+test "a rule's first selector stays if what's left would begin something else" {
+  rest = each(
+    `@font-face { src: url(a) }`,
+    `@import "x"; p {}`,
+    `<!-- p {}`,
+    `--> p {}`,
+    `--a:hover, p {}`,
+  )
+  expect trimmed("i, u, {rest}") == "i, {rest}"
+}
+
+test "a stray backslash keeps its line break, so that it escapes nothing" {
+  expect trimmed("p\\\n, i\{}") == "p\\\n\{}"
+}
+
+test "no cut brings a @charset or a byte order mark to the start of the file" {
+  rest = each(`@charset "latin1";`, "\u{feff}p:hover \{}")
+  expect trimmed("i\{}u\{}{rest}") == "i\{}{rest}"
+  expect trimmed("i\{}\n{rest}") == "\n{rest}"
+  expect trimmed("\u{feff}i\{}{rest}") == "\u{feff}{rest}"
+  expect trimmed("{rest}i\{}") == rest
+}
+
+// What may stand where a selector should.
+table Scrap   | text: Str {
+  unused      | "i,"
+  used        | "p,"
+  bare        | "p"
+  last_unused | ",i"
+  hover       | "b:hover"
+  comma       | ","
+  space       | " "
+  comment     | "/**/"
+  semicolon   | ";"
+  at_rule     | "@media all"
+  opener      | "<!--"
+  closer      | "-->"
+  backslash   | "\\\n"
+  slash       | "/"
+}
+
+type Scraps = List<Scrap> where it.size <= 4
+
+// The custom properties whose rules select the <p>, or may select something under the pointer.
+fn custom_properties(css: Str) -> List<Text> {
+  sheet = sheets.read(css)
+  sheet.declarations.filter_map(placed => {
+    rule = sheet.rules[placed.rule]
+    is_live = rule.support is :partial
+      or (rule.support is :full and rule.selectors.any(each => each.text == "p"))
+    property = placed.declaration.property
+    if is_live and property.starts_with("--") { copy property } else { none }
+  })
+}
+
+test "however broken its selectors are, no rule is switched on or off, and a second trim cuts nothing" (
+  preludes: List<Scraps>,
+) {
+  var css = ""
+  for number, scraps in preludes {
+    css.add("{scraps.map(scrap => scrap.text).join("")}\{top:0;--v{number}:0}")
+  }
+
+  once = trimmed(css)
+  expect trimmed(once) == once
+  expect custom_properties(once) == custom_properties(css)
 }

@@ -192,11 +192,16 @@ fn Sheet.add_style_rule(
 }
 
 // An empty selector spoils its rule, so it has to keep its place. That's just after its comma.
+// A stray backslash takes in the line break after it, or it would escape whatever came there next.
 fn spans_of_selectors(prelude: [Token], sources: [[Token]]) -> List<Span> {
   commas = prelude.filter(token => token.is_mark(','))
   List.filled_by(sources.size, number => {
-    if not sources[number].is_empty() { return tokens.span_of(sources[number]) }
-    start = if number == 0 { prelude[0].span.start } else { commas[number - 1].span.end }
-    Span { start, end: start }
+    last = sources[number].last() else {
+      start = if number == 0 { prelude[0].span.start } else { commas[number - 1].span.end }
+      return Span { start, end: start }
+    }
+
+    span = tokens.span_of(sources[number])
+    if last.is_mark('\\') { Span { ..span, end: span.end + 1 } } else { span }
   })
 }
