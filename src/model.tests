@@ -2,9 +2,11 @@
 // HTML that the model's values are written as. Selectors and declarations go by their line.
 import ./audit { Advice, Audit }
 import ./cascade { Advantage, Place }
+import ./cutting
 import ./keeping
 import ./pages
 import ./sheets { Sheet }
+import ./trimming
 
 // Every element is a <p>. A weight is a specificity, as one number.
 pub table Selector | text: Str          | weight: Int {
@@ -49,8 +51,13 @@ pub fn Property.longhands(self) -> List<Text> {
   set
 }
 
+// A width of 0 stands for paper, and no site is checked at it.
+const paper = 0
+
 pub table Media | text: Str            | low: Int | high: Int {
   all           | "all"                | 0        | 9999
+  screen        | "screen"             | 1        | 9999
+  print         | "print"              | 0        | 0
   narrow        | "(max-width: 599px)" | 0        | 599
   wide          | "(min-width: 600px)" | 600      | 9999
 }
@@ -104,7 +111,14 @@ pub table Kept | names: Str  | has_a: Bool | has_b: Bool | has_open: Bool {
 
 // An @import comes before the rule with that number, if there's one.
 pub data Extras { import_before: RuleNumber? = none, kept: Kept = :nothing }
-pub data Site { rules: List<Rule>, pages: List<List<Element>>, widths: List<Int>, extras: Extras }
+
+pub data Site {
+  rules: List<Rule>,
+  pages: List<List<Element>>,
+  widths: List<Int>,
+  extras: Extras,
+  cut: Set<Int> = Set(),  // the lines that trimming has left blank
+}
 
 // The types that tests draw from.
 type RuleNumber = Int where 0 <= it <= 4
@@ -157,7 +171,6 @@ fn Site.css(self) -> Text {
   var lines = List.filled(@rules.size * 10 + 1, Text(""))
   for number, rule in @rules {
     lines[number * 10 + 1] = rule.media.map(each => "@media {each.text} \{").join(" ")
-    if @extras.import_before == number { lines[number * 10 + 1].insert(0, `@import "x";`) }
     lines[selector_line(number, 0)] = rule.first.text
     if rule.second is some(second) { lines[selector_line(number, 1)] = ", {second.text}" }
     lines[number * 10 + 4] = "\{"
@@ -172,6 +185,11 @@ fn Site.css(self) -> Text {
     lines[number * 10 + 10] = "}".repeat(rule.media.size + 1)
   }
 
+  for line in @cut { lines[line] = "" }
+  if @extras.import_before is some(number) and number < @rules.size {
+    lines[number * 10 + 1].insert(0, `@import "x";`)
+  }
+
   lines[1..].join("\n")
 }
 
@@ -183,8 +201,10 @@ fn Element.html(self) -> Text {
 }
 
 // Runs the checker on the site.
-pub fn Site.check<R: Owned>(self, inspect: fn(Audit) -> R) -> R {
-  sheet = sheets.read(@css(), @extras.kept.names.words().map(name => keeping.read(name)))
+pub fn Site.check<R: Owned>(self, inspect: fn(Audit) -> R) -> R { @check_sheet(@css(), inspect) }
+
+fn Site.check_sheet<R: Owned>(self, css: Str, inspect: fn(Audit) -> R) -> R {
+  sheet = sheets.read(css, @extras.kept.names.words().map(name => keeping.read(name)))
   var checked = Audit.new(sheet, @widths)
   for page in @pages {
     checked.add_page(pages.read(page.map(each => each.html()).join("\n")))
@@ -291,7 +311,8 @@ fn Site.rankings(self, place: Place, width: Int, browser: Browser) -> Map<Text, 
 
     weight = @weight(rule, place, browser) else continue
     for at, declaration in rule.declarations {
-      offers.push((declaration, weight, declaration_line(number, at)))
+      line = declaration_line(number, at)
+      if not @cut.has(line) { offers.push((declaration, weight, line)) }
     }
   }
 
@@ -483,4 +504,102 @@ test "deleting what's dead or unused changes no element, in any browser, even un
       }
     }
   }
+}
+
+// The rest is about trimming.
+
+fn Site.keeps_loser(self, defeat: Defeat) -> Bool {
+  if defeat.winner == style_attribute { return false }
+
+  loser = @declaration_at(defeat.loser)
+  winner = @declaration_at(defeat.winner)
+  is_fallback = defeat.reason is :order
+    and defeat.winner / 10 == defeat.loser / 10
+    and winner.property == loser.property
+    and winner.value != loser.value
+  is_fallback
+    or @rules[defeat.winner / 10].media.any(each => not @rules[defeat.loser / 10].media.has(each))
+}
+
+fn Site.trimmed(self) -> Site {
+  found = @expected()
+  var site = copy self
+  for number, rule in @rules {
+    if rule.inner is not none or @precedes_import(number) { continue }
+
+    var dead_count = 0
+    for at in 0..rule.declarations.size {
+      line = declaration_line(number, at)
+      losses = found.defeats.keys().filter(defeat => defeat.loser == line)
+      if not losses.is_empty() and not losses.any(defeat => @keeps_loser(defeat)) {
+        site.cut.add(line)
+        dead_count += 1
+      }
+    }
+
+    unmatched = found.unmatched.filter(((line, _)) => line / 10 == number)
+    if 0 < dead_count == rule.declarations.size
+        or unmatched.any(((_, advised)) => advised is :delete_rule) {
+      for line in 1..=10 { site.cut.add(number * 10 + line) }
+    } else {
+      for (line, _) in unmatched { site.delete_selector(line) }
+    }
+  }
+
+  site
+}
+
+// Runs the trimmer on `css`, which is the site's sheet or has been trimmed from it.
+fn Site.trim(self, css: Str) -> Text {
+  @check_sheet(css, checked => cutting.apply(css, checked.sheet, trimming.plan(checked)))
+}
+
+fn without_spaces(css: Str) -> Text { css.replace("\n", "").replace(" ", "") }
+
+// The line that wins each longhand of each element, at each width, on paper and in each browser.
+fn Site.styles(self) -> List<Map<Text, Int>> {
+  Site { ..self, widths: [paper, 599, 600] }.every_ranking().map(ranking => {
+    Map.of_pairs(ranking.map((longhand, bids) => (copy longhand, bids[bids.size - 1].line)))
+  })
+}
+
+// What a script does to an element. It only happens to what's kept.
+data Toggles { a: Bool, b: Bool, open: Bool }
+
+fn Site.run_script(edit self, script: [Toggles]) {
+  kept = @extras.kept
+  for at, place in @places().first_items(script.size) {
+    edit element = @pages[place.page][place.line - 1]
+    if kept.has_a and script[at].a { element.has_a = not element.has_a }
+    if kept.has_b and script[at].b { element.has_b = not element.has_b }
+    if kept.has_open and script[at].open { element.is_open = not element.is_open }
+  }
+}
+
+test "trimming cuts what the model does, and a second trim cuts nothing" (
+  rules: Rules,
+  drawn: Pages,
+  has_narrow: Bool,
+  extras: Extras,
+) {
+  site = Site(rules, drawn, has_narrow, extras)
+  once = site.trim(site.css())
+  expect without_spaces(once) == without_spaces(site.trimmed().css())
+  expect site.trim(once) == once
+}
+
+test "a trimmed sheet gives the same styles at any width, in print and after any script" (
+  rules: Rules,
+  drawn: Pages,
+  has_narrow: Bool,
+  extras: Extras,
+  script: List<Toggles>,
+) {
+  var site = Site(rules, drawn, has_narrow, extras)
+  var trimmed = site.trimmed()
+  expect without_spaces(site.trim(site.css())) == without_spaces(trimmed.css())
+
+  site.run_script(script)
+  trimmed.run_script(script)
+  expect trimmed.styles() == site.styles()
 }
