@@ -79,6 +79,17 @@ spec fn loses_on(
   widths.has(defeat.width) and happened(loser, defeat, contest(sheet, sample, defeat.width))
 }
 
+// Whether a selector has selected anything, and whether a declaration has won anything, so far.
+pub spec fn has_selected(audit: Audit, rule: Size, selector: Size) -> Bool {
+  audit.matched.has((rule, selector))
+}
+
+pub spec fn has_won(audit: Audit, declaration: Size) -> Bool {
+  any each in audit.sampled {
+    wins_on(:sheet(declaration), each.sample, audit.sheet, audit.widths)
+  }
+}
+
 // What to do about an unmatched selector. A nested rule takes its specificity from all the outer
 // rule's selectors, matched or not, and may select something though none of them does.
 pub type Advice = delete_rule | delete_selector | check_nested_rules | check_later_at_rule

@@ -81,7 +81,10 @@ fn read_page(file: cli.File) -> Page {
 // One bad page stops the run, since a rule that only that page uses would look dead without it.
 fn check(options: Options) -> Checked {
   claim if succeeds {
-    read_css never failed and sheets.read never failed and read_page never failed
+    read_kept never failed
+      and read_css never failed
+      and sheets.read never failed
+      and read_page never failed
   }
 
   claim before report.write(audited, _) {
@@ -114,6 +117,15 @@ fn check(options: Options) -> Checked {
 
 // io.save_new can fail after the file has appeared, and then doesn't say whose the file is.
 fn write_new(path: Path, contents: Str) {
+  // Only a file that this call has made is removed, and it's removed if it can't be filled.
+  claim before io.remove(removed, _) { io.create_new(path: removed) returned _ }
+  claim if succeeds { io.File.add returned _ and io.File.sync returned _ }
+  claim if fails {
+    after io.create_new(_, _) returned _ { io.remove called }
+  }
+
+  claim never uses files except [io.create_new, io.File.add, io.File.sync, io.remove]
+
   file = io.create_new(path, replacing: none)
   {
     file.add(contents)
@@ -133,8 +145,12 @@ fn deliver(found: Checked, out: cli.FileOrDash?) -> Text {
 }
 
 fn main() -> u8 {
-  // No report is printed if any file is refused.
+  // Nothing is printed or written if any input is refused, and nothing is printed if the write
+  // fails.
   claim before io.with_stdout(_) { check returned _ }
+  claim before io.with_stdout(_) { write_new never failed }
+  claim before write_new(_, _) { check returned _ }
+  claim never uses files except [files.read, write_new]
   claim never uses Stdout except [io.with_stdout, cli.read, cli.report]
 
   options = cli.read<Options>("deadstyle") catch e { return cli.report(e) }

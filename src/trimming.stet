@@ -1,6 +1,7 @@
 // Decides what can be cut from an audited sheet.
-import ./audit { Audit, may_be_fallback }
+import ./audit { Audit, Dead, Unmatched, has_selected, has_won, may_be_fallback }
 import ./cascade { Defeat }
+import ./media { Condition }
 import ./sheets { Sheet }
 
 // Everything is given by its position in the sheet, as it is in the audit's findings.
@@ -10,9 +11,76 @@ pub data Plan {
   declarations: Set<Size> = Set(),
 }
 
+spec fn is_off_limits(sheet: Sheet, at: Size) -> Bool {
+  rule = sheet.rules.get(at) else return true
+  rule.has_nested_rule or at < sheet.rules_before_import
+}
+
+spec fn conditions_of(sheet: Sheet, declaration: Int) -> [Condition] {
+  placed = sheet.declarations.get(declaration) else return []
+  rule = sheet.rules.get(placed.rule) else return []
+  rule.conditions
+}
+
+// The ticket's two exceptions: a fallback, and a loss under an @media that the loser isn't under.
+spec fn is_excused(sheet: Sheet, at: Size, defeat: Defeat) -> Bool {
+  :sheet(winner) = defeat.winner else return false
+  lost = sheet.declarations.get(at) else return false
+  won = sheet.declarations.get(winner) else return false
+  (defeat.advantage is :order
+      and won.rule == lost.rule
+      and won.declaration.property == lost.declaration.property
+      and won.declaration.value != lost.declaration.value)
+    or any condition in conditions_of(sheet, winner) {
+      every own in conditions_of(sheet, at) { own.text != condition.text }
+    }
+}
+
+spec fn is_needless(sheet: Sheet, dead: Dead) -> Bool {
+  sheet.declarations.get(dead.declaration) is some(placed)
+    and not is_off_limits(sheet, placed.rule)
+    and every defeat, _ in dead.defeats { not is_excused(sheet, dead.declaration, defeat) }
+}
+
 pub fn plan(audit: Audit) -> Plan {
-  var cut = Plan {}
-  for each in audit.unmatched() {
+  // The harm: something is cut that a sampled element gets a style from.
+  claim every rule in result.rules {
+    audit.sheet.rules.get(rule) is some(found)
+      and found.support is :full
+      and every selector in 0..found.selectors.size { not has_selected(audit, rule, selector) }
+  }
+
+  claim every each in result.selectors { not has_selected(audit, each.0, each.1) }
+  claim every declaration in result.declarations { not has_won(audit, declaration) }
+
+  // Just what the report marks is cut, apart from the exceptions.
+  claim every rule: Size {
+    result.rules.has(rule)
+      == (not is_off_limits(audit.sheet, rule)
+        and any each in audit.unmatched() { each.rule == rule and each.advice is :delete_rule })
+  }
+
+  claim every rule: Size, selector: Size {
+    result.selectors.has((rule, selector))
+      == (not is_off_limits(audit.sheet, rule) and any each in audit.unmatched() {
+        each.rule == rule and each.selector == selector and each.advice is :delete_selector
+      })
+  }
+
+  claim every at: Size {
+    result.declarations.has(at)
+      == any dead in audit.dead() { dead.declaration == at and is_needless(audit.sheet, dead) }
+  }
+
+  var cut = Plan { declarations: needless(audit.sheet, audit.dead()) }
+  unmatched = audit.unmatched()
+  for done, each in unmatched {
+    invariant every rule: Size, selector: Size {
+      cut.selectors.has((rule, selector))
+        == (not is_off_limits(audit.sheet, rule)
+          and unmatched[..done].has(Unmatched { rule, selector, advice: :delete_selector }))
+    }
+
     if not may_cut_from(audit.sheet, each.rule) { continue }
     match each.advice {
       :delete_rule => cut.rules.add(each.rule)
@@ -21,14 +89,27 @@ pub fn plan(audit: Audit) -> Plan {
     }
   }
 
-  for dead in audit.dead() {
-    if may_cut_from(audit.sheet, audit.sheet.declarations[dead.declaration].rule)
-        and dead.defeats.all((defeat, _) => is_final(audit.sheet, dead.declaration, defeat)) {
-      cut.declarations.add(dead.declaration)
-    }
+  cut
+}
+
+fn needless(sheet: Sheet, all_dead: [Dead]) -> Set<Size> {
+  claim every at: Size {
+    result.has(at) == any dead in all_dead { dead.declaration == at and is_needless(sheet, dead) }
   }
 
-  cut
+  var found = Set<Size>()
+  for dead in all_dead {
+    if may_cut(sheet, dead) { found.add(dead.declaration) }
+  }
+
+  found
+}
+
+fn may_cut(sheet: Sheet, dead: Dead) -> Bool {
+  claim result == is_needless(sheet, dead)
+
+  may_cut_from(sheet, sheet.declarations[dead.declaration].rule)
+    and dead.defeats.all((defeat, _) => is_final(sheet, dead.declaration, defeat))
 }
 
 fn may_cut_from(sheet: Sheet, rule: Size) -> Bool {
@@ -38,6 +119,8 @@ fn may_cut_from(sheet: Sheet, rule: Size) -> Bool {
 // Whether the defeat also holds in an older browser, at the widths that weren't checked, and in
 // print.
 fn is_final(sheet: Sheet, loser: Size, defeat: Defeat) -> Bool {
+  claim result == not is_excused(sheet, loser, defeat)
+
   if may_be_fallback(sheet, loser, defeat.winner, defeat.advantage) { return false }
 
   :sheet(winner) = defeat.winner else return true
