@@ -28,3 +28,17 @@ code=0
 tail -n 1 out > summary
 echo 'Checked 21 pages at 375px, 768px, 1280px:' \
   '5,000 unmatched selectors, 5,000 dead declarations, 0 not applied, 0 unchecked.' | diff - summary
+
+# Only the unmatched rules go, since each dead one also loses under an @media.
+code=0
+"$PROGRAM" site.css ./*.html -w 375 -w 768 -w 1280 --trim wide.css > out || code=$?
+[ "$code" = 1 ]
+printf %s "$(sed 's/\.gone[0-9]*{top:0}//g' site.css)" | cmp - wide.css
+
+# The dead ones go too if that @media never holds, and what's kept for scripts stays.
+code=0
+"$PROGRAM" site.css ./*.html -w 375 --keep '.gone*' --trim - > narrow.css || code=$?
+[ "$code" = 1 ]
+printf %s "$(sed 's/\.c[0-9]*{margin-top:0}//g' site.css)" | cmp - narrow.css
+"$PROGRAM" narrow.css ./*.html -w 375 --keep '.gone*' --trim - > again.css
+cmp narrow.css again.css
