@@ -84,5 +84,6 @@
 - Rule 10 outranks the cuts that the report's notes call for. So a rule's first selector stays if
   the rule would then begin with `@`, `<!--` or `--`, and a stray `\` keeps its line break. The
   file's first cut isn't made if the file would then begin with `@charset "` or a byte order mark.
+- If the cuts leave stray text such as `</style>` first, the trimmed sheet is refused as a sheet.
 - OUT stays if it was written and the report then can't be printed. A run that's killed as it writes
   may leave part of OUT.

@@ -2,6 +2,7 @@
 
 Matches a style sheet against saved pages, at the screen widths that you give. It reports the
 selectors that select nothing, and the declarations that always lose, with the rule that beats them.
+It can also write a copy of the sheet with those cut out.
 
 Build it with `stet release -o out/deadstyle`. Then, to check the site in example/:
 
@@ -32,12 +33,65 @@ marked `(check its nested rules before you delete it)`. In `#gone, p { & b { …
 deleting `#gone` makes the nested rule less specific.
 
 A browser ignores an `@import` or a `@namespace` that comes after a rule. So an unused rule before
-one is marked `(deleting it may switch on a later at-rule)`.
+one is marked `(deleting it may switch on a later at-rule)`. There's no such note for the rarer
+slips, such as `.gone, @font-face { … }` or a `@charset` after a rule. Deleting by hand can switch
+those on, but `--trim` doesn't.
 
 It exits with 0 if nothing is unmatched or dead, 1 if something is, and 2 if it couldn't check.
 
 "Dead" only means dead on these pages, on a screen, at these widths. A rule may still matter on
 another page, in print, or once a script adds a class, so sample widely before you delete it.
+
+## Trimming a sheet
+**A page that wasn't sampled can lose its styles.** Whatever only that page uses looks unused, and
+is cut. The same goes for elements that a script adds, and for classes that you don't keep. So hold
+on to the original sheet.
+
+1. Save every kind of page that uses the sheet, with its dialogs, errors and signed-in states.
+2. Read the report, and give a `--keep` for each class or attribute that a script changes.
+3. Run it again with `--trim`, and read the diff, which shows only the cuts.
+4. Try the site with the new sheet, and then put that in the old one's place.
+
+In example/, if a script adds the class `banner`:
+
+    ../out/deadstyle site.css about.html home.html -w 375 -w 1280 --keep .banner
+    ../out/deadstyle site.css about.html home.html -w 375 -w 1280 --keep .banner --trim new.css
+    diff site.css new.css
+
+The report ends with `Wrote new.css: kept 294 of 312 bytes.`, and the diff is:
+
+```text
+2c2
+< h1, h6 { color: navy }
+---
+> h1 { color: navy }
+5c5
+< .card { padding: 8px; color: gray }
+---
+> .card { color: gray }
+```
+
+**`--keep NAME`** names one class or attribute, as `.open` or `'[aria-expanded]'`. Repeat it for
+each, since `.a.b` and `.a,.b` are each read as one class. A name that ends in `*`, as in `'.is-*'`
+or `'[data-*]'`, covers all that begin that way. Case doesn't count, and `.md:open` needs no
+escape. Any other form is refused, and so is one that covers the attribute `class`, `id` or `style`.
+
+A selector that tests such a name is treated as `a:hover` is, and is listed as unchecked with
+`(kept for scripts)`. If any class is named, so is one that tests the `class` attribute.
+
+**`--trim OUT`** cuts:
+- Each rule marked `the whole rule is unused`, and each selector marked `keep the rest of the rule`.
+- Each dead declaration, unless it may be a fallback for older browsers, or loses to one under an
+  `@media` condition that it isn't under itself. Conditions are compared as the report prints them.
+- Each rule or `@media` that's then left with only white space and comments.
+
+Nothing is cut from a rule that holds a nested one, or before the last top-level `@import` or
+`@namespace`. Every other byte is copied. The sampled pages keep their styles at any width, on
+screen and in print, within the limits in "Where a browser may differ" below.
+
+OUT has to be a new file. If it exists or can't be written, the run exits with 2, prints no report
+and leaves no file. Otherwise the exit code is as without `--trim`. `--trim -` prints the trimmed
+sheet in place of the report.
 
 ## The wrong kind of file
 A file's kind is told by its first character once it's decoded, after any byte order mark and any
@@ -78,8 +132,9 @@ never defeat another rule.
 
 ## What's proved, and what's tested
 The proofs start from the rules that were read from the sheet and the tree that was built for each
-page, and end at the lists that the report is written from, apart from the one about refusals. They
-cover the runs that finish.
+page, and end at the lists that the report is written from and the cuts are made from, apart from
+those about refusals and files. They cover the runs that finish. A selector that's kept for scripts
+counts as unsupported here.
 
 **Proved:**
 - A selector selects just the elements that its steps and combinators describe, and its specificity
@@ -87,7 +142,10 @@ cover the runs that finish.
   just on a page that's marked as being in quirks mode.
 - Every element of a page counts at every width. Skipping one that's just like an earlier one
   changes no verdict. A report covers as many pages as you named, at just the widths that you gave.
-- No report is printed if reading the sheet or any of the pages ends in a refusal.
+- No report or sheet is printed, and no file is written, if reading a `--keep` name, the sheet or
+  any of the pages ends in a refusal. No report is printed if writing OUT fails.
+- A run only writes to a file that it has just created, and only removes that one, which it tries to
+  do if the write fails.
 - What competes on an element is its `style` attribute and the rules that select it, each with its
   most specific selector that does. A rule doesn't compete if it's marked as one that a browser may
   drop, or if any `@media` around it doesn't hold. `margin` and `padding` compete for all four sides.
@@ -100,9 +158,16 @@ cover the runs that finish.
 - The selectors found unmatched are exactly the supported ones that select nothing on any page. A
   whole rule is found unused just when none of its selectors matches, and it's marked as having no
   unsupported selector and no nested rule. An unmatched selector is found to need the warning about
-  nested rules, in place of any advice to delete, just when its rule is marked as holding one.
+  nested rules, in place of any advice to delete, just when its rule is marked as holding one. An unused
+  rule gets the warning about a later at-rule, in place of that advice, just when it's marked as
+  coming before one.
 - The rules found not to apply are exactly those that select something, but whose `@media` holds at
   none of the widths.
+- The rules and selectors chosen for cutting are exactly those found fit to delete, and the
+  declarations are exactly the dead ones with no recorded defeat that's one of the two exceptions.
+  Both leave out the rules marked as holding a nested one or as coming before an `@import`.
+- No rule or selector that's chosen selects a sampled element, and no declaration that's chosen wins
+  on one at the widths that you gave.
 
 **Only tested:**
 - Reading CSS, in the sheet and in `style` attributes. That includes numbering the declarations,
@@ -114,13 +179,20 @@ cover the runs that finish.
   its links as given, and take an element's descendants to be those that follow it, up to its last
   one.
 - The report's text and the exit code.
+- Reading `--keep` names, and which selectors they keep.
+- Making the cuts in the sheet's text, which includes the rules and `@media` that they leave empty.
+- That a trimmed sheet gives the same styles at other widths, in print and after a script has run,
+  and that a second trim cuts nothing.
 
 On generated sites, every finding is compared with a plain model, and the printed report is read
 back and compared too, including that it shows a winner for each part of a dead shorthand. Deleting
 what's dead or unused has to change no element, whatever a browser makes of what's unchecked. The
 same goes for each rule and selector that the printed notes say to delete, nested rules included.
+The trimmed sheet has to be the model's, and to give each element the same winners at each width, in
+print and after random changes to what's kept.
 Generated valid pages have to give the same tree with and without their optional tags, and the
-matcher has a model of its own. A script runs a sheet of 20,000 rules against 150,000 elements.
+matcher has a model of its own. A script checks and trims a sheet of 20,000 rules against 150,000
+elements.
 Nothing is compared with a real browser.
 
 **Checked at run time:** some indexes and counts. If one were out of range, the run would stop with

@@ -1,5 +1,5 @@
 // Cuts what a plan names out of the sheet's text, and copies every other byte.
-import ./sheets { Statement, Sheet }
+import ./sheets { Sheet, Statement }
 import ./tokens { Span }
 import ./trimming { Plan }
 

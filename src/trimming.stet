@@ -22,7 +22,7 @@ spec fn conditions_of(sheet: Sheet, declaration: Int) -> [Condition] {
   rule.conditions
 }
 
-// The ticket's two exceptions: a fallback, and a loss under an @media that the loser isn't under.
+// A dead declaration stays if it may be a fallback, or lost under an @media that it isn't under.
 spec fn is_excused(sheet: Sheet, at: Size, defeat: Defeat) -> Bool {
   :sheet(winner) = defeat.winner else return false
   lost = sheet.declarations.get(at) else return false
