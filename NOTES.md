@@ -1,29 +1,27 @@
 # Notes
 
 ## Open questions
-- **Should `--keep .a.b` or `--keep .a,.b` be refused?** The ticket's `.md:open` shows that a name is
-  a class as a script writes it, and classes such as `w-1.5` are common. So each of those is taken
-  as one class, and keeps neither `.a` nor `.b`. README.md says to give one name at a time.
-- **Should the report warn of a selector that only a typo keeps apart from an at-rule?** A browser
-  drops all of `.gone, @font-face { … }`, so deleting `.gone` by hand switches the at-rule on, which
-  breaks rule 9. `--trim` leaves it. The report has to stay as before, so it's still marked "keep
-  the rest of the rule", and README.md warns of it.
+- **Should a file's first rule be marked if only a line break would keep a `@charset` from the
+  start?** `--trim` cuts `.gone { }` from the line above a `@charset` and leaves the line break, so
+  the report still says "the whole rule is unused". Deleting the rule is safe. Deleting the line
+  break too switches the `@charset` on, and README.md says so.
 
 ## Rules that must always hold
 1. A declaration that wins on any sampled element, at any width, is never called dead.
 2. A shorthand is dead only if all its parts lose.
-3. An unsupported selector, or one that's kept for scripts, is listed as unchecked. It never defeats
-   another rule, and nothing that it might keep alive is called dead.
+3. An unsupported selector, or one that's kept for scripts, is listed as unchecked, unless it's a
+   conditional one that's unmatched. It never defeats another rule, and nothing that it might keep
+   alive is called dead. A *conditional* selector is one that's supported but for the common
+   pseudo-classes and pseudo-elements in README.md, such as `:hover` and `::before`.
 4. Each property's winner is decided by importance, then specificity, then order.
 5. A declaration that competes and never wins is reported, with the rule that really beats it.
-6. A selector is called unmatched only if it selects nothing on any page.
-7. A whole rule is called unused only if none of its selectors matches, and it has no unsupported or
-   kept selector, no nested rule, and no top-level `@import` or `@namespace` after it.
+6. A selector is called unmatched only if it selects nothing on any page. For a conditional one,
+   that has to be so whichever of those parts were true.
+7. A whole rule is called unused only if all of its selectors are unmatched, and it has no nested
+   rule, and no top-level `@import` or `@namespace` after it.
 8. No report is printed if any file is refused, wherever it comes among the arguments.
 9. Deleting every rule marked "the whole rule is unused" and every selector marked "keep the rest of
-   the rule" changes no element's style on the sampled pages, nested rules included. The second
-   open question, and a `@charset` or a byte order mark that ends up first in the file, are the
-   known exceptions.
+   the rule" changes no element's style on the sampled pages, nested rules included.
 10. The trimmed sheet gives every element of the sampled pages the same style as the original does,
     at any width, on screen and in print, however a script changes the kept classes and attributes.
     README.md's limits on where a browser may differ still apply.
@@ -42,12 +40,15 @@
 - The sheet is UTF-8. A page is UTF-8, or in the charset that it declares. A file that can't be
   decoded is refused for that, whatever it begins with.
 - In `a, a:hover { … }`, `a` is matched and can defeat other rules, but the rule's declarations are
-  never called dead. If the unsupported selector isn't a common pseudo-class or pseudo-element, a
-  browser may drop the whole rule, so none of it defeats anything.
+  never called dead. In `a, .gone:hover { … }`, where `.gone:hover` is unmatched, they can be. If
+  an unsupported selector isn't conditional, a browser may drop the whole rule, so none of it
+  defeats anything.
+- A conditional selector that tests a kept name is never unmatched. It's listed as unchecked for
+  its first unsupported part, and not as kept for scripts.
 - A fallback, such as the first of `height: 100vh; height: 100dvh`, is reported as dead, with a
   warning that it may be there for older browsers.
 - A rule that matches, but whose `@media` holds at none of the widths, is listed apart. It isn't
-  called dead.
+  called dead. A conditional selector doesn't count as a match for that.
 - A value counts as valid unless it's plainly suspect. There's no grammar for each property.
 - A suspect declaration is listed as unchecked: an empty value, `revert-layer`, a margin or padding
   whose terms don't fit its grammar, or a number other than 0 with no unit, outside brackets, in a
@@ -76,14 +77,19 @@
 - A `--keep` name may have CSS escapes, so `.md:open` and `.md\:open` are the same. It's refused if
   it's empty, or has white space or a `*` before its end that isn't escaped. So is an attribute's
   name with `=`, a quote or a square bracket. `.*` covers every class.
+- In a class that's given to `--keep`, every unescaped dot after the first needs a plain digit after
+  it. So `.w-1.5.x`, `.w-1.*` and `.a.\35` are refused. An attribute's name may have dots.
 - Any top-level `@import` or `@namespace` holds back the cuts before it, even one that's malformed
   or ends the sheet with no `;`. Unused rules in an `@media` before it get its note too.
 - A comment inside what's cut goes with it, as does one between a value and its `;`.
 - A rule or an `@media` that was empty to begin with isn't cut for that, and nor is a rule that's
   left with a stray `;`.
-- Rule 10 outranks the cuts that the report's notes call for. So a rule's first selector stays if
-  the rule would then begin with `@`, `<!--` or `--`, and a stray `\` keeps its line break. The
-  file's first cut isn't made if the file would then begin with `@charset "` or a byte order mark.
+- A rule's first selector isn't cut if the rule would then begin with `@`, `<!--` or `--`, and a
+  stray `\` keeps its line break. The file's first cut isn't made if the file would then begin with
+  `@charset "` or a byte order mark.
+- Each unmatched selector that stays for one of those reasons is marked "deleting it may switch on
+  what follows", even if the first cut is a whole `@media` around it. So is one before an `@import`
+  that would otherwise be marked "keep the rest of the rule", and would stay for such a reason too.
 - If the cuts leave stray text such as `</style>` first, the trimmed sheet is refused as a sheet.
 - OUT stays if it was written and the report then can't be printed. A run that's killed as it writes
   may leave part of OUT.
