@@ -72,9 +72,10 @@ The report ends with `Wrote new.css: kept 294 of 312 bytes.`, and the diff is:
 ```
 
 **`--keep NAME`** names one class or attribute, as `.open` or `'[aria-expanded]'`. Repeat it for
-each, since `.a.b` and `.a,.b` are each read as one class. A name that ends in `*`, as in `'.is-*'`
-or `'[data-*]'`, covers all that begin that way. Case doesn't count, and `.md:open` needs no
-escape. Any other form is refused, and so is one that covers the attribute `class`, `id` or `style`.
+each. A name that ends in `*`, as in `'.is-*'` or `'[data-*]'`, covers all that begin that way. Case
+doesn't count, and `.md:open` and `.w-1.5` need no escape. A comma does, and so does a class's
+second dot unless a digit follows it, so `.a,.b` and `.a.b` are refused. So is any other form, and
+one that covers the attribute `class`, `id` or `style`.
 
 A selector that tests such a name is treated as `a:hover` is, and is listed as unchecked with
 `(kept for scripts)`. If any class is named, so is one that tests the `class` attribute.

@@ -11,10 +11,12 @@ pub type Name { kind: Kind, text: Text, is_prefix: Bool }
 
 pub table Refusal | message: Str {
   malformed       | "isn't a name such as .open, .is-*, [aria-expanded] or [data-*]"
+  several         | "looks like several names, so give each its own --keep, or escape the , or ."
   reserved        | "can't cover the attribute class, id or style"
 }
 
-// A class may hold any punctuation, as md:w-1.5 does, so a name needs no escapes for that.
+// A class may hold any punctuation, as md:w-1.5 does. That needs no escapes, unless it looks like
+// the start of another name.
 pub fn read(written: Str) -> Name {
   if written.strip_prefix(".") is some(class) { return read_name(:class, class) }
 
@@ -34,6 +36,8 @@ fn read_name(kind: Kind, written: Str) -> Name {
       '*' if input.is_at_end() => is_prefix = true
       '\\' | '*' | ' ' | '\t' | '\n' | '\r' | '\u{c}' => fail Refusal.malformed
       '=' | '[' | ']' | '"' | '\'' if kind is :attribute => fail Refusal.malformed
+      ',' => fail Refusal.several
+      '.' if kind is :class and input.peek_byte() is not some('0'..='9') => fail Refusal.several
       else => text.push_char(next)
     }
   }

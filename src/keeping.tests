@@ -50,6 +50,30 @@ test "any other form is refused" {
   expect read(written) fails :malformed
 }
 
+test "an unescaped comma is refused, and so is a class's later dot unless a digit follows it" {
+  written = each(
+    ".a,.b",
+    ".a,b",
+    ".a,",
+    ".1,5",
+    "[a,b]",
+    `.a\\,b`,
+    ".a.b",
+    "..a",
+    ".a.",
+    ".w-1.*",
+    ".w-1.5.x",
+    `.a.\35`,
+  )
+  expect read(written) fails :several
+}
+
+test "a comma or a dot may be escaped, and an attribute's dot needn't be" {
+  expect keeps(each(`.a\,b`, `.a\2c b`), `.a\,b`) and keeps(`[a\,b]`, `[a\,b]`)
+  expect keeps(each(`.a\.b`, `.a\.*`), `.a\.b`) and keeps("[x-on.stop]", `[x-on\.stop]`)
+  expect keeps(".v1.0.9", `.v1\.0\.9`)
+}
+
 test "a name can't cover the attribute class, id or style" {
   expect read(
     each("[class]", "[ID]", `[st\79le]`, "[*]", "[c*]", "[id*]", "[STY*]")

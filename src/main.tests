@@ -204,6 +204,15 @@ test "a name that can't be kept is refused" with scenarios {
   })
 }
 
+test "two names in one --keep are refused" with scenarios {
+  name = each(".a,.b", ".a.b")
+  with_tool(() => {
+    advice = "give each its own --keep, or escape the , or ."
+    expect run_command("s.css p.html -w 800 --keep {name}")
+      == refusal("--keep {name}: looks like several names, so {advice}")
+  })
+}
+
 test "--trim - prints the trimmed sheet in place of the report" with scenarios {
   with_tool(() => {
     sheet = `
