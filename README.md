@@ -33,9 +33,12 @@ marked `(check its nested rules before you delete it)`. In `#gone, p { & b { …
 deleting `#gone` makes the nested rule less specific.
 
 A browser ignores an `@import` or a `@namespace` that comes after a rule. So an unused rule before
-one is marked `(deleting it may switch on a later at-rule)`. There's no such note for the rarer
-slips, such as `.gone, @font-face { … }` or a `@charset` after a rule. Deleting by hand can switch
-those on, but `--trim` doesn't.
+one is marked `(deleting it may switch on a later at-rule)`.
+
+An unused rule or selector may be all that keeps a typo, a late `@charset` or a byte order mark from
+taking effect, as in `.gone, @font-face { … }`. Then `--trim` leaves it, and it's marked
+`(deleting it may switch on what follows)`. A `@charset` only counts at the very start of a file, so
+if you delete the rules above one by hand, leave the line break before it, as `--trim` does.
 
 It exits with 0 if nothing is unmatched or dead, 1 if something is, and 2 if it couldn't check.
 

@@ -1,4 +1,5 @@
 // Cuts what a plan names out of the sheet's text, and copies every other byte.
+import ./audit { Audit }
 import ./sheets { Sheet, Statement }
 import ./tokens { Span }
 import ./trimming { Plan }
@@ -9,19 +10,50 @@ type Cutter { css: Str, sheet: read Sheet, plan: read Plan, cuts: List<Span> = [
 // `sheet` has to have been read from `contents`, after any byte order mark.
 pub fn apply(contents: Str, sheet: Sheet, plan: Plan) -> Text {
   css = contents.trim_prefix(tokens.byte_order_mark)
-  var cutter = Cutter { css, sheet, plan }
-  _ = cutter.cut_statements(sheet.outline)
-  mark = contents[..contents.size - css.size]
-  trimmed = mark + without(css, cutter.cuts)
+  contents[..contents.size - css.size] + without(css, find_cuts(contents, sheet, plan))
+}
 
-  // These two only mean something at the very start of a file, so no cut may bring one there.
-  if mark.is_empty()
-      and cutter.cuts.first()?.start == 0
-      and (trimmed.starts_with(tokens.byte_order_mark) or trimmed.starts_with(`@charset "`)) {
-    return without(css, cutter.cuts[1..])
+// The unmatched selectors that would be fit to delete, but that no cut takes, since that may switch
+// on what follows. Each is given by its rule's position, and its own in that rule.
+pub fn held_back(contents: Str, audit: Audit) -> Set<(Size, Size)> {
+  unused = audit.unmatched().filter(each => each.advice is :delete_rule | :delete_selector)
+
+  // Trimming cuts nothing before an @import, but the report advises deleting selectors there too.
+  var plan = trimming.plan(audit)
+  for each in unused {
+    if each.advice is :delete_selector { plan.selectors.add((each.rule, each.selector)) }
   }
 
-  trimmed
+  cuts = find_cuts(contents, audit.sheet, plan)
+  var held = Set<(Size, Size)>()
+  for each in unused {
+    rule = audit.sheet.rules[each.rule]
+    span = rule.listed[rule.selectors[each.selector].number]
+    if not is_cut(span, cuts) { held.add((each.rule, each.selector)) }
+  }
+
+  held
+}
+
+fn is_cut(span: Span, cuts: [Span]) -> Bool {
+  cuts.get(cuts.partition_point(cut => cut.end < span.end)) is some(cut) and cut.start <= span.start
+}
+
+fn find_cuts(contents: Str, sheet: Sheet, plan: Plan) -> List<Span> {
+  css = contents.trim_prefix(tokens.byte_order_mark)
+  var cutter = Cutter { css, sheet, plan }
+  _ = cutter.cut_statements(sheet.outline)
+  var cuts = take cutter.cuts
+
+  // These two only mean something at the very start of a file, so no cut may bring one there.
+  if css.size == contents.size and cuts.first()?.start == 0 {
+    trimmed = without(css, cuts)
+    if trimmed.starts_with(tokens.byte_order_mark) or trimmed.starts_with(`@charset "`) {
+      _ = cuts.remove(0)
+    }
+  }
+
+  cuts
 }
 
 fn without(css: Str, cuts: [Span]) -> Text {

@@ -1,14 +1,23 @@
-import ./audit { Audit }
 import ./pages
 
 const small_page = "<!doctype html><p class=a><b class=x style='left: 0'>a</b>"
 
-fn trimmed(css: Str, page: Str = small_page) -> Text {
+fn with_audit<R: Owned>(css: Str, page: Str, inspect: fn(Audit) -> R) -> R {
   sheet = sheets.read(css.trim_prefix(tokens.byte_order_mark))
   widths = [800]
   var checked = Audit.new(sheet, widths)
   checked.add_page(pages.read(page))
-  apply(css, sheet, trimming.plan(checked))
+  inspect(checked)
+}
+
+fn trimmed(css: Str, page: Str = small_page) -> Text {
+  with_audit(css, page, checked => apply(css, checked.sheet, trimming.plan(checked)))
+}
+
+// The selectors that are held back, as they were written.
+fn held(css: Str) -> List<Text> {
+  with_audit(css, small_page, checked => held_back(css, checked)
+    .map(((rule, selector)) => { copy checked.sheet.rules[rule].selectors[selector].text }))
 }
 
 test "an unused rule goes with the white space before it, but not with a comment" {
@@ -107,6 +116,7 @@ test "a rule's first selector stays if what's left would begin something else" {
     `--a:hover, p {}`,
   )
   expect trimmed("i, u, {rest}") == "i, {rest}"
+  expect held("i, u, {rest}") == ["i"] and held("i, p, {rest}") == []
 }
 
 test "a stray backslash keeps its line break, so that it escapes nothing" {
@@ -119,6 +129,22 @@ test "no cut brings a @charset or a byte order mark to the start of the file" {
   expect trimmed("i\{}\n{rest}") == "\n{rest}"
   expect trimmed("\u{feff}i\{}{rest}") == "\u{feff}{rest}"
   expect trimmed("{rest}i\{}") == rest
+}
+
+test "all that's unused in a first cut that isn't made is held back, and nothing else" {
+  rest = each(`@charset "latin1";`, "\u{feff}p:not(a) \{}")
+  expect held(" i, q \{} u \{}{rest}") == ["i", "q"]
+  expect held("@media all \{ i \{} q \{} } u \{}{rest}") == ["i", "q"]
+  expect held("i, b \{ left: 0 } u \{}{rest}") == ["i"]
+  expect held("i \{} b \{ left: 0 }{rest}") == ["i"]
+  expect held(each("b \{ left: 0 } i \{}{rest}", "i \{}\n{rest}", "/**/i \{}{rest}")) == []
+  expect held("i, u, \u{feff}p:not(a) \{}") == ["i"]
+}
+
+test "a selector before an @import is held back too, unless it has another warning" {
+  expect held(`i, u, @font-face {} q, p {} s {} @import "x";`) == ["i"]
+  expect held("i, \u{feff}p:not(a) \{} @import 'x';") == ["i"]
+  expect held(`i, @font-face { & b {} }`) == []
 }
 
 // What may stand where a selector should.
@@ -164,4 +190,65 @@ test "however broken its selectors are, no rule is switched on or off, and a sec
   once = trimmed(css)
   expect trimmed(once) == once
   expect custom_properties(once) == custom_properties(css)
+}
+
+// Pieces of a sheet that has typos, and things that only count at the start of a file.
+table Slip    | text: Str {
+  unused_rule | `i{}`
+  used_rule   | `p{}`
+  dead_rule   | `u,b{left:0}`
+  in_media    | `@media all{i{}}`
+  unused      | "i,"
+  at_rule     | `@font-face{}`
+  comment     | `<!--p{}`
+  charset     | `@charset "x";`
+  marked      | "\u{feff}p:not(a)\{}"
+  late_import | "@import 'x';"
+  space       | " "
+}
+
+type Slips = List<Slip> where it.size <= 5
+
+// Deletes just what the report says to, as a user would. Each unused selector ends with a comma.
+fn follow_notes(css: Str, checked: Audit) -> Text {
+  warned = held_back(css, checked)
+  var edited = copy css
+  start = css.size - css.trim_prefix(tokens.byte_order_mark).size
+  for each in reverse checked.unmatched() {
+    if warned.has((each.rule, each.selector)) { continue }
+    rule = checked.sheet.rules[each.rule]
+    own = rule.listed[rule.selectors[each.selector].number]
+    span = match each.advice {
+      :delete_rule if each.selector == 0 => rule.span
+      :delete_selector => Span { ..own, end: own.end + 1 }
+      else => continue
+    }
+
+    edited = edited[..start + span.start] + edited[start + span.end..]
+  }
+
+  edited
+}
+
+// How the file begins, which at-rules there are, and which rules a browser may drop.
+fn effects(css: Str) -> (Bool, Bool, List<Text>, Int) {
+  sheet = sheets.read(css.trim_prefix(tokens.byte_order_mark))
+  (
+    css.starts_with(tokens.byte_order_mark),
+    css.starts_with(`@charset "`),
+    sheet.unchecked.map(each => copy each.reason),
+    sheet.rules.count(rule => rule.support is :maybe_invalid),
+  )
+}
+
+test "following the notes switches nothing on, and what trimming leaves is what they warn of" (
+  slips: Slips,
+) {
+  css = slips.map(slip => slip.text).join("")
+  expect effects(with_audit(css, small_page, checked => follow_notes(css, checked))) == effects(css)
+
+  if not slips.has(:late_import) {
+    expect with_audit(trimmed(css), small_page, checked => checked.unmatched().size)
+      == held(css).size
+  }
 }

@@ -87,7 +87,7 @@ fn check(options: Options) -> Checked {
       and read_page never failed
   }
 
-  claim before report.write(audited, _) {
+  claim before report.write(audited, _, _) {
     audited.page_count == options.pages.size
       and (every width in options.widths { audited.widths.has(width) })
       and every width in audited.widths {
@@ -108,8 +108,9 @@ fn check(options: Options) -> Checked {
   for file in options.pages { checked.add_page(read_page(file)) }
 
   page_names = options.pages.map(file => copy file.text())
+  names = report.Names { sheet: options.sheet.text(), pages: page_names }
   Checked {
-    report: report.write(checked, report.Names { sheet: options.sheet.text(), pages: page_names }),
+    report: report.write(checked, cutting.held_back(css, checked), names),
     sheet_bytes: css.size,
     trimmed: options.trim.map(_ => cutting.apply(css, sheet, trimming.plan(checked))),
   }

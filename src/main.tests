@@ -213,6 +213,35 @@ test "two names in one --keep are refused" with scenarios {
   })
 }
 
+test "a selector that only keeps a typo from taking effect is marked so" with scenarios {
+  with_tool(() => {
+    write_file("s.css", ".w-1\\.5 \{ top: 0 }\n.gone, @font-face \{ font-family: x }\n")
+    write_file("p.html", small_page)
+    expected = `
+      Selectors that match nothing (1)
+        s.css:2:1  .gone  (deleting it may switch on what follows)
+
+      Unchecked (2)
+        s.css:1:1  .w-1\.5  (kept for scripts)
+        s.css:2:8  @font-face  (@font-face isn't supported)
+
+      Checked 1 page at 800px: 1 unmatched selector, 0 dead declarations, 0 not applied, 2 unchecked.
+      `
+    expect run_command("s.css p.html -w 800 --keep .w-1.5")
+      == CommandResult { exit_code: 1, stdout: expected + "\n" }
+  })
+}
+
+test "a rule before a late @charset is marked so, unless the file has a byte order mark"
+    with scenarios {
+  (mark, note) =
+    each(("", "deleting it may switch on what follows"), ("\u{feff}", "the whole rule is unused"))
+  with_tool(() => {
+    write_file("s.css", mark + `.gone {}@charset "latin1";`)
+    expect run_command("s.css p.html -w 800").stdout.lines()[1] == "  s.css:1:1  .gone  ({note})"
+  })
+}
+
 test "--trim - prints the trimmed sheet in place of the report" with scenarios {
   with_tool(() => {
     sheet = `

@@ -167,7 +167,7 @@ pub fn Site.quote(self, line: Int) -> Text {
 
 fn Declaration.css(self) -> Text { "{@property.text}: {@value.text};" }
 
-fn Site.css(self) -> Text {
+pub fn Site.css(self) -> Text {
   var lines = List.filled(@rules.size * 10 + 1, Text(""))
   for number, rule in @rules {
     lines[number * 10 + 1] = rule.media.map(each => "@media {each.text} \{").join(" ")

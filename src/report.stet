@@ -25,7 +25,8 @@ data Loss {
 const max_losses_shown = 5
 const max_quoted_bytes = 100  // A value may hold a whole picture.
 
-pub fn write(audit: Audit, names: Names) -> Report {
+// `held_back` is what cutting.held_back finds for the audit.
+pub fn write(audit: Audit, held_back: Set<(Size, Size)>, names: Names) -> Report {
   var writer = Writer { audit, names }
   sheet = audit.sheet
 
@@ -33,7 +34,8 @@ pub fn write(audit: Audit, names: Names) -> Report {
   writer.heading("Selectors that match nothing", unmatched.size)
   for each in unmatched {
     written = sheet.rules[each.rule].selectors[each.selector]
-    writer.item(written.position, "{shorten(written.text)}  ({note_for(each.advice)})")
+    note = note_for(each.advice, held_back.has((each.rule, each.selector)))
+    writer.item(written.position, "{shorten(written.text)}  ({note})")
   }
 
   dead = audit.dead()
@@ -69,11 +71,12 @@ pub fn describe_written(name: Str, kept_bytes: Int, all_bytes: Int) -> Text {
   "Wrote {printf.replace_control_chars(name)}: kept {sizes} bytes.\n"
 }
 
-table note_for(advice: Advice) -> Str {
-  :delete_rule         => "the whole rule is unused"
-  :delete_selector     => "keep the rest of the rule"
-  :check_nested_rules  => "check its nested rules before you delete it"
-  :check_later_at_rule => "deleting it may switch on a later at-rule"
+table note_for(advice: Advice, is_held_back: Bool) -> Str {
+  _                    | true => "deleting it may switch on what follows"
+  :delete_rule         | _    => "the whole rule is unused"
+  :delete_selector     | _    => "keep the rest of the rule"
+  :check_nested_rules  | _    => "check its nested rules before you delete it"
+  :check_later_at_rule | _    => "deleting it may switch on a later at-rule"
 }
 
 // The sheet and the file names are other people's text, and mustn't control the terminal.

@@ -1,3 +1,4 @@
+import ./cutting
 import ./model { Findings, Site }
 import ./pages
 import ./sheets
@@ -7,7 +8,7 @@ fn report_on(css: Str, page: Str) -> Report {
   widths = [400, 800]
   var checked = Audit.new(sheet, widths)
   checked.add_page(pages.read(page))
-  write(checked, Names { sheet: "s.css", pages: ["p.html"] })
+  write(checked, cutting.held_back(css, checked), Names { sheet: "s.css", pages: ["p.html"] })
 }
 
 test "each kind of finding has a section of its own" {
@@ -219,7 +220,7 @@ fn check_dead_item(item: [Text], site: Site, expected: Findings) {
 
 fn report_on_site(site: Site) -> Report {
   names = Names { sheet: "s.css", pages: List.filled_by(site.pages.size, at => "page{at}") }
-  site.check(checked => write(checked, names))
+  site.check(checked => write(checked, cutting.held_back(site.css(), checked), names))
 }
 
 fn check_report(site: Site) {
