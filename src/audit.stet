@@ -7,6 +7,7 @@ import ./pages { Page }
 import ./rule_matches { Match, are_matches, is_used, match_rules }
 import ./sheets { Rule, Sheet }
 import ./tokens
+import ./unchecked { Unchecked }
 
 pub type Audit {
   pub readonly sheet: read Sheet,
@@ -50,9 +51,21 @@ pub type Audit {
 data Sample { matches: List<Match>, style_attribute: Text }
 data Sampled { sample: Sample, place: Place }
 
+// Whether a selector of the rule that isn't conditional has selected something.
 spec fn is_matched(at: Size, sheet: Sheet, matched: Set<(Size, Size)>) -> Bool {
-  sheet.rules.get(at) is some(rule)
-    and any selector in 0..rule.selectors.size { matched.has((at, selector)) }
+  sheet.rules.get(at) is some(rule) and any selector, written in rule.selectors {
+    written.selector.first_left_out is none and matched.has((at, selector))
+  }
+}
+
+// Whether the contests show all that the rule does on these pages. Every selector is supported,
+// or else is conditional and has selected nothing.
+pub spec fn is_fully_checked(audit: Audit, at: Size) -> Bool {
+  audit.sheet.rules.get(at) is some(rule)
+    and rule.support is :full
+    and every selector, written in rule.selectors {
+      written.selector.first_left_out is none or not audit.matched.has((at, selector))
+    }
 }
 
 spec fn has_win(origin: Origin, entries: [Entry]) -> Bool {
@@ -270,7 +283,18 @@ fn enter(
 fn Audit.has_matched(self, rule: Size) -> Bool {
   claim result == is_matched(rule, @sheet, @matched)
 
-  any selector in 0..@sheet.rules[rule].selectors.size { @matched.has((rule, selector)) }
+  any selector, written in @sheet.rules[rule].selectors {
+    not written.selector.is_conditional() and @matched.has((rule, selector))
+  }
+}
+
+fn Audit.may_be_dead(self, rule: Size) -> Bool {
+  claim result == is_fully_checked(self, rule)
+
+  @sheet.rules[rule].support.may_be_dead
+    and every selector, written in @sheet.rules[rule].selectors {
+      not written.selector.is_conditional() or not @matched.has((rule, selector))
+    }
 }
 
 // The whole rule is unused only if none of its selectors has matched, and no unchecked selector
@@ -284,7 +308,9 @@ spec fn is_unmatched(audit: Audit, each: Unmatched) -> Bool {
     and (each.advice is :delete_rule | :check_later_at_rule)
       == (rule.support is :full
         and not rule.has_nested_rule
-        and not is_matched(each.rule, audit.sheet, audit.matched))
+        and every selector in 0..rule.selectors.size {
+          not audit.matched.has((each.rule, selector))
+        })
     and (each.advice is not :delete_rule or each.rule >= audit.sheet.rules_before_import)
     and (each.advice is not :check_later_at_rule or each.rule < audit.sheet.rules_before_import)
 }
@@ -312,7 +338,7 @@ pub fn Audit.unmatched(self) -> List<Unmatched> {
   for at, rule in @sheet.rules {
     advice: Advice = if rule.has_nested_rule {
       :check_nested_rules
-    } else if rule.support.may_be_dead and not @has_matched(at) {
+    } else if @may_be_dead(at) and not @has_matched(at) {
       if at < @sheet.rules_before_import { :check_later_at_rule } else { :delete_rule }
     } else {
       :delete_selector
@@ -326,6 +352,20 @@ pub fn Audit.unmatched(self) -> List<Unmatched> {
   }
 
   unmatched
+}
+
+// What the sheet sets aside, and the conditional selectors that selected something, in order.
+pub fn Audit.unchecked(self) -> List<Unchecked> {
+  var found = List<Unchecked>()
+  for at, rule in @sheet.rules {
+    for selector, written in rule.selectors {
+      if @matched.has((at, selector)) and written.as_unchecked() is some(each) { found.push(each) }
+    }
+  }
+
+  found.extend(@sheet.unchecked)
+  found.sort_by(each => (each.position.line, each.position.column))
+  found
 }
 
 spec fn is_never_applied(audit: Audit, at: Size) -> Bool {
@@ -348,8 +388,7 @@ pub fn Audit.never_applied(self) -> List<Size> {
 spec fn is_dead(audit: Audit, declaration: Size) -> Bool {
   audit.tally.standings.get(:sheet(declaration)) is some(:dead(_))
     and audit.sheet.declarations.get(declaration) is some(placed)
-    and audit.sheet.rules.get(placed.rule) is some(rule)
-    and rule.support is :full
+    and is_fully_checked(audit, placed.rule)
 }
 
 // The declarations that competed and never won.
@@ -371,7 +410,7 @@ pub fn Audit.dead(self) -> List<Dead> {
     }
   }
 
-  // Nothing that won is listed, and nothing whose rule has an unsupported selector.
+  // Nothing that won is listed, and nothing whose rule has an unchecked selector.
   claim every dead in result { is_dead(self, dead.declaration) }
   claim every dead in result {
     @tally.standings.get(:sheet(dead.declaration)) is some(:dead(defeats))
@@ -385,10 +424,10 @@ pub fn Audit.dead(self) -> List<Dead> {
     }
   }
 
+  may_be_dead = List.filled_by(@sheet.rules.size, rule => @may_be_dead(rule))
   var found = List<Dead>()
   for at, placed in @sheet.declarations {
-    if @sheet.rules[placed.rule].support.may_be_dead
-        and @tally.standings.get(:sheet(at)) is some(:dead(defeats)) {
+    if may_be_dead[placed.rule] and @tally.standings.get(:sheet(at)) is some(:dead(defeats)) {
       found.push(Dead { declaration: at, defeats })
     }
   }

@@ -68,6 +68,23 @@ test "an unsupported selector defeats nothing, and keeps its own rule alive" {
   expect findings(`.x, p:hover { color: red }`, [note]) == "unmatched .x"
 }
 
+test "a conditional selector that selects nothing is like any other unmatched one" {
+  expect findings(`.x, .x:focus::before {}`, [note]) == "unused .x, unused .x:focus::before"
+  expect findings(`.x:hover, p:hover {}`, [note]) == "unmatched .x:hover"
+  expect findings(`.x:hover, p:not(a) {}`, [note]) == "unmatched .x:hover"
+  expect findings(`p, .x:hover { color: red } .note { color: blue }`, [note])
+    == "red<blue, unmatched .x:hover"
+}
+
+test "a conditional selector needs a match on only one page" {
+  expect findings(`b:hover, i:hover {}`, ["<b></b>", note, "<i></i>"]) == ""
+}
+
+test "a conditional selector lends its rule no specificity, and no place among the unapplied" {
+  expect findings(`p, #n:hover { color: red } .note { color: blue }`, [note]) == ""
+  expect findings(`@media print { p:hover {} p:hover, p {} }`, [note]) == "unapplied p:hover, p"
+}
+
 test "a rule isn't wholly unused if it holds a nested one, which may select something" {
   expect findings(`.x { top: 0; p:not(&) { color: red } }`, [note]) == "nesting .x"
   expect findings(`.x { top: 0; *zoom: 1 }`, [note]) == "unused .x"

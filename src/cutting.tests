@@ -113,7 +113,7 @@ test "a rule's first selector stays if what's left would begin something else" {
     `@import "x"; p {}`,
     `<!-- p {}`,
     `--> p {}`,
-    `--a:hover, p {}`,
+    `--a:not(b), p {}`,
   )
   expect trimmed("i, u, {rest}") == "i, {rest}"
   expect held("i, u, {rest}") == ["i"] and held("i, p, {rest}") == []
@@ -124,7 +124,7 @@ test "a stray backslash keeps its line break, so that it escapes nothing" {
 }
 
 test "no cut brings a @charset or a byte order mark to the start of the file" {
-  rest = each(`@charset "latin1";`, "\u{feff}p:hover \{}")
+  rest = each(`@charset "latin1";`, "\u{feff}p:not(a) \{}")
   expect trimmed("i\{}u\{}{rest}") == "i\{}{rest}"
   expect trimmed("i\{}\n{rest}") == "\n{rest}"
   expect trimmed("\u{feff}i\{}{rest}") == "\u{feff}{rest}"
@@ -154,6 +154,7 @@ table Scrap   | text: Str {
   bare        | "p"
   last_unused | ",i"
   hover       | "b:hover"
+  gone_hover  | "i:hover,"
   comma       | ","
   space       | " "
   comment     | "/**/"
@@ -172,8 +173,7 @@ fn custom_properties(css: Str) -> List<Text> {
   sheet = sheets.read(css)
   sheet.declarations.filter_map(placed => {
     rule = sheet.rules[placed.rule]
-    is_live = rule.support is :partial
-      or (rule.support is :full and rule.selectors.any(each => each.text == "p"))
+    is_live = rule.support is :full and rule.selectors.any(each => each.text is "p" | "b:hover")
     property = placed.declaration.property
     if is_live and property.starts_with("--") { copy property } else { none }
   })

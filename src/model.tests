@@ -21,8 +21,13 @@ pub table Selector | text: Str          | weight: Int {
   class_word       | "[class~=b]"       | 10
   open             | "[open]"           | 10
   hover            | "p:hover"          | 11
+  a_hover          | ".a:hover"         | 20
+  after_focus      | ".b:focus + p"     | 21
+  id_marker        | "#x::marker"       | 101
   vendor           | "p:-moz-focusring" | 11
 }
+
+fn Selector.is_conditional(self) -> Bool { self is :hover | :a_hover | :after_focus | :id_marker }
 
 // A mask has a bit for each of the longhands below.
 pub table Property | text: Str       | mask: Int {
@@ -215,7 +220,7 @@ fn Site.check_sheet<R: Owned>(self, css: Str, inspect: fn(Audit) -> R) -> R {
 
 // What the checker can't know. It reasons as if each were false.
 data Browser {
-  is_hovered: Bool = false,
+  is_hovered: Bool = false,  // and focused, and an element stands in for its ::marker
   knows_vendor: Bool = false,
   knows_suspect: Bool = false,
   knows_nesting: Bool = false,
@@ -234,11 +239,11 @@ fn every_browser() -> List<Browser> {
 
 fn Kept.covers(self, selector: Selector) -> Bool {
   match selector {
-    :class_a | :after_a => @has_a
-    :class_b => @has_b
+    :class_a | :after_a | :a_hover => @has_a
+    :class_b | :after_focus => @has_b
     :both | :class_word => @has_a or @has_b
     :open => @has_open
-    :paragraph | :in_body | :id | :first | :hover | :vendor => false
+    :paragraph | :in_body | :id | :first | :hover | :id_marker | :vendor => false
   }
 }
 
@@ -257,6 +262,9 @@ fn Site.selects(self, selector: Selector, place: Place, browser: Browser = Brows
     :first => place.line == 1
     :after_a => place.line > 1 and page[place.line - 2].has_a
     :hover | :vendor => browser.is_hovered
+    :a_hover => browser.is_hovered and element.has_a
+    :after_focus => browser.is_hovered and place.line > 1 and page[place.line - 2].has_b
+    :id_marker => browser.is_hovered and element.has_id
   }
 }
 
@@ -372,7 +380,10 @@ pub data Findings {
 }
 
 fn Site.is_checked(self, selector: Selector) -> Bool {
-  selector is not :hover | :vendor and not @extras.kept.covers(selector)
+  if selector is :vendor or @extras.kept.covers(selector) { return false }
+
+  not selector.is_conditional()
+    or not @places().any(place => @selects(selector, place, Browser { is_hovered: true }))
 }
 
 fn Site.precedes_import(self, rule: Int) -> Bool {
@@ -424,7 +435,8 @@ pub fn Site.expected(self) -> Findings {
     }
 
     if not used.is_empty() and not @widths.any(width => rule.applies(width)) {
-      found.unapplied.push(selector_line(number, if @is_checked(rule.first) { 0 } else { 1 }))
+      is_first = @is_checked(rule.first) and not rule.first.is_conditional()
+      found.unapplied.push(selector_line(number, if is_first { 0 } else { 1 }))
     }
 
     for at, declaration in rule.declarations {
@@ -467,8 +479,9 @@ fn findings_of(checked: Audit) -> Findings {
     unmatched: checked.unmatched().map(each => {
       (Int(sheet.rules[each.rule].selectors[each.selector].position.line), each.advice)
     }),
-    unapplied: checked.never_applied().map(at => Int(sheet.rules[at].selectors[0].position.line)),
-    unchecked: sheet.unchecked.map(each => Int(each.position.line)),
+    unapplied: checked.never_applied()
+      .map(at => Int(sheet.rules[at].first_supported().position.line)),
+    unchecked: checked.unchecked().map(each => Int(each.position.line)),
   }
 }
 

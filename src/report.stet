@@ -46,11 +46,12 @@ pub fn write(audit: Audit, held_back: Set<(Size, Size)>, names: Names) -> Report
   writer.heading("Rules that match but apply at none of these widths", never_applied.size)
   for at in never_applied {
     rule = sheet.rules[at]
-    writer.item(rule.selectors[0].position, describe_rule(rule))
+    writer.item(rule.first_supported().position, describe_rule(rule))
   }
 
-  writer.heading("Unchecked", sheet.unchecked.size)
-  for each in sheet.unchecked {
+  unchecked = audit.unchecked()
+  writer.heading("Unchecked", unchecked.size)
+  for each in unchecked {
     writer.item(each.position, "{shorten(each.text)}  ({shorten(each.reason)})")
   }
 
@@ -59,7 +60,7 @@ pub fn write(audit: Audit, held_back: Set<(Size, Size)>, names: Names) -> Report
     unmatched.size.with_noun("unmatched selector", "unmatched selectors"),
     dead.size.with_noun("dead declaration", "dead declarations"),
     "{never_applied.size} not applied",
-    "{sheet.unchecked.size} unchecked",
+    "{unchecked.size} unchecked",
   ]
   writer.paragraph("Checked {pages} at {describe_widths(audit.widths)}: {counts.join(", ")}.")
   Report { text: take writer.text, has_dead_rules: unmatched.size + dead.size > 0 }

@@ -97,6 +97,21 @@ test "what's unchecked or not applied isn't dead" {
   expect not report_on(`p:hover { top: 0 } @media print { p { top: 0 } }`, "<p>").has_dead_rules
 }
 
+test "conditional selectors keep their place among the unchecked, and don't locate a rule" {
+  expected = `
+    Rules that match but apply at none of these widths (1)
+      s.css:1:25  @media print » p:focus, p
+
+    Unchecked (4)
+      s.css:1:16  p:focus  (:focus isn't supported)
+      s.css:1:29  *zoom: 1  (it isn't a standard declaration)
+      s.css:2:1  p:hover  (:hover isn't supported)
+      s.css:2:1  p:hover,  (an incomplete selector isn't supported)
+    `
+  expect report_on("@media print \{ p:focus, p \{ *zoom: 1 } }\np:hover, \{}", "<p>").text
+    .starts_with(expected)
+}
+
 test "quoted text is short, and can't control the terminal" {
   text = report_on("p \{ content: '\u{1b}{"é".repeat(500)}'; content: '' }", "<p>").text
   expect text.contains("content: '\u{fffd}{"é".repeat(49)}… }")

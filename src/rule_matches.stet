@@ -2,6 +2,7 @@
 import ./cascade { Specificity }
 import ./matching { selects }
 import ./pages { Page }
+import ./selectors { Selector }
 import ./sheets { Sheet }
 
 pub data Match { rule: Size, specificity: Specificity }
@@ -13,7 +14,8 @@ pub spec fn is_used(sheet: Sheet, rule: Size, selector: Size, page: Page) -> Boo
     and any at in 0..page.elements.size { selects(page, written.selector.steps, at) }
 }
 
-// Each rule that selects the element is there once, with its most specific selector that does.
+// Each rule that selects the element is there once, with its most specific selector that does. A
+// conditional selector doesn't count, so it can't defeat anything.
 pub spec fn are_matches(matches: [Match], sheet: Sheet, page: Page, at: Int) -> Bool {
   are_matches_so_far(matches, sheet, page, at, (sheet.rules.size, 0))
 }
@@ -30,11 +32,15 @@ spec fn are_matches_so_far(
     and (every found in matches { is_match(found, sheet, page, at) })
     and every rule_at, rule in sheet.rules {
       every selector_at, written in rule.selectors {
-        if (rule_at, selector_at) < next and selects(page, written.selector.steps, at) {
+        if (rule_at, selector_at) < next and surely_selects(page, written.selector, at) {
           covers(matches, rule_at, written.selector.specificity())
         }
       }
     }
+}
+
+spec fn surely_selects(page: Page, selector: Selector, at: Int) -> Bool {
+  selector.first_left_out is none and selects(page, selector.steps, at)
 }
 
 spec fn is_in_rule_order(matches: [Match], last_rule: Int) -> Bool {
@@ -46,7 +52,7 @@ spec fn is_in_rule_order(matches: [Match], last_rule: Int) -> Bool {
 // Whether one of the rule's selectors selects the element, and has that specificity.
 spec fn is_match(found: Match, sheet: Sheet, page: Page, at: Int) -> Bool {
   sheet.rules.get(found.rule) is some(rule) and any written in rule.selectors {
-    selects(page, written.selector.steps, at)
+    surely_selects(page, written.selector, at)
       and written.selector.specificity() == found.specificity
   }
 }
@@ -90,9 +96,14 @@ pub fn match_rules(sheet: Sheet, page: Page, edit used: Set<(Size, Size)>) -> Li
         are_matches_so_far(matches, sheet, page, at, (rule_at, selector_at))
       }
 
+      // All that matters of a conditional selector is whether any page has a use for it.
+      is_conditional = written.selector.is_conditional()
+      if is_conditional and used.has((rule_at, selector_at)) { continue }
+
       selected = index.select(written.selector)
       prove (not selected.is_empty()) == is_used(sheet, rule_at, selector_at, page)
       if not selected.is_empty() { used.add((rule_at, selector_at)) }
+      if is_conditional { continue }
 
       specificity = written.selector.specificity()
       add_match(edit by_element, selected, Match { rule: rule_at, specificity })

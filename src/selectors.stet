@@ -3,7 +3,10 @@ import ./cascade { Specificity }
 import ./tokens { Token }
 
 // The steps run from left to right. The first one's combinator is :descendant, of the document.
-pub data Selector { steps: List<Step> }
+//
+// A conditional selector has parts that a saved page can't decide, such as :hover and ::before. Its
+// steps leave those out, so they select all that it ever could, and maybe more.
+pub data Selector { steps: List<Step>, first_left_out: Text? }
 pub data Step { combinator: Combinator, tests: List<Test> }
 pub type Combinator = descendant | child | next_sibling | later_sibling
 
@@ -33,9 +36,8 @@ pub table Position | pseudo_class: Str {
   only_child       | "only-child"
 }
 
-// A browser drops a whole rule if it can't read one of its selectors. So it matters whether an
-// unsupported selector is one that every browser knows.
-pub data Unsupported { part: Text, is_surely_valid: Bool }
+// A browser may not know this part either, and it drops a whole rule for one such selector.
+pub data Unsupported { part: Text }
 
 table is_common_pseudo_class(name: Str) -> Bool {
   "hover" or "active" or "focus" or "focus-within" or "focus-visible" => true
@@ -59,7 +61,7 @@ const caseless_attributes = """
   selected shape target text type valign valuetype vlink
   """
 
-type Reader { rest: [Token], first_unsupported: Text? = none }
+type Reader { rest: [Token], first_left_out: Text? = none }
 
 pub fn read(source: [Token]) -> Selector {
   var reader = Reader { rest: tokens.trim(source) }
@@ -69,13 +71,14 @@ pub fn read(source: [Token]) -> Selector {
     steps.push(Step { combinator, tests: reader.read_compound() })
   }
 
-  if reader.first_unsupported is some(part) { fail Unsupported { part, is_surely_valid: true } }
-  Selector { steps }
+  Selector { steps, first_left_out: take reader.first_left_out }
 }
+
+pub fn Selector.is_conditional(self) -> Bool { @first_left_out is not none }
 
 fn unrecognized(part: [Token]) -> Unsupported {
   text = if part.is_empty() { "an incomplete selector" } else { tokens.text_of(part) }
-  Unsupported { part: text, is_surely_valid: false }
+  Unsupported { part: text }
 }
 
 fn Reader.eat_mark(edit self, mark: u8) -> Bool {
@@ -120,7 +123,7 @@ fn Reader.read_compound(edit self) -> List<Test> {
   tests
 }
 
-// Returns none for a pseudo-class or pseudo-element that's valid, but not supported.
+// Returns none for a pseudo-class or pseudo-element that's valid, but left out.
 fn Reader.read_test(edit self) -> Test? {
   start = @rest
   @rest = @rest[1..]
@@ -149,7 +152,7 @@ fn Reader.read_pseudo(edit self, start: [Token]) -> Test? {
   is_valid = (colons == 1 and is_common_pseudo_class(name))
     or (@rest.is_empty() and is_common_pseudo_element(colons, name))
   if not is_valid { fail unrecognized(whole) }
-  if @first_unsupported is none { @first_unsupported = tokens.text_of(whole) }
+  if @first_left_out is none { @first_left_out = tokens.text_of(whole) }
   none
 }
 

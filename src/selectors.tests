@@ -25,10 +25,28 @@ test "specificity counts ids, then classes and their like, then types" {
   expect parse("#a[id=a][b]:root").specificity() == Specificity { ids: 1, classes: 3 }
 }
 
-test "common pseudo-classes and pseudo-elements are valid, but unsupported" {
-  expect parse("a:hover b:focus") fails Unsupported { part: ":hover", is_surely_valid: true }
-  expect parse("a::before") fails Unsupported { part: "::before", is_surely_valid: true }
-  expect parse(":after") fails Unsupported { part: ":after", is_surely_valid: true }
+test "common pseudo-classes and pseudo-elements are left out, and the first is named" {
+  (css, rest, part) = each(
+    ("a:hover b:focus", "a b", ":hover"),
+    ("a::before", "a", "::before"),
+    (":after", "*", ":after"),
+    ("nav > :hover", "nav > *", ":hover"),
+    (":HOVER.a:first-child + ::marker", ".a:first-child + *", ":HOVER"),
+  )
+  expect parse(css) == Selector { steps: parse(rest).steps, first_left_out: part }
+  expect not parse(rest).is_conditional()
+}
+
+test "each of them makes a selector conditional" {
+  parts = """
+    :hover :active :focus :focus-within :focus-visible :link :visited :any-link :target :empty
+    :checked :disabled :enabled :required :valid :invalid :first-of-type :last-of-type :only-of-type
+    ::before ::after ::first-line ::first-letter :before :after :first-line :first-letter
+    ::placeholder ::selection ::marker
+    """
+  for part in parts.words() {
+    expect parse("a{part}") == Selector { steps: parse("a").steps, first_left_out: part }
+  }
 }
 
 test "anything else may be invalid" {
@@ -59,8 +77,12 @@ test "anything else may be invalid" {
     "a::root",
     "a::before b",
     "a:hover >",
+    "a:hover:not(b)",
+    "a::before:hover",
+    "a::before::marker",
+    "a:marker",
     "::-moz-selection",
     "; a",
   )
-  expect parse(css) fails Unsupported { is_surely_valid: false, .. }
+  expect parse(css) fails Unsupported { .. }
 }

@@ -11,7 +11,7 @@ pub data Sheet {
   kept: List<keeping.Name> = [],  // a selector that tests one of these counts as unsupported
   rules: List<Rule> = [],
   declarations: List<Placed> = [],  // in the order they were written
-  unchecked: List<Unchecked> = [],
+  unchecked: List<Unchecked> = [],  // whatever the pages hold
   outline: List<Statement> = [],
   // How many rules come before the last top-level @import or @namespace. A browser ignores either
   // one after a rule, so deleting these could switch it on.
@@ -27,7 +27,7 @@ pub data Rule {
   span: Span,
   selector_list: Text,
   listed: List<Span>,        // each selector, supported or not
-  selectors: List<Written>,  // only the supported ones
+  selectors: List<Written>,  // only the supported and the conditional ones
   support: Support,
   conditions: List<Condition>,    // from each @media that it's in
   declarations: List<Size>,       // positions in the sheet's list
@@ -38,8 +38,8 @@ pub data Rule {
 // `number` is its position among all of the rule's selectors.
 pub data Written { position: Position, number: Size, text: Text, selector: Selector }
 
-// How much of a rule's list of selectors is understood. With an unsupported one, the rule may win
-// where the checker can't see. With one that may be invalid, a browser may drop the whole rule.
+// How much of a rule's list of selectors is matched. With one that's kept for scripts, the rule may
+// win where the checker can't see. With one that may be invalid, a browser may drop the whole rule.
 pub table Support | may_defeat: Bool | may_be_dead: Bool {
   full            | true             | true
   partial         | true             | false
@@ -50,10 +50,22 @@ pub fn Rule.applies_at(self, width: Int) -> Bool {
   @conditions.all(condition => condition.holds_at(width))
 }
 
+pub fn Rule.first_supported(self) -> read Written {
+  @selectors.first_where(each => not each.selector.is_conditional())
+    else panic("only a rule that has matched is asked")
+}
+
+// How it's listed if it selects something. That's none unless it's conditional.
+pub fn Written.as_unchecked(self) -> Unchecked? {
+  reason = not_supported(try @selector.first_left_out)
+  Unchecked { position: @position, text: @text, reason }
+}
+
+fn not_supported(part: Str) -> Text { "{part} isn't supported" }
+
 pub fn read(css: Str, kept: [keeping.Name] = []) -> Sheet {
   var sheet = Sheet { kept }
   sheet.outline = sheet.add_rules(tokens.read(css), [])
-  sheet.unchecked.sort_by(each => (each.position.line, each.position.column))
   sheet
 }
 
@@ -133,7 +145,7 @@ fn Sheet.add_at_rule(
       @skip(prelude, "its condition isn't supported, so its rules aren't checked")
     }
     :block(_, _) => @skip(prelude, "{name} isn't supported, so its contents aren't checked")
-    else => if name != "@charset" { @skip(prelude, "{name} isn't supported") }
+    else => if name != "@charset" { @skip(prelude, not_supported(name)) }
   }
 
   :other
@@ -159,14 +171,16 @@ fn Sheet.add_style_rule(
 
   for number, source in sources {
     selector = selectors.read(source) catch unsupported {
-      @skip(if source.is_empty() { prelude } else { source }, "{unsupported.part} isn't supported")
-      if not unsupported.is_surely_valid { rule.support = :maybe_invalid }
-      if rule.support is :full { rule.support = :partial }
+      @skip(if source.is_empty() { prelude } else { source }, not_supported(unsupported.part))
+      rule.support = :maybe_invalid
       continue
     }
 
     if keeping.is_kept(selector, @kept) {
-      @skip(source, "kept for scripts")
+      @skip(
+        source,
+        selector.first_left_out.map(part => not_supported(part)) else "kept for scripts",
+      )
       if rule.support is :full { rule.support = :partial }
       continue
     }

@@ -17,14 +17,15 @@ test "declarations are numbered in order, through nested @media rules" {
   expect sheet.rules[2].applies_at(400) and sheet.unchecked.is_empty()
 }
 
-test "a rule keeps its supported selectors, and says how far it can be trusted" {
-  sheet = read(`a, b {} a:hover, b {} a:hovr, a:hover, b {} a:hover, a:hovr {} a, {}`)
+test "a rule keeps its supported and conditional selectors, and says how far it can be trusted" {
+  css = `a, b {} a:hover, b {} .k:hover, b {} a:hovr, .k, a:hover, b {} .k, a:hovr {} a, {}`
+  sheet = read(css, [keeping.read(".k")])
   expect sheet.rules.map(rule => rule.support)
-    == [:full, :partial, :maybe_invalid, :maybe_invalid, :maybe_invalid]
-  expect sheet.rules.map(rule => rule.selectors.size) == [2, 1, 1, 0, 1]
-  expect skipped(`a:is(b, c), p::after { *zoom: 1 }`) == [
+    == [:full, :full, :partial, :maybe_invalid, :maybe_invalid, :maybe_invalid]
+  expect sheet.rules.map(rule => rule.selectors.size) == [2, 2, 1, 2, 0, 1]
+  expect skipped(`a:is(b, c), p::after:hover { *zoom: 1 }`) == [
     "a:is(b, c): :is(b, c) isn't supported",
-    "p::after: ::after isn't supported",
+    "p::after:hover: ::after isn't supported",
     "*zoom: 1: it isn't a standard declaration",
   ]
 }
