@@ -84,9 +84,9 @@
 - A comment inside what's cut goes with it, as does one between a value and its `;`.
 - A rule or an `@media` that was empty to begin with isn't cut for that, and nor is a rule that's
   left with a stray `;`.
-- A rule's first selector isn't cut if the rule would then begin with `@`, `<!--` or `--`, and a
-  stray `\` keeps its line break. The file's first cut isn't made if the file would then begin with
-  `@charset "` or a byte order mark.
+- A rule's first selector isn't cut if the rule would then begin with `@`, `<!--` or `--`, or if
+  it begins like a custom property, as `--a:hover` does. A stray `\` keeps its line break. The
+  file's first cut isn't made if the file would then begin with `@charset "` or a byte order mark.
 - Each unmatched selector that stays for one of those reasons is marked "deleting it may switch on
   what follows", even if the first cut is a whole `@media` around it. So is one before an `@import`
   that would otherwise be marked "keep the rest of the rule", and would stay for such a reason too.

@@ -109,7 +109,9 @@ fn Cutter.cut_selectors(edit self, at: Size) {
   for number, written in rule.selectors { goes[written.number] = @plan.selectors.has((at, number)) }
 
   first_kept = goes.find(false) else panic("only a whole rule loses them all")
-  if changes_how_rule_is_read(@css[listed[first_kept].start..]) { goes[0] = false }
+  if rule.looks_like_property or changes_how_rule_is_read(@css[listed[first_kept].start..]) {
+    goes[0] = false
+  }
 
   last_kept = goes.find_last_where(each => not each) else panic("the first one was found")
   for number, span in listed {

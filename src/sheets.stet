@@ -33,6 +33,8 @@ pub data Rule {
   declarations: List<Size>,       // positions in the sheet's list
   has_nested_rule: Bool = false,  // which may select something though this one doesn't
   has_more: Bool = false,         // than those declarations, white space and comments
+  // It begins as `--a:hover` does, so a browser may drop it as a stray custom property.
+  looks_like_property: Bool,
 }
 
 // `number` is its position among all of the rule's selectors.
@@ -167,6 +169,7 @@ fn Sheet.add_style_rule(
     support: :full,
     conditions,
     declarations: [],
+    looks_like_property: begins_custom_property(prelude),
   }
 
   for number, source in sources {
@@ -203,6 +206,12 @@ fn Sheet.add_style_rule(
   }
 
   @rules.push(rule)
+}
+
+fn begins_custom_property(prelude: [Token]) -> Bool {
+  prelude[0].kind is :word(name)
+    and name.starts_with("--")
+    and tokens.trim(prelude[1..]).first()?.kind is some(:mark(':'))
 }
 
 // An empty selector spoils its rule, so it has to keep its place. That's just after its comma.
