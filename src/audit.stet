@@ -60,7 +60,7 @@ spec fn is_matched(at: Size, sheet: Sheet, matched: Set<(Size, Size)>) -> Bool {
 
 // Whether the contests show all that the rule does on these pages. Every selector is supported,
 // or else is conditional and has selected nothing.
-pub spec fn is_fully_checked(audit: Audit, at: Size) -> Bool {
+spec fn is_fully_checked(audit: Audit, at: Size) -> Bool {
   audit.sheet.rules.get(at) is some(rule)
     and rule.support is :full
     and every selector, written in rule.selectors {

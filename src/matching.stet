@@ -26,6 +26,29 @@ pub spec fn selects(page: Page, steps: [Step], at: Int) -> Bool {
     })
 }
 
+// What a conditional selector would select if the parts that its steps leave out were true just
+// where `true_at` says. Each pair is a step's position and an element's.
+spec fn selects_when(page: Page, steps: [Step], true_at: Set<(Int, Int)>, at: Int) -> Bool {
+  last = steps.last() else return false
+  true_at.has((steps.size - 1, at))
+    and passes_all(page, last.tests, at)
+    and (steps.size == 1 or any left in 0..page.elements.size {
+      is_joined(page, left, last.combinator, at)
+        and selects_when(page, steps[..steps.size - 1], true_at, left)
+    })
+}
+
+// The harm: a selector is called unmatched, though it would select something under the pointer.
+pub proof fn no_state_selects_more(page: Page, steps: [Step], true_at: Set<(Int, Int)>) {
+  claim every at: Int {
+    if selects_when(page, steps, true_at, at) { selects(page, steps, at) }
+  }
+
+  if steps.size > 1 {
+    no_state_selects_more(page, steps[..steps.size - 1], true_at)
+  }
+}
+
 spec fn passes_all(page: Page, tests: [Test], at: Int) -> Bool {
   0 <= at < page.elements.size and every test in tests { meets(page, at, test) }
 }

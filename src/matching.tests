@@ -115,7 +115,26 @@ test "ids, attributes and positions agree with it too" (nodes: List<Node>, parts
   for size in 1..=parts.size { compare_with_model(nodes, parts[..size]) }
 }
 
+// The class x stands in for any state, which a saved page doesn't show.
+test "a conditional selector selects all that it could, whichever elements are in its states" (
+  nodes: List<Node>,
+  parts: Parts,
+) {
+  (tree, source) = build(nodes)
+  plain = parts.map(part => Part { ..part, has_class: false, extra: none })
+  stateful = parts.map(part => Part { ..part, extra: none })
+  css = css_of(stateful).replace(".x", each(":hover", ":empty:last-of-type")) + each("", "::after")
+  found = positions(source, css)
+  expect model_positions(tree, stateful).all(at => found.has(at))
+  expect found == model_positions(tree, plain)
+}
+
 fn compare_with_model(nodes: [Node], parts: [Part]) {
+  (tree, source) = build(nodes)
+  expect positions(source, css_of(parts)) == model_positions(tree, parts)
+}
+
+fn build(nodes: [Node]) -> (List<Plain>, Text) {
   var tree: List<Plain> = [
     Plain { name: "html", parent: none },
     Plain { name: "head", parent: 0 },
@@ -140,6 +159,10 @@ fn compare_with_model(nodes: [Node], parts: [Part]) {
   }
 
   for at in reverse open { source.add("</{tree[at].name}>") }
+  (tree, source)
+}
+
+fn css_of(parts: [Part]) -> Text {
   var css = ""
   for number, part in parts {
     if number > 0 { css.add([" ", ">", "+", "~"][Int(part.combinator)]) }
@@ -148,8 +171,11 @@ fn compare_with_model(nodes: [Node], parts: [Part]) {
     if part.extra is some(extra) { css.add(extra.css) }
   }
 
-  expected = List<Size>.filled_by(tree.size, at => at).filter(at => model_selects(tree, parts, at))
-  expect positions(source, css) == expected
+  css
+}
+
+fn model_positions(tree: [Plain], parts: [Part]) -> List<Size> {
+  List<Size>.filled_by(tree.size, at => at).filter(at => model_selects(tree, parts, at))
 }
 
 // Only ASCII letters are ever compared without their case.

@@ -53,7 +53,16 @@ pub fn plan(audit: Audit) -> Plan {
   claim every each in result.selectors { not has_selected(audit, each.0, each.1) }
   claim every declaration in result.declarations { not has_won(audit, declaration) }
 
-  // Just what the report marks is cut, apart from the exceptions.
+  // Nor is a declaration cut if it might win once the pointer moves.
+  claim every declaration in result.declarations {
+    audit.sheet.declarations.get(declaration) is some(placed)
+      and audit.sheet.rules.get(placed.rule) is some(rule)
+      and every selector, written in rule.selectors {
+        written.selector.first_left_out is none or not has_selected(audit, placed.rule, selector)
+      }
+  }
+
+  // Just what the audit advises is cut, apart from the exceptions.
   claim every rule: Size {
     result.rules.has(rule)
       == (not is_off_limits(audit.sheet, rule)
