@@ -42,3 +42,11 @@ code=0
 printf %s "$(sed 's/\.c[0-9]*{margin-top:0}//g' site.css)" | cmp - narrow.css
 "$PROGRAM" narrow.css ./*.html -w 375 --keep '.gone*' --trim - > again.css
 cmp narrow.css again.css
+
+# With :hover on every selector, the same rules are unmatched, and the rest are unchecked.
+sed 's/\([0-9]\){/\1:hover{/g' site.css > hover.css
+code=0
+"$PROGRAM" hover.css ./*.html -w 375 --trim used.css > out || code=$?
+[ "$code" = 1 ]
+grep -qF '5,000 unmatched selectors, 0 dead declarations, 0 not applied, 15000 unchecked.' out
+printf %s "$(sed 's/\.gone[0-9]*:hover{top:0}//g' hover.css)" | cmp - used.css
