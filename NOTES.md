@@ -5,6 +5,10 @@
   start?** `--trim` cuts `.gone { }` from the line above a `@charset` and leaves the line break, so
   the report still says "the whole rule is unused". Deleting the rule is safe. Deleting the line
   break too switches the `@charset` on, and README.md says so.
+- **Should a rule that begins like a custom property stop defeating others?** By the CSS Syntax
+  standard, a browser drops all of `--a:hover, p { … }`. Its `p` has always competed here, so what
+  it beats is called dead. No ticket names that, so it's unchanged, but `--a:hover` is never cut
+  from in front of `p`.
 
 ## Rules that must always hold
 1. A declaration that wins on any sampled element, at any width, is never called dead.

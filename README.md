@@ -80,8 +80,9 @@ doesn't count, and `.md:open` and `.w-1.5` need no escape. A comma does, and so 
 second dot unless a digit follows it, so `.a,.b` and `.a.b` are refused. So is any other form, and
 one that covers the attribute `class`, `id` or `style`.
 
-A selector that tests such a name is treated as `a:hover` is, and is listed as unchecked with
-`(kept for scripts)`. If any class is named, so is one that tests the `class` attribute.
+A selector that tests such a name is never called unmatched, and defeats nothing. It's listed as
+unchecked, with `(kept for scripts)` unless it also has a part such as `:hover`. If any class is
+named, the same goes for one that tests the `class` attribute.
 
 **`--trim OUT`** cuts:
 - Each rule marked `the whole rule is unused`, and each selector marked `keep the rest of the rule`.
@@ -113,6 +114,16 @@ begins with `<!--` passes as either kind.
 - **Selectors:** `*`, types, `.class`, `#id`, attributes (`[a]`, `=`, `~=`, `|=`, `^=`, `$=`, `*=`
   and the `i` flag), `:root`, `:first-child`, `:last-child`, `:only-child`, and the combinators
   space, `>`, `+` and `~`.
+- **Conditional selectors,** which are supported but for these parts:
+  - `:hover`, `:active`, `:focus`, `:focus-within`, `:focus-visible`, `:link`, `:visited`,
+    `:any-link`, `:target`, `:empty`, `:checked`, `:disabled`, `:enabled`, `:required`, `:valid`,
+    `:invalid`, `:first-of-type`, `:last-of-type` and `:only-of-type`.
+  - At the end, one of `::before`, `::after`, `::first-line` and `::first-letter` (also with one
+    colon), `::placeholder`, `::selection` and `::marker`.
+
+  They're matched as if those parts were always true, so `nav > :hover` as `nav > *`. One that still
+  selects nothing on any page is unmatched, and is counted and trimmed like any other. One that
+  selects something is listed as unchecked. Neither defeats another rule.
 - **`@media`:** `all`, `screen`, `print`, `only`, `not`, `and`, lists, `min-width`, `max-width`,
   `width` and ranges such as `(400px <= width < 50em)`. An em or a rem is 16px.
 - **The cascade:** `!important`, `style` attributes, specificity and order. `margin` and `padding`
@@ -138,7 +149,7 @@ never defeat another rule.
 The proofs start from the rules that were read from the sheet and the tree that was built for each
 page, and end at the lists that the report is written from and the cuts are made from, apart from
 those about refusals and files. They cover the runs that finish. A selector that's kept for scripts
-counts as unsupported here.
+counts as unsupported here, and a conditional one is taken without its conditional parts.
 
 **Proved:**
 - A selector selects just the elements that its steps and combinators describe, and its specificity
@@ -151,31 +162,35 @@ counts as unsupported here.
 - A run only writes to a file that it has just created, and only removes that one, which it tries to
   do if the write fails.
 - What competes on an element is its `style` attribute and the rules that select it, each with its
-  most specific selector that does. A rule doesn't compete if it's marked as one that a browser may
-  drop, or if any `@media` around it doesn't hold. `margin` and `padding` compete for all four sides.
+  most specific selector that does. A selector that's marked as conditional never counts for that.
+  A rule doesn't compete if it's marked as one that a browser may drop, or if any `@media` around it
+  doesn't hold. `margin` and `padding` compete for all four sides.
 - Each property goes to the declaration that's first by importance, then specificity, then order,
   with a `style` attribute more specific than any selector.
 - A declaration is never found dead if any part of it wins on any element at any width. Every other
-  one that competed is found dead, unless its rule is marked as having an unsupported selector.
+  one that competed is found dead, unless its rule is marked as having an unsupported selector, or
+  has a conditional one that selects something.
 - Each dead declaration has a recorded defeat. Each recorded defeat happened, at its width, to an
   element on its example's page and line, and has the real winner and the real reason.
-- The selectors found unmatched are exactly the supported ones that select nothing on any page. A
-  whole rule is found unused just when none of its selectors matches, and it's marked as having no
+- The selectors found unmatched are exactly the supported and conditional ones that select nothing
+  on any page. A conditional one could select no more, whichever elements its parts were true of.
+- A whole rule is found unused just when none of its selectors matches, and it's marked as having no
   unsupported selector and no nested rule. An unmatched selector is found to need the warning about
-  nested rules, in place of any advice to delete, just when its rule is marked as holding one. An unused
-  rule gets the warning about a later at-rule, in place of that advice, just when it's marked as
-  coming before one.
-- The rules found not to apply are exactly those that select something, but whose `@media` holds at
-  none of the widths.
+  nested rules, in place of any advice to delete, just when its rule is marked as holding one. An
+  unused rule gets the warning about a later at-rule, in place of that advice, just when it's marked
+  as coming before one.
+- The rules found not to apply are exactly those that select something by a selector that isn't
+  conditional, but whose `@media` holds at none of the widths.
 - The rules and selectors chosen for cutting are exactly those found fit to delete, and the
   declarations are exactly the dead ones with no recorded defeat that's one of the two exceptions.
   Both leave out the rules marked as holding a nested one or as coming before an `@import`.
 - No rule or selector that's chosen selects a sampled element, and no declaration that's chosen wins
-  on one at the widths that you gave.
+  on one at the widths that you gave, or is in a rule whose conditional selector selects one.
 
 **Only tested:**
 - Reading CSS, in the sheet and in `style` attributes. That includes numbering the declarations,
-  tying each to its rule, the marks above, setting suspect values aside and listing what's unchecked.
+  tying each to its rule, the marks above, leaving out a selector's conditional parts, setting
+  suspect values aside and listing what's unchecked.
 - Whether one `@media` condition holds at a width, and whether an attribute's value fits a test such
   as `^=`. The proofs take both answers as given.
 - Reading the files, and deciding which to refuse, such as one of the wrong kind.
@@ -185,6 +200,7 @@ counts as unsupported here.
 - The report's text and the exit code.
 - Reading `--keep` names, and which selectors they keep.
 - Making the cuts in the sheet's text, which includes the rules and `@media` that they leave empty.
+- Which of the chosen cuts are held back, and marked as ones that may switch on what follows.
 - That a trimmed sheet gives the same styles at other widths, in print and after a script has run,
   and that a second trim cuts nothing.
 
@@ -192,6 +208,7 @@ On generated sites, every finding is compared with a plain model, and the printe
 back and compared too, including that it shows a winner for each part of a dead shorthand. Deleting
 what's dead or unused has to change no element, whatever a browser makes of what's unchecked. The
 same goes for each rule and selector that the printed notes say to delete, nested rules included.
+On generated sheets with typos, following the notes has to switch nothing on.
 The trimmed sheet has to be the model's, and to give each element the same winners at each width, in
 print and after random changes to what's kept.
 Generated valid pages have to give the same tree with and without their optional tags, and the
