@@ -114,6 +114,7 @@ test "a rule's first selector stays if what's left would begin something else" {
     `<!-- p {}`,
     `--> p {}`,
     `--a:not(b), p {}`,
+    `\-\-a:not(b), p {}`,
   )
   expect trimmed("i, u, {rest}") == "i, {rest}"
   expect held("i, u, {rest}") == ["i"] and held("i, p, {rest}") == []

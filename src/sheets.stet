@@ -33,8 +33,9 @@ pub data Rule {
   declarations: List<Size>,       // positions in the sheet's list
   has_nested_rule: Bool = false,  // which may select something though this one doesn't
   has_more: Bool = false,         // than those declarations, white space and comments
-  // It begins as `--a:hover` does, so a browser may drop it as a stray custom property.
-  looks_like_property: Bool,
+  // The numbers of the selectors that begin as `--a:hover` does. If one comes first, a browser may
+  // drop the rule as a stray custom property.
+  like_properties: List<Size> = [],
 }
 
 // `number` is its position among all of the rule's selectors.
@@ -169,10 +170,10 @@ fn Sheet.add_style_rule(
     support: :full,
     conditions,
     declarations: [],
-    looks_like_property: begins_custom_property(prelude),
   }
 
   for number, source in sources {
+    if begins_custom_property(source) { rule.like_properties.push(number) }
     selector = selectors.read(source) catch unsupported {
       @skip(if source.is_empty() { prelude } else { source }, not_supported(unsupported.part))
       rule.support = :maybe_invalid
@@ -208,10 +209,10 @@ fn Sheet.add_style_rule(
   @rules.push(rule)
 }
 
-fn begins_custom_property(prelude: [Token]) -> Bool {
-  prelude[0].kind is :word(name)
+fn begins_custom_property(source: [Token]) -> Bool {
+  source.first()?.kind is some(:word(name))
     and name.starts_with("--")
-    and tokens.trim(prelude[1..]).first()?.kind is some(:mark(':'))
+    and tokens.trim(source[1..]).first()?.kind is some(:mark(':'))
 }
 
 // An empty selector spoils its rule, so it has to keep its place. That's just after its comma.
