@@ -148,6 +148,8 @@ pub fn Audit.add_page(edit self, page: Page) {
 
   for at, matches in match_rules(@sheet, page, edit @matched) {
     invariant before.is_prefix_of(@sampled) and @sampled.size == before.size + at
+
+    // Each element so far has been sampled, in page order.
     invariant every done in 0..at {
       describes(@sampled[before.size + done], @sheet, page, @page_count, done)
     }
