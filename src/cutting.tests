@@ -152,7 +152,7 @@ test "all that's unused in a first cut that isn't made is held back, and nothing
 test "a selector before an @import is held back too, unless it has another warning" {
   expect held(`i, u, @font-face {} q, p {} s {} @import "x";`) == ["i"]
   expect held("i, \u{feff}p:not(a) \{} @import 'x';") == ["i"]
-  expect held(`i, @font-face { & b {} }`) == []
+  expect held(each(`i, @font-face { & b {} }`, `i,@media all{i{}}`)) == []
 }
 
 // What may stand where a selector should.
@@ -217,7 +217,7 @@ table Slip    | text: Str {
 
 type Slips = List<Slip> where it.size <= 5
 
-// Deletes just what the report says to, as a user would. Each unused selector ends with a comma.
+// Deletes just what the report says to, as a user would. A selector takes a comma with it.
 fn follow_notes(css: Str, checked: Audit) -> Text {
   warned = held_back(css, checked)
   var edited = copy css
@@ -225,10 +225,12 @@ fn follow_notes(css: Str, checked: Audit) -> Text {
   for each in reverse checked.unmatched() {
     if warned.has((each.rule, each.selector)) { continue }
     rule = checked.sheet.rules[each.rule]
-    own = rule.listed[rule.selectors[each.selector].number]
+    number = rule.selectors[each.selector].number
+    own = rule.listed[number]
     span = match each.advice {
       :delete_rule if each.selector == 0 => rule.span
-      :delete_selector => Span { ..own, end: own.end + 1 }
+      :delete_selector if edited[start + own.end] == ',' => Span { ..own, end: own.end + 1 }
+      :delete_selector => Span { ..own, start: rule.listed[number - 1].end }
       else => continue
     }
 
@@ -252,11 +254,19 @@ fn effects(css: Str) -> (Bool, Bool, List<Text>, Int) {
 test "following the notes switches nothing on, and what trimming leaves is what they warn of" (
   slips: Slips,
 ) {
+  check_notes(slips)
+}
+
+test "the same goes for a typo in the middle of a rule's selectors" {
+  check_notes([:unused, :late_import, :unused, :unused_rule])
+}
+
+fn check_notes(slips: [Slip]) {
   css = slips.map(slip => slip.text).join("")
   expect effects(with_audit(css, small_page, checked => follow_notes(css, checked))) == effects(css)
 
   if not slips.has(:late_import) {
-    expect with_audit(trimmed(css), small_page, checked => checked.unmatched().size)
-      == held(css).size
+    left = with_audit(trimmed(css), small_page, checked => checked.unmatched())
+    expect left.count(each => each.advice is not :check_nested_rules) == held(css).size
   }
 }
