@@ -146,75 +146,80 @@ never defeat another rule.
   where `body > img` selects it, though here that selector is called unmatched.
 
 ## What's proved, and what's tested
-The proofs start from the rules that were read from the sheet and the tree that was built for each
-page, and end at the lists that the report is written from and the cuts are made from, apart from
-those about refusals and files. They cover the runs that finish. A selector that's kept for scripts
-counts as unsupported here, and a conditional one is taken without its conditional parts.
+The proofs cover the middle of a run: from the rules and pages as they were read, to what's found
+and what's chosen for cutting. They also cover what follows a refusal, and which file is written.
+They trust what was read, such as whether a rule has an unsupported selector or holds a nested rule,
+and they say nothing of a run that doesn't finish.
 
-**Proved:**
-- A selector selects just the elements that its steps and combinators describe, and its specificity
-  is its count of ids, of classes and their like, and of types. A class or an id ignores ASCII case
-  just on a page that's marked as being in quirks mode.
-- Every element of a page counts at every width. Skipping one that's just like an earlier one
-  changes no verdict. A report covers as many pages as you named, at just the widths that you gave.
-- No report or sheet is printed, and no file is written, if reading a `--keep` name, the sheet or
-  any of the pages ends in a refusal. No report is printed if writing OUT fails.
-- A run only writes to a file that it has just created, and only removes that one, which it tries to
-  do if the write fails.
-- What competes on an element is its `style` attribute and the rules that select it, each with its
-  most specific selector that does. A selector that's marked as conditional never counts for that.
-  A rule doesn't compete if it's marked as one that a browser may drop, or if any `@media` around it
-  doesn't hold. `margin` and `padding` compete for all four sides.
-- Each property goes to the declaration that's first by importance, then specificity, then order,
-  with a `style` attribute more specific than any selector.
+In these lists, "any width" means any that you gave. A selector that's kept for scripts counts as
+unsupported, and a conditional one is matched without its conditional parts.
+
+**Proved, about matching and the cascade:**
+- A selector selects just the elements that it describes, and its specificity is counted as CSS
+  says. A class or an id ignores ASCII case just on a page in quirks mode.
+- Every element of each page that's checked counts, at every width that you gave and at no other.
+- What competes on an element is its `style` attribute and the rules that select it, each by its
+  most specific selector that does. `margin` and `padding` compete for all four sides.
+- A conditional selector never competes. Nor does a rule that a browser may drop for an unsupported
+  selector, or one in an `@media` that doesn't hold.
+- Each property goes to the declaration that's first by importance, then specificity, then order.
+  A `style` attribute is more specific than any selector.
+
+**Proved, about what's found:**
 - A declaration is never found dead if any part of it wins on any element at any width. Every other
-  one that competed is found dead, unless its rule is marked as having an unsupported selector, or
-  has a conditional one that selects something.
-- Each dead declaration has a recorded defeat. Each recorded defeat happened, at its width, to an
-  element on its example's page and line, and has the real winner and the real reason.
-- The selectors found unmatched are exactly the supported and conditional ones that select nothing
-  on any page. A conditional one could select no more, whichever elements its parts were true of.
-- A whole rule is found unused just when none of its selectors matches, and it's marked as having no
-  unsupported selector and no nested rule. An unmatched selector is found to need the warning about
-  nested rules, in place of any advice to delete, just when its rule is marked as holding one. An
-  unused rule gets the warning about a later at-rule, in place of that advice, just when it's marked
-  as coming before one.
+  one that competed is found dead, unless its rule has an unsupported selector, or a conditional one
+  that selects something.
+- Each dead declaration comes with at least one defeat. Each of those really happened, at the width,
+  page and line that it gives, and has the real winner and the real reason.
+- The unmatched selectors are exactly the supported and conditional ones that select nothing on any
+  page. A conditional one would select nothing whichever of its parts were true.
+- A whole rule is found unused just when all of its selectors are unmatched and it holds no nested
+  rule.
+- An unmatched selector gets the warning about nested rules just when its rule holds one. An unused
+  rule gets the warning about a later at-rule just when an `@import` or a `@namespace` comes after
+  it. Either warning replaces the advice to delete.
 - The rules found not to apply are exactly those that select something by a selector that isn't
   conditional, but whose `@media` holds at none of the widths.
-- The rules and selectors chosen for cutting are exactly those found fit to delete, and the
-  declarations are exactly the dead ones with no recorded defeat that's one of the two exceptions.
-  Both leave out the rules marked as holding a nested one or as coming before an `@import`.
-- No rule or selector that's chosen selects a sampled element, and no declaration that's chosen wins
-  on one at the widths that you gave, or is in a rule whose conditional selector selects one.
+
+**Proved, about trimming and files:**
+- No rule or selector that's chosen for cutting selects a sampled element. No declaration that's
+  chosen wins on one at any width, or is in a rule whose conditional selector selects one.
+- What's chosen is exactly what's found fit to delete or dead, less the exceptions in "Trimming a
+  sheet". Whether a declaration is an exception is judged by the defeats that it comes with.
+- If a `--keep` name, the sheet or a page is refused, no report or sheet is printed and no file is
+  written. No report is printed if writing OUT fails.
+- A run only writes to a file that it has just created. It tries to remove that file if the write
+  fails, and removes no other.
 
 **Only tested:**
-- Reading CSS, in the sheet and in `style` attributes. That includes numbering the declarations,
-  tying each to its rule, the marks above, leaving out a selector's conditional parts, setting
-  suspect values aside and listing what's unchecked.
+- Reading the files, and deciding which to refuse. That includes that each page you named is
+  checked, since only their count is proved.
+- Reading CSS, in the sheet and in `style` attributes. That includes the declarations' order, which
+  rule each is in, which selectors are unsupported or conditional, which values are suspect, and the
+  list of what's unchecked.
+- Building a page's tree, and telling from its doctype whether it's in quirks mode.
 - Whether one `@media` condition holds at a width, and whether an attribute's value fits a test such
-  as `^=`. The proofs take both answers as given.
-- Reading the files, and deciding which to refuse, such as one of the wrong kind.
-- Building a page's tree, and telling from its doctype whether it's in quirks mode. The proofs take
-  its links as given, and take an element's descendants to be those that follow it, up to its last
-  one.
-- The report's text and the exit code.
+  as `^=`.
 - Reading `--keep` names, and which selectors they keep.
-- Making the cuts in the sheet's text, which includes the rules and `@media` that they leave empty.
-- Which of the chosen cuts are held back, and marked as ones that may switch on what follows.
+- That a dead declaration comes with all of its defeats. `--trim` relies on that to spare a
+  fallback, or what may win at another width or in print.
+- The report's text and the exit code.
+- Making the cuts in the sheet's text, which includes the rules and `@media` that they leave empty,
+  and holding back and marking those that may switch on what follows.
 - That a trimmed sheet gives the same styles at other widths, in print and after a script has run,
   and that a second trim cuts nothing.
 
-On generated sites, every finding is compared with a plain model, and the printed report is read
-back and compared too, including that it shows a winner for each part of a dead shorthand. Deleting
-what's dead or unused has to change no element, whatever a browser makes of what's unchecked. The
-same goes for each rule and selector that the printed notes say to delete, nested rules included.
-On generated sheets with typos, following the notes has to switch nothing on.
-The trimmed sheet has to be the model's, and to give each element the same winners at each width, in
-print and after random changes to what's kept.
-Generated valid pages have to give the same tree with and without their optional tags, and the
-matcher has a model of its own. A script checks and trims a sheet of 20,000 rules against 150,000
-elements.
-Nothing is compared with a real browser.
+**How it's tested.** Nothing is compared with a real browser.
+- On generated sites, every finding and the printed report are compared with a plain model. The
+  report has to show a winner for each part of a dead shorthand.
+- Deleting what's dead or unused, or following the printed notes, has to change no element, whatever
+  a browser makes of what's unchecked or nested. On sheets with typos, following the notes has to
+  switch nothing on.
+- The trimmed sheet has to be the model's, and to give each element the same winners at each width,
+  in print and after random changes to what's kept.
+- Generated valid pages have to give the same tree with and without their optional tags, and the
+  matcher has a model of its own.
+- A script checks and trims a sheet of 20,000 rules against 150,000 elements.
 
 **Checked at run time:** some indexes and counts. If one were out of range, the run would stop with
 a panic and no report.
