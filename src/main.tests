@@ -333,6 +333,36 @@ test "fallbacks, what may win under other media and line ends all stay" with sce
   })
 }
 
+test "a declaration that loses to a style attribute stays, though it's reported" with scenarios {
+  with_tool(() => {
+    sheet = `
+      .menu { display: flex; color: red }
+      ul.menu { color: blue }
+      .gone { top: 0 }
+      `
+    expected = `
+      .menu { display: flex; }
+      ul.menu { color: blue }
+      `
+    write_file("s.css", sheet + "\n")
+    write_file("p.html", "<!doctype html>\n<ul class=menu style=\"display:none\"><li>x</ul>\n")
+    expect run_command("s.css p.html -w 800 --trim -")
+      == CommandResult { exit_code: 1, stdout: expected + "\n" }
+    expect run_command("s.css p.html -w 800").stdout
+      .contains(".menu \{ display: flex }\n      loses to the element's style attribute\n")
+  })
+}
+
+test "it stays even if only one part loses so, on one element" with scenarios {
+  with_tool(() => {
+    winner = "p \{ margin: 8px; color: blue }\n"
+    write_file("s.css", "p \{ margin: 4px; color: red }\n{winner}")
+    write_file("p.html", "<!doctype html>\n<p>x\n<p style=\"margin-top: 0\">y\n")
+    expect run_command("s.css p.html -w 800 --trim -")
+      == CommandResult { exit_code: 1, stdout: "p \{ margin: 4px; }\n{winner}" }
+  })
+}
+
 test "what's before an @import, beside a nested rule or kept for scripts stays" with scenarios {
   with_tool(() => {
     sheet = `
