@@ -37,6 +37,15 @@ pub type Audit {
     }
   }
 
+  // No defeat of a dead declaration is left out.
+  claim every loser: Origin, defeat: Defeat {
+    every each in @sampled {
+      if loses_on(loser, defeat, each.sample, @sheet, @widths) and not is_alive(@tally, loser) {
+        example(@tally, loser, defeat) is not none
+      }
+    }
+  }
+
   // A rule that selects a sampled element is known to have matched.
   claim every each in @sampled {
     every found in each.sample.matches { is_matched(found.rule, @sheet, @matched) }
@@ -100,6 +109,13 @@ pub spec fn has_selected(audit: Audit, rule: Size, selector: Size) -> Bool {
 pub spec fn has_won(audit: Audit, declaration: Size) -> Bool {
   any each in audit.sampled {
     wins_on(:sheet(declaration), each.sample, audit.sheet, audit.widths)
+  }
+}
+
+// Whether a declaration has lost in that way on any element so far, whatever the tally recorded.
+pub spec fn has_lost(audit: Audit, declaration: Size, defeat: Defeat) -> Bool {
+  any each in audit.sampled {
+    loses_on(:sheet(declaration), defeat, each.sample, audit.sheet, audit.widths)
   }
 }
 
@@ -196,6 +212,13 @@ fn hold_contests(edit tally: Tally, sheet: Sheet, widths: [Int], sample: Sample,
     if example(tally, loser, defeat) is some(seen_at) {
       example(old tally, loser, defeat) == seen_at
         or (seen_at == place and loses_on(loser, defeat, sample, sheet, widths))
+    }
+  }
+
+  claim every loser: Origin, defeat: Defeat {
+    if example(old tally, loser, defeat) is not none
+        or loses_on(loser, defeat, sample, sheet, widths) {
+      is_alive(tally, loser) or example(tally, loser, defeat) is not none
     }
   }
 
@@ -409,6 +432,13 @@ pub fn Audit.dead(self) -> List<Dead> {
         each.place == place
           and loses_on(:sheet(dead.declaration), defeat, each.sample, @sheet, @widths)
       }
+    }
+  }
+
+  // Each comes with all of its defeats.
+  claim every dead in result {
+    every defeat: Defeat {
+      if has_lost(self, dead.declaration, defeat) { dead.defeats.has(defeat) }
     }
   }
 

@@ -126,14 +126,16 @@ pub spec fn example(tally: Tally, loser: Origin, defeat: Defeat) -> Place? {
 }
 
 pub spec fn happened(loser: Origin, defeat: Defeat, contest: [Entry]) -> Bool {
-  any lost in contest {
-    lost.origin == loser and lost.property == defeat.property and any winner in contest {
-      winner.origin == defeat.winner
-        and winner.property == defeat.property
-        and wins(winner, contest)
-        and outranks(winner, lost)
-        and explains(defeat.advantage, winner, lost)
-    }
+  any lost in contest { lost.origin == loser and happened_to(lost, defeat, contest) }
+}
+
+spec fn happened_to(lost: Entry, defeat: Defeat, contest: [Entry]) -> Bool {
+  lost.property == defeat.property and any winner in contest {
+    winner.origin == defeat.winner
+      and winner.property == defeat.property
+      and wins(winner, contest)
+      and outranks(winner, lost)
+      and explains(defeat.advantage, winner, lost)
   }
 }
 
@@ -158,6 +160,13 @@ pub fn Tally.record(edit self, contest: [Entry], width: Int, place: Place) {
     }
   }
 
+  // No defeat of a dead declaration is left out.
+  claim every loser: Origin, defeat: Defeat {
+    if defeat.width == width and happened(loser, defeat, contest) and not is_alive(self, loser) {
+      example(self, loser, defeat) is not none
+    }
+  }
+
   // A defeat keeps its first example for as long as the loser is dead.
   claim every loser: Origin, defeat: Defeat {
     if example(old self, loser, defeat) is some(seen_at) and not is_alive(self, loser) {
@@ -173,8 +182,28 @@ pub fn Tally.record(edit self, contest: [Entry], width: Int, place: Place) {
           or any done in contest[..at] { done.origin == origin and wins(done, contest) })
     }
 
+    invariant every loser: Origin, defeat: Defeat {
+      if example(old self, loser, defeat) is some(seen_at) and not is_alive(self, loser) {
+        example(self, loser, defeat) == seen_at
+      }
+    }
+
+    invariant every defeat: Defeat {
+      every done in contest[..at] {
+        if defeat.width == width and happened_to(done, defeat, contest) {
+          is_alive(self, done.origin) or example(self, done.origin, defeat) is not none
+        }
+      }
+    }
+
     winner = contest[winners.get(entry.property) else panic("each property has a winner")]
     prove outranks(winner, entry) == not wins(entry, contest)
+    prove every defeat: Defeat {
+      if happened_to(entry, defeat, contest) {
+        defeat.winner == winner.origin and advantage(winner, entry) == defeat.advantage
+      }
+    }
+
     match advantage(winner, entry) {
       none => @standings[entry.origin] = :alive
       some(reason) => if edit @standings.get_or_insert(entry.origin, :dead(Map()))

@@ -576,8 +576,8 @@ fn Site.styles(self) -> List<Map<Text, Int>> {
   })
 }
 
-// What a script does to an element. It only happens to what's kept.
-data Toggles { a: Bool, b: Bool, open: Bool }
+// What a script does to an element. It toggles only what's kept, but may set or clear any style.
+data Toggles { a: Bool, b: Bool, open: Bool, style: Declaration? }
 
 fn Site.run_script(edit self, script: [Toggles]) {
   kept = @extras.kept
@@ -586,6 +586,7 @@ fn Site.run_script(edit self, script: [Toggles]) {
     if kept.has_a and script[at].a { element.has_a = not element.has_a }
     if kept.has_b and script[at].b { element.has_b = not element.has_b }
     if kept.has_open and script[at].open { element.is_open = not element.is_open }
+    element.style = script[at].style
   }
 }
 

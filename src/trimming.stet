@@ -1,5 +1,5 @@
 // Decides what can be cut from an audited sheet.
-import ./audit { Audit, Dead, Unmatched, has_selected, has_won, may_be_fallback }
+import ./audit { Audit, Dead, Unmatched, has_lost, has_selected, has_won, may_be_fallback }
 import ./cascade { Defeat }
 import ./media { Condition }
 import ./sheets { Sheet }
@@ -60,6 +60,13 @@ pub fn plan(audit: Audit) -> Plan {
       and every selector, written in rule.selectors {
         written.selector.first_left_out is none or not has_selected(audit, placed.rule, selector)
       }
+  }
+
+  // Nor if it might win once a script clears a style attribute.
+  claim every declaration in result.declarations {
+    every defeat: Defeat {
+      if has_lost(audit, declaration, defeat) { defeat.winner is not :style_attribute }
+    }
   }
 
   // Just what the audit advises is cut, apart from the exceptions.
