@@ -27,12 +27,13 @@
 9. Deleting every rule marked "the whole rule is unused" and every selector marked "keep the rest of
    the rule" changes no element's style on the sampled pages, nested rules included.
 10. The trimmed sheet gives every element of the sampled pages the same style as the original does,
-    at any width, on screen and in print, however a script changes the kept classes and attributes.
-    README.md's limits on where a browser may differ still apply.
+    at any width, on screen and in print, however a script changes the kept classes and attributes,
+    or a `style` attribute. README.md's limits on where a browser may differ still apply.
 11. Trimming a trimmed sheet, with the same pages and options, cuts nothing.
 12. Trimming only cuts. Every other byte is copied.
 13. No file that exists is ever changed. If OUT exists or can't be written, or any input is refused,
     no report is printed and no file is left.
+14. `--trim` never cuts a declaration that loses to a `style` attribute.
 
 ## Other rules
 - At least one page and one width are required. Widths are whole pixels above 0.
@@ -85,6 +86,8 @@
   it. So `.w-1.5.x`, `.w-1.*` and `.a.\35` are refused. An attribute's name may have dots.
 - Any top-level `@import` or `@namespace` holds back the cuts before it, even one that's malformed
   or ends the sheet with no `;`. Unused rules in an `@media` before it get its note too.
+- A declaration loses to a `style` attribute only where the attribute is the winner, as the report
+  says. Where an `!important` rule beats them both, it loses to that rule, and may be cut.
 - A comment inside what's cut goes with it, as does one between a value and its `;`.
 - A rule or an `@media` that was empty to begin with isn't cut for that, and nor is a rule that's
   left with a stray `;`.

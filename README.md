@@ -86,9 +86,14 @@ named, the same goes for one that tests the `class` attribute.
 
 **`--trim OUT`** cuts:
 - Each rule marked `the whole rule is unused`, and each selector marked `keep the rest of the rule`.
-- Each dead declaration, unless it may be a fallback for older browsers, or loses to one under an
-  `@media` condition that it isn't under itself. Conditions are compared as the report prints them.
+- Each dead declaration, unless it may be a fallback for older browsers, loses to a `style`
+  attribute, or loses to one under an `@media` condition that it isn't under itself. Conditions are
+  compared as the report prints them.
 - Each rule or `@media` that's then left with only white space and comments.
+
+What loses to a `style` attribute is left because scripts change those. A menu that was saved with
+`style="display:none"` needs its `display: flex` once it's shown. One such loss is enough, by any
+part of the declaration, on any element and at any width. The report still calls it dead.
 
 Nothing is cut from a rule that holds a nested one, or before the last top-level `@import` or
 `@namespace`. Every other byte is copied. The sampled pages keep their styles at any width, on
@@ -169,8 +174,8 @@ unsupported, and a conditional one is matched without its conditional parts.
 - A declaration is never found dead if any part of it wins on any element at any width. Every other
   one that competed is found dead, unless its rule has an unsupported selector, or a conditional one
   that selects something.
-- Each dead declaration comes with at least one defeat. Each of those really happened, at the width,
-  page and line that it gives, and has the real winner and the real reason.
+- Each dead declaration comes with all of its defeats, and has at least one. Each of those really
+  happened, at the width, page and line that it gives, and has the real winner and the real reason.
 - The unmatched selectors are exactly the supported and conditional ones that select nothing on any
   page. A conditional one would select nothing whichever of its parts were true.
 - A whole rule is found unused just when all of its selectors are unmatched and it holds no nested
@@ -184,8 +189,9 @@ unsupported, and a conditional one is matched without its conditional parts.
 **Proved, about trimming and files:**
 - No rule or selector that's chosen for cutting selects a sampled element. No declaration that's
   chosen wins on one at any width, or is in a rule whose conditional selector selects one.
+- No declaration that's chosen loses any part to a `style` attribute, on any element at any width.
 - What's chosen is exactly what's found fit to delete or dead, less the exceptions in "Trimming a
-  sheet". Whether a declaration is an exception is judged by the defeats that it comes with.
+  sheet".
 - If a `--keep` name, the sheet or a page is refused, no report or sheet is printed and no file is
   written. No report is printed if writing OUT fails.
 - A run only writes to a file that it has just created. It tries to remove that file if the write
@@ -201,8 +207,6 @@ unsupported, and a conditional one is matched without its conditional parts.
 - Whether one `@media` condition holds at a width, and whether an attribute's value fits a test such
   as `^=`.
 - Reading `--keep` names, and which selectors they keep.
-- That a dead declaration comes with all of its defeats. `--trim` relies on that to spare a
-  fallback, or what may win at another width or in print.
 - The report's text and the exit code.
 - Making the cuts in the sheet's text, which includes the rules and `@media` that they leave empty,
   and holding back and marking those that may switch on what follows.
@@ -216,7 +220,7 @@ unsupported, and a conditional one is matched without its conditional parts.
   a browser makes of what's unchecked or nested. On sheets with typos, following the notes has to
   switch nothing on.
 - The trimmed sheet has to be the model's, and to give each element the same winners at each width,
-  in print and after random changes to what's kept.
+  in print and after random changes to what's kept and to `style` attributes.
 - Generated valid pages have to give the same tree with and without their optional tags, and the
   matcher has a model of its own.
 - A script checks and trims a sheet of 20,000 rules against 150,000 elements.

@@ -1,6 +1,7 @@
 import ./pages
 
-const small_page = "<!doctype html><p class=a><b class=x style='left: 0'>a</b>"
+const small_page = "<!doctype html><p class=a><b class=x>a</b>"
+const beats_left = `.x{left:0}`  // With this, the `left` in any rule for b is dead.
 
 fn with_audit<R: Owned>(css: Str, page: Str, inspect: fn(Audit) -> R) -> R {
   sheet = sheets.read(css.trim_prefix(tokens.byte_order_mark))
@@ -72,13 +73,15 @@ test "a dead declaration goes with the white space before it, and its ;" {
   expect trimmed(
     `p { /* 1 */ top: 0 /* 2 */ ; /* 3 */ left: 0;top:calc(1px) /* 4 */ } .a { top: 0 }`
   ) == `p { /* 1 */ /* 3 */ left: 0; /* 4 */ } .a { top: 0 }`
-  expect trimmed(`b { left: 1px; top: 0; --a: {;}; --a: {;} }`) == `b { top: 0; --a: {;} }`
+  expect trimmed(`b { left: 1px; top: 0; --a: {;}; --a: {;} }` + beats_left)
+    == `b { top: 0; --a: {;} }` + beats_left
 }
 
 test "a rule goes if the cuts leave it only white space and comments" {
-  expect trimmed(`@media all { i, b { /* c */ left: 0; } } p { /* c */ }`) == ` p { /* c */ }`
+  expect trimmed(`@media all { i, b { /* c */ left: 0; } } p { /* c */ }` + beats_left)
+    == ` p { /* c */ }` + beats_left
   rest = each(";", "*zoom: 1", "top: 5")
-  expect trimmed("i, b \{ left: 0; {rest} }") == "b \{ {rest} }"
+  expect trimmed("i, b \{ left: 0; {rest} }{beats_left}") == "b \{ {rest} }{beats_left}"
 }
 
 test "a fallback stays, even if the report leaves that loss out" {
@@ -92,6 +95,13 @@ test "a fallback stays, even if the report leaves that loss out" {
   }
 
   expect trimmed(css, page + "<p>") == css
+}
+
+test "a declaration stays if a style attribute is ever the winner over it" {
+  css = `p { top: 0 } .a { top: 1px } @media (min-width: 900px) { p { top: 2px !important } }`
+  expect trimmed(css, "<p class=a><p style='top: 3px'>") == css
+  expect trimmed(`p { top: 0 } p { top: 1px !important }`, "<p style='top: 3px'>")
+    == ` p { top: 1px !important }`
 }
 
 test "a declaration stays if it loses under an @media that it isn't under" {
@@ -140,7 +150,7 @@ test "no cut brings a @charset or a byte order mark to the start of the file" {
 }
 
 test "all that's unused in a first cut that isn't made is held back, and nothing else" {
-  rest = each(`@charset "latin1";`, "\u{feff}p:not(a) \{}")
+  rest = each(`@charset "latin1";`, "\u{feff}p:not(a) \{}") + beats_left
   expect held(" i, q \{} u \{}{rest}") == ["i", "q"]
   expect held("@media all \{ i \{} q \{} } u \{}{rest}") == ["i", "q"]
   expect held("i, b \{ left: 0 } u \{}{rest}") == ["i"]
@@ -262,7 +272,8 @@ test "the same goes for a typo in the middle of a rule's selectors" {
 }
 
 fn check_notes(slips: [Slip]) {
-  css = slips.map(slip => slip.text).join("")
+  var css = slips.map(slip => slip.text).join("")
+  if slips.has(:dead_rule) { css.add(beats_left) }
   expect effects(with_audit(css, small_page, checked => follow_notes(css, checked))) == effects(css)
 
   if not slips.has(:late_import) {

@@ -522,7 +522,7 @@ test "deleting what's dead or unused changes no element, in any browser, even un
 // The rest is about trimming.
 
 fn Site.keeps_loser(self, defeat: Defeat) -> Bool {
-  if defeat.winner == style_attribute { return false }
+  if defeat.winner == style_attribute { return true }
 
   loser = @declaration_at(defeat.loser)
   winner = @declaration_at(defeat.winner)

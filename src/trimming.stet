@@ -22,9 +22,10 @@ spec fn conditions_of(sheet: Sheet, declaration: Int) -> [Condition] {
   rule.conditions
 }
 
-// A dead declaration stays if it may be a fallback, or lost under an @media that it isn't under.
+// A dead declaration stays if it lost to a style attribute, may be a fallback, or lost under an
+// @media that it isn't under.
 spec fn is_excused(sheet: Sheet, at: Size, defeat: Defeat) -> Bool {
-  :sheet(winner) = defeat.winner else return false
+  :sheet(winner) = defeat.winner else return true
   lost = sheet.declarations.get(at) else return false
   won = sheet.declarations.get(winner) else return false
   (defeat.advantage is :order
@@ -132,14 +133,14 @@ fn may_cut_from(sheet: Sheet, rule: Size) -> Bool {
   rule >= sheet.rules_before_import and not sheet.rules[rule].has_nested_rule
 }
 
-// Whether the defeat also holds in an older browser, at the widths that weren't checked, and in
-// print.
+// Whether the defeat also holds in an older browser, at the widths that weren't checked, in print,
+// and once a script has changed the element's style attribute.
 fn is_final(sheet: Sheet, loser: Size, defeat: Defeat) -> Bool {
   claim result == not is_excused(sheet, loser, defeat)
 
   if may_be_fallback(sheet, loser, defeat.winner, defeat.advantage) { return false }
 
-  :sheet(winner) = defeat.winner else return true
+  :sheet(winner) = defeat.winner else return false
   own = sheet.rules[sheet.declarations[loser].rule].conditions
   sheet.rules[sheet.declarations[winner].rule].conditions.all(condition => {
     own.any(each => each.text == condition.text)
