@@ -195,6 +195,43 @@ test "a selector that tests a kept name is unchecked, and defeats nothing" with 
   })
 }
 
+test "[open] is kept without being asked for, on any element" with scenarios {
+  with_tool(() => {
+    sheet = `
+      summary { color: gray }
+      details[open] > summary { color: red }
+      dialog[OPEN] { top: 0 }
+      [opened] { top: 0 }
+      `
+    write_file("s.css", sheet + "\n")
+    write_file("p.html", "<!doctype html>\n<details><summary>x</summary>y</details>\n")
+    expected = `
+      Selectors that match nothing (1)
+        s.css:4:1  [opened]  (the whole rule is unused)
+
+      Unchecked (2)
+        s.css:2:1  details[open] > summary  (kept for scripts)
+        s.css:3:1  dialog[OPEN]  (kept for scripts)
+
+      Checked 1 page at 800px: 1 unmatched selector, 0 dead declarations, 0 not applied, 2 unchecked.
+      `
+    for options in ["", " --keep '[open]'", " --keep .a"] {
+      expect run_command("s.css p.html -w 800{options}")
+        == CommandResult { exit_code: 1, stdout: expected + "\n" }
+    }
+  })
+}
+
+test "trimming leaves the styles of a <details> both open and closed" with scenarios {
+  state = each("", "open")
+  with_tool(() => {
+    sheet = `summary { color: gray } details[open] > summary { color: red }`
+    write_file("s.css", sheet)
+    write_file("p.html", "<!doctype html>\n<details {state}><summary>x</summary>y</details>\n")
+    expect run_command("s.css p.html -w 800 --trim -") == CommandResult { stdout: sheet }
+  })
+}
+
 test "a name that can't be kept is refused" with scenarios {
   with_tool(() => {
     expect run_command("s.css p.html -w 800 --keep .a --keep open")
