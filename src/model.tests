@@ -19,6 +19,7 @@ pub table Selector | text: Str          | weight: Int {
   first            | "p:first-child"    | 11
   after_a          | ".a + p"           | 11
   class_word       | "[class~=b]"       | 10
+  busy             | "[busy]"           | 10
   open             | "[open]"           | 10
   hover            | "p:hover"          | 11
   a_hover          | ".a:hover"         | 20
@@ -102,16 +103,17 @@ pub data Element {
   has_b: Bool,
   has_id: Bool,
   style: Declaration?,
+  is_busy: Bool = false,
   is_open: Bool = false,
 }
 
 // What scripts change.
-pub table Kept | names: Str  | has_a: Bool | has_b: Bool | has_open: Bool {
+pub table Kept | names: Str  | has_a: Bool | has_b: Bool | has_busy: Bool {
   nothing      | ""          | false       | false       | false
   class_a      | ".A"        | true        | false       | false
   classes      | ".*"        | true        | true        | false
-  attribute    | "[op*]"     | false       | false       | true
-  mixed        | ".b [open]" | false       | true        | true
+  attribute    | "[bu*]"     | false       | false       | true
+  mixed        | ".b [busy]" | false       | true        | true
 }
 
 // An @import comes before the rule with that number, if there's one.
@@ -201,8 +203,9 @@ pub fn Site.css(self) -> Text {
 fn Element.html(self) -> Text {
   classes = "{if @has_a { "a" } else { "" }} {if @has_b { "b" } else { "" }}"
   id = if @has_id { "x" } else { "y" }
+  busy = if @is_busy { "busy" } else { "" }
   open = if @is_open { "open" } else { "" }
-  "<p class='{classes}' id={id} {open} style='{@style.map(own => own.css()) else ""}'>"
+  "<p class='{classes}' id={id} {busy} {open} style='{@style.map(own => own.css()) else ""}'>"
 }
 
 // Runs the checker on the site.
@@ -242,7 +245,8 @@ fn Kept.covers(self, selector: Selector) -> Bool {
     :class_a | :after_a | :a_hover => @has_a
     :class_b | :after_focus => @has_b
     :both | :class_word => @has_a or @has_b
-    :open => @has_open
+    :busy => @has_busy
+    :open => true  // A click changes it, with no script.
     :paragraph | :in_body | :id | :first | :hover | :id_marker | :vendor => false
   }
 }
@@ -256,6 +260,7 @@ fn Site.selects(self, selector: Selector, place: Place, browser: Browser = Brows
     :paragraph | :in_body => true
     :class_a => element.has_a
     :class_b | :class_word => element.has_b
+    :busy => element.is_busy
     :open => element.is_open
     :both => element.has_a and element.has_b
     :id => element.has_id
@@ -576,8 +581,9 @@ fn Site.styles(self) -> List<Map<Text, Int>> {
   })
 }
 
-// What a script does to an element. It toggles only what's kept, but may set or clear any style.
-data Toggles { a: Bool, b: Bool, open: Bool, style: Declaration? }
+// What happens to an element. A script toggles only what's kept, but may set or clear any style.
+// A click opens or closes it, whatever is kept.
+data Toggles { a: Bool, b: Bool, busy: Bool, open: Bool, style: Declaration? }
 
 fn Site.run_script(edit self, script: [Toggles]) {
   kept = @extras.kept
@@ -585,7 +591,8 @@ fn Site.run_script(edit self, script: [Toggles]) {
     edit element = @pages[place.page][place.line - 1]
     if kept.has_a and script[at].a { element.has_a = not element.has_a }
     if kept.has_b and script[at].b { element.has_b = not element.has_b }
-    if kept.has_open and script[at].open { element.is_open = not element.is_open }
+    if kept.has_busy and script[at].busy { element.is_busy = not element.is_busy }
+    if script[at].open { element.is_open = not element.is_open }
     element.style = script[at].style
   }
 }
@@ -602,7 +609,7 @@ test "trimming cuts what the model does, and a second trim cuts nothing" (
   expect site.trim(once) == once
 }
 
-test "a trimmed sheet gives the same styles at any width, in print and after any script" (
+test "a trimmed sheet gives the same styles at any width, in print and after any script or click" (
   rules: Rules,
   drawn: Pages,
   has_narrow: Bool,
