@@ -34,6 +34,8 @@
 13. No file that exists is ever changed. If OUT exists or can't be written, or any input is refused,
     no report is printed and no file is left.
 14. `--trim` never cuts a declaration that loses to a `style` attribute.
+15. The trimmed sheet styles the sampled pages as the original does, with any `<details>` open or
+    closed.
 
 ## Other rules
 - At least one page and one width are required. Widths are whole pixels above 0.

@@ -84,6 +84,9 @@ A selector that tests such a name is never called unmatched, and defeats nothing
 unchecked, with `(kept for scripts)` unless it also has a part such as `:hover`. If any class is
 named, the same goes for one that tests the `class` attribute.
 
+Every run acts as if `--keep '[open]'` had been given, for any element, since a click opens or
+closes a `<details>` with no script.
+
 **`--trim OUT`** cuts:
 - Each rule marked `the whole rule is unused`, and each selector marked `keep the rest of the rule`.
 - Each dead declaration, unless it may be a fallback for older browsers, loses to a `style`
@@ -206,12 +209,12 @@ unsupported, and a conditional one is matched without its conditional parts.
 - Building a page's tree, and telling from its doctype whether it's in quirks mode.
 - Whether one `@media` condition holds at a width, and whether an attribute's value fits a test such
   as `^=`.
-- Reading `--keep` names, and which selectors they keep.
+- Reading `--keep` names, and which selectors they and `[open]` keep.
 - The report's text and the exit code.
 - Making the cuts in the sheet's text, which includes the rules and `@media` that they leave empty,
   and holding back and marking those that may switch on what follows.
-- That a trimmed sheet gives the same styles at other widths, in print and after a script has run,
-  and that a second trim cuts nothing.
+- That a trimmed sheet gives the same styles at other widths, in print and after a script has run
+  or a `<details>` is opened or closed, and that a second trim cuts nothing.
 
 **How it's tested.** Nothing is compared with a real browser.
 - On generated sites, every finding and the printed report are compared with a plain model. The
@@ -220,7 +223,7 @@ unsupported, and a conditional one is matched without its conditional parts.
   a browser makes of what's unchecked or nested. On sheets with typos, following the notes has to
   switch nothing on.
 - The trimmed sheet has to be the model's, and to give each element the same winners at each width,
-  in print and after random changes to what's kept and to `style` attributes.
+  in print and after random changes to what's kept, to `open` and to `style` attributes.
 - Generated valid pages have to give the same tree with and without their optional tags, and the
   matcher has a model of its own.
 - A script checks and trims a sheet of 20,000 rules against 150,000 elements.

@@ -9,6 +9,9 @@ type Kind = class | attribute
 // The text is in lower case, and its escapes have been read.
 pub type Name { kind: Kind, text: Text, is_prefix: Bool }
 
+// A click opens or closes a <details> with no script, so this one is kept in every run.
+pub const open_attribute = Name { kind: :attribute, text: "open", is_prefix: false }
+
 pub table Refusal | message: Str {
   malformed       | "isn't a name such as .open, .is-*, [aria-expanded] or [data-*]"
   several         | "looks like several names, so give each its own --keep, or escape the , or ."

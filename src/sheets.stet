@@ -67,7 +67,7 @@ pub fn Written.as_unchecked(self) -> Unchecked? {
 fn not_supported(part: Str) -> Text { "{part} isn't supported" }
 
 pub fn read(css: Str, kept: [keeping.Name] = []) -> Sheet {
-  var sheet = Sheet { kept }
+  var sheet = Sheet { kept: kept + [keeping.open_attribute] }
   sheet.outline = sheet.add_rules(tokens.read(css), [])
   sheet
 }
