@@ -105,6 +105,29 @@ test "a second sheet, an empty file or a failed download isn't a page" with scen
   })
 }
 
+test "a page that ends inside a tag, a comment or a doctype gets no report and no trimmed sheet"
+    with scenarios {
+  (source, line) = each(
+    ("<!doctype html>\n<html><head><title>Shop</title></head>\n<body><div\nclass=\"cart\"", 3),
+    ("<!doctype html>\n<p>x\n<!-- the cart\n<div class=cart>y</div>\n", 3),
+    ("<!doctype html>\n<p class=\"a>x\n<div class=cart>y</div>\n", 2),
+    ("<!doct", 1),
+    ("<p>x\n</p", 2),
+    ("<p>x\n<", 2),
+    ("<p>x\n</", 2),
+  )
+  with_tool(() => {
+    write_file("s.css", ".cart \{ color: red }\n")
+    write_file("q.html", source)
+    for arguments in ["q.html --trim -", "p.html q.html", "q.html p.html --trim out.css"] {
+      expect run_command("s.css {arguments} -w 800")
+        == refusal("q.html:{line}: the page ends inside the tag or comment that begins here")
+    }
+
+    expect read_file("out.css") is none
+  })
+}
+
 test "a page isn't a sheet" with scenarios {
   with_tool(() => {
     write_file("about.html", "\u{feff}\n{small_page}")
