@@ -183,3 +183,60 @@ test "a template is an element unless it holds a shadow tree" {
   expect body("<p><template shadowrootmode=CLOSED></template>") == "body(p)"
   expect body("<p><template shadowrootmode=''></template>") == "body(p(template))"
 }
+
+// Each may stand anywhere in a body. By the standard's "Tokenization", markup only ends with its
+// last character, and each element here needs its end tag.
+type PieceKind = text | markup | element
+
+table Piece      | kind: PieceKind | source: Str {
+  words          | :text           | "a > b &amp; \"c' -->"
+  line_break     | :text           | "\n"
+  void           | :markup         | "<br>"
+  self_closing   | :markup         | "<IMG\nsrc=a />"
+  double_quotes  | :markup         | "<p class=\"a>\n<b>'\">"
+  single_quotes  | :markup         | `<p id = '>"' hidden>`
+  end_tag        | :markup         | "</body\n>"
+  quoted_end_tag | :markup         | `</html a=">">`
+  empty_end_tag  | :markup         | "</>"
+  comment        | :markup         | "<!-- a > b\n<p> -> -- > -->"
+  bang_comment   | :markup         | "<!--!>--!>"
+  dash_comment   | :markup         | "<!---!>--->"
+  shortest       | :markup         | "<!-->"
+  short          | :markup         | "<!--->"
+  bogus_comment  | :markup         | "<!- a\n>"
+  bogus_end_tag  | :markup         | "</ a>"
+  instruction    | :markup         | "<?xml a?>"
+  cdata          | :markup         | "<![CDATA[a]]>"
+  doctype        | :markup         | "<!DOCTYPE html\nPUBLIC 'a'>"
+  script         | :element        | "<script>a<b; '<!--'</script>"
+  textarea       | :element        | "<textarea><a b='</textarea>"
+  template       | :element        | "<template><i>\n</i></template>"
+  svg            | :element        | "<svg><![CDATA[<a b='>]]><g/></svg>"
+}
+
+type Pieces = List<Piece> where it.size <= 4
+
+test "a page that's cut at any byte is refused just if that's inside markup or an open element" (
+  before: Pieces,
+) {
+  start = before.map(piece => piece.source).join("")
+  refusal = "{start.count("\n") + 1}: the page ends inside the tag or comment that begins here"
+  for piece in Piece.all {
+    for size in 1..=piece.source.size {
+      found = outline(start + piece.source[..size])
+      if piece.kind is :text or size == piece.source.size {
+        expect found.starts_with("html(")
+      } else if piece.kind is :markup {
+        expect found == refusal
+      } else {
+        expect not found.starts_with("html(")
+      }
+    }
+  }
+}
+
+test "a < that begins nothing is text, unless the page ends with it" {
+  expect outline(each("<p>a < b", "<p>a <3", "<p>a <\n", "<p>a &lt;")) == "html(head body(p))"
+  expect outline(each("<p>a < b\n<", "<p>a\n<<", "<p>a\n</></"))
+    == "2: the page ends inside the tag or comment that begins here"
+}
