@@ -36,6 +36,7 @@
 14. `--trim` never cuts a declaration that loses to a `style` attribute.
 15. The trimmed sheet styles the sampled pages as the original does, with any `<details>` open or
     closed.
+16. A page that ends inside a tag or a comment never gets a report or a trimmed sheet.
 
 ## Other rules
 - At least one page and one width are required. Widths are whole pixels above 0.

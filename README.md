@@ -118,6 +118,16 @@ exits with 2 and prints no report.
 It guesses no further. So a server's error page in HTML still counts as a page, and a file that
 begins with `<!--` passes as either kind.
 
+## A page that's cut short
+A page is refused if it ends inside a tag, a comment or a doctype, or if its last characters are `<`
+or `</`. That includes one whose rest is hidden by a quote or a comment that's never closed. The
+error gives the line where the unfinished part begins, unless the page has another fault, such as a
+`<div>` that isn't closed.
+
+**A page that's cut short between tags may be valid HTML, and is then accepted,** since HTML lets a
+page leave out end tags such as `</p>`, `</body>` and `</html>`. The rules for the lost part look
+unused, so check that your downloads finished.
+
 ## What it understands
 - **Selectors:** `*`, types, `.class`, `#id`, attributes (`[a]`, `=`, `~=`, `|=`, `^=`, `$=`, `*=`
   and the `i` flag), `:root`, `:first-child`, `:last-child`, `:only-child`, and the combinators
@@ -226,6 +236,7 @@ unsupported, and a conditional one is matched without its conditional parts.
   in print and after random changes to what's kept, to `open` and to `style` attributes.
 - Generated valid pages have to give the same tree with and without their optional tags, and the
   matcher has a model of its own.
+- Generated pages are cut short at each byte, and have to be refused if that's in a tag or a comment.
 - A script checks and trims a sheet of 20,000 rules against 150,000 elements.
 
 **Checked at run time:** some indexes and counts. If one were out of range, the run would stop with

@@ -112,6 +112,7 @@ test "a page that ends inside a tag, a comment or a doctype gets no report and n
     ("<!doctype html>\n<p>x\n<!-- the cart\n<div class=cart>y</div>\n", 3),
     ("<!doctype html>\n<p class=\"a>x\n<div class=cart>y</div>\n", 2),
     ("<!doct", 1),
+    ("<", 1),
     ("<p>x\n</p", 2),
     ("<p>x\n<", 2),
     ("<p>x\n</", 2),
@@ -664,7 +665,7 @@ table Content    | text: Str                     | is_page: Bool | is_sheet: Boo
   doctype        | "<!doctype html><p>"          | true          | false
   tag            | "<p>it's"                     | true          | false
   xml            | "<?xml version='1.0'?><html>" | true          | false
-  bracket        | "<"                           | true          | false
+  bracket        | "< "                          | true          | false
   half_comment   | "<!- a -><p>"                 | true          | false
   comment        | "<!-- saved --><p>"           | true          | true
   nothing        | ""                            | false         | true

@@ -32,8 +32,10 @@ type Builder {
 pub fn read(source: Str) -> Page {
   lines = scan.LineIndex.new(source)
   var builder = Builder { is_quirky: doctypes.is_quirky(source) }, input = html.tokenizer(source)
+  var last_token = 0
   loop {
-    builder.line = lines.line_at(input.position)
+    start = input.position
+    builder.line = lines.line_at(start)
     match input.next() else break {
       :start(tag) if tag.name == "template" and not tag.foreign => builder.template(tag, edit input)
       :start(tag) => builder.start(tag)
@@ -43,11 +45,32 @@ pub fn read(source: Str) -> Page {
       }
       :comment(_) => {}
     }
+
+    last_token = start
   }
 
   builder.end("html")
+  if find_unfinished(source[last_token..]) is some(at) {
+    message = "the page ends inside the tag or comment that begins here"
+    fail Malformed { line: lines.line_at(last_token + at), message }
+  }
+
   builder.begin_body()
   Page { is_quirky: builder.is_quirky, elements: take builder.elements }
+}
+
+// Returns where the tag, comment or doctype begins that a page ends inside. The tokenizer gives no
+// sign of one, but a letter after the page only comes out as text if there's none.
+fn find_unfinished(ending: Str) -> Size? {
+  probe = "{ending}x"
+  var input = html.tokenizer(probe)
+  loop {
+    start = input.position
+    token = input.next()
+    if input.position == probe.size {
+      return if token is some(:text(_)) { none } else { start }
+    }
+  }
 }
 
 // No selector reaches into a template. One that holds a saved shadow tree isn't an element at all.
