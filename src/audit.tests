@@ -153,6 +153,10 @@ test "a hack or a slip that a browser drops defeats nothing" {
     ("background", "url(my photo.png)"),
     ("background", "linear-gradient(#12345, red)"),
     ("--gap", "1px !ie"),
+    ("animation-delay", "2"),
+    ("grid-column-gap", "16"),
+    ("width", "abs(50%-8px)"),
+    ("transform", "translateX(100% -)"),
   )
   expect findings("p \{ {property}: initial } .note \{ {property}: {value} }", [note]) == ""
 }
