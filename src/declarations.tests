@@ -188,6 +188,111 @@ test "a plain number is accepted where it's meant" {
   expect is_accepted("{property}: 2")
 }
 
+// The properties of one family, as their standards have them. A bare name is written as "-".
+table Family   | stem: Str      | numeric: Str                            | others: Str {
+  animation    | "animation"    | "- -iteration-count"                    | "-delay -duration -name -range -timeline"
+  border_image | "border-image" | "- -outset -slice -width"               | "-repeat -source"
+  box          | "-webkit-box"  | "-flex -flex-group -ordinal-group"      | "-align -pack -shadow"
+  column       | "column"       | "-count"                                | "-gap -rule -rule-width -span -width"
+  counter      | "counter"      | "-increment -reset -set"                | ""
+  flex         | "flex"         | "- -grow -shrink"                       | "-basis -direction -flow -wrap"
+  old_flex     | "-ms-flex"     | "- -negative -order -positive"          | "-align -pack -preferred-size"
+  font         | "font"         | "- -size-adjust -weight"                | "-family -size -stretch -style -variant"
+  font_axes    | "font"         | "-feature-settings -variation-settings" | "-kerning -palette"
+  grid         | "grid"         | "-area"                                 | "- -auto-rows -gap -template -template-rows"
+  grid_column  | "grid-column"  | "- -end -start"                         | "-gap"
+  grid_row     | "grid-row"     | "- -end -start"                         | "-gap"
+  old_grid     | "-ms-grid"     | "-column-span -row-span"                | "-column-align -columns -row-align"
+  line         | "line"         | "-clamp -height"                        | "-break -height-step"
+  stroke       | "stroke"       | "-dasharray -dashoffset -miterlimit -opacity -width" | "- -linecap"
+  transition   | "transition"   | ""                                      | "- -delay -duration"
+}
+
+test "a plain number is accepted by just those of a family that take one" {
+  for family in Family.all {
+    for (endings, takes_numbers) in [(family.numeric, true), (family.others, false)] {
+      for ending in endings.words() {
+        css = "{family.stem}{ending.trim_suffix("-")}: 2"
+        expect (css, is_accepted(css)) == (css, takes_numbers)
+      }
+    }
+  }
+}
+
+// Where a value may stand. The _ marks the spot.
+table Spot   | text: Str                      | takes_sums: Bool {
+  bare       | "_"                            | false
+  translated | "translateX(_) scale(2)"       | false
+  listed     | "translate(1px,_)"             | false
+  stop       | "linear-gradient(red _, blue)" | false
+  track      | "repeat(2, minmax(_, 1fr))"    | false
+  fallback   | "calc(var(--a,_))"             | true
+  inset      | "calc(env(a, _))"              | true
+  bracketed  | "calc(2*(_))"                  | true
+  stepped    | "round(up, 1px, _)"            | true
+}
+
+table Operand | text: Str {
+  percent     | "50%"
+  negative    | "-50%"
+  length      | "1px"
+  call        | "calc(1px)"
+}
+
+test "arithmetic is accepted just if it's whole and in a math function" (
+  left: Operand,
+  right: Operand,
+) {
+  one_argument = "calc min max abs sign sqrt sin cos tan".words().map(name => "{name}(_)")
+  two_arguments = "round mod rem pow".words().map(name => "{name}(_, 1px)")
+  spots = Spot.all.map(spot => (copy spot.text, spot.takes_sums))
+    + (one_argument + two_arguments + ["clamp(0px, _, 9px)"]).map(text => (copy text, true))
+  (a, b) = (left.text, right.text)
+  for (spot, takes_sums) in spots {
+    var cases: List<(Text, Bool)> = [(a, true), ("{a} * 2", takes_sums), ("{a}*-2", takes_sums)]
+    for sign in ["+", "-"] {
+      cases.push(("{a} {sign} {b}", takes_sums))
+      for slip in ["{a}{sign}{b}", "{a}{sign} {b}"] { cases.push((slip, false)) }
+    }
+
+    for operator in ["+", "-", "*", "/"] {
+      for slip in ["{a} {operator}", "{operator} {a}"] { cases.push((slip, false)) }
+    }
+
+    for (value, is_sound) in cases {
+      css = "width: {spot.replace("_", value)}"
+      expect (css, is_accepted(css)) == (css, is_sound)
+    }
+  }
+}
+
+test "a sign or a slash that isn't arithmetic is accepted" {
+  expect is_accepted(
+    each(
+      "margin: 5% -8px +1px",
+      "transform: translate(-50%,-50%)rotate(-1deg)",
+      "grid-column: 1/-1",
+      "color: rgb(from red calc(r + 1) g b/50%)",
+      "border-image: url(a) 30 / / 1px",
+      "clip-path: inset(0 -1px round 1px / 2px)",
+      "background: url(a)-8px 0/50%, red",
+      "color: var(--a,)",
+      "width: calc(-infinity * 1px)",
+      "anchor-name: --a-b",
+    )
+  )
+}
+
+type Letter = u8 where it.is_letter()
+
+test "a keyword with any vendor's prefix is unchecked" (first: Letter, rest: List<Letter>) {
+  drawn = ([first] + rest).map(letter => "{Char(letter)}").join("")
+  for vendor in "{drawn} khtml KHTML apple apple-system epub wap xv".words() {
+    expect not is_accepted("display: -{vendor}-box")
+    expect not is_accepted("color: light-dark(red, -{vendor}-blue)")
+  }
+}
+
 test "a custom property takes anything but a stray ! or a broken address" {
   expect is_accepted("--a: 1pz #1 f(!) $b -moz-c !important")
   expect not is_accepted(each("--a: b !ie", "--a: b !important !important", "--a: f(url(b c))"))
