@@ -63,6 +63,11 @@
   property that isn't known to take one. So is a value that has, at any depth, a vendor prefix, an
   old browser's hack, an unknown unit or function, a bad hex color, a `url(` that needs quotes, or
   arithmetic with a missing operator, operand or space.
+- A `+`, `-` or `*` is suspect outside a math function, such as `calc` or `round`, and a `/` is at
+  either end of a value or an argument. So is a sign that touches what's before it, as in `100%-8px`,
+  even where that's valid. Outside a math function, `100% -8px` counts as two values, and competes.
+- Any word that begins as `-khtml-box` does has a vendor prefix, even a name that the sheet made up.
+  The font `-apple-system` is the one exception.
 - A nested rule whose selector begins with `--`, such as `--a, & b { … }`, is listed as a
   declaration that isn't standard, up to the next `;`. The outer rule's unmatched selectors still
   get the note about nested rules. A `style` attribute isn't ignored for holding one.

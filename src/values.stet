@@ -7,38 +7,38 @@ const length_units = """
   cqw cqh cqi cqb cqmin cqmax
   """
 const other_units = "fr s ms deg grad rad turn dpi dpcm dppx x"
-const vendor_prefixes: List<Text> = ["-webkit-", "-moz-", "-ms-", "-o-"]
 
-// What isn't in the next two lists is suspect, so a gap in them only leaves more unchecked.
-const functions = """
-  var env url calc min max clamp round mod rem abs sign pow sqrt sin cos tan
-  rgb rgba hsl hsla hwb lab lch oklab oklch color color-mix light-dark
+// What isn't in the next four lists is suspect, so a gap in them only leaves more unchecked.
+const math_functions = "calc min max clamp round mod rem abs sign pow sqrt sin cos tan"
+const other_functions = """
+  url rgb rgba hsl hsla hwb lab lch oklab oklch color color-mix light-dark
   linear-gradient radial-gradient conic-gradient image-set cross-fade
   repeating-linear-gradient repeating-radial-gradient repeating-conic-gradient
   matrix matrix3d perspective rotate rotate3d rotatex rotatey rotatez scale scale3d scalex scaley
   scalez skew skewx skewy translate translate3d translatex translatey translatez
   blur brightness contrast drop-shadow grayscale hue-rotate invert opacity saturate sepia
   circle ellipse inset path polygon rect xywh cubic-bezier linear steps
-  fit-content minmax repeat attr counter counters
+  fit-content minmax repeat counter counters
   """
 
-// The properties that take a number with no unit. Each also stands for those that it begins, as
-// grid-row does for grid-row-end.
+// The properties that take a number with no unit, and the prefixes that they may have.
 const numeric_properties = """
-  animation aspect-ratio border-image box-flex box-ordinal-group column-count columns counter
-  fill-opacity flex flood-opacity font grid-area grid-column grid-row line-clamp line-height
-  opacity order orphans rotate scale stop-opacity stroke tab-size widows z-index zoom
+  animation animation-iteration-count aspect-ratio
+  border-image border-image-outset border-image-slice border-image-width
+  box-flex box-flex-group box-ordinal-group column-count columns
+  counter-increment counter-reset counter-set fill-opacity flood-opacity stop-opacity
+  flex flex-grow flex-shrink flex-negative flex-order flex-positive
+  font font-feature-settings font-size-adjust font-variation-settings font-weight
+  grid-area grid-column grid-column-end grid-column-span grid-column-start
+  grid-row grid-row-end grid-row-span grid-row-start
+  stroke-dasharray stroke-dashoffset stroke-miterlimit stroke-opacity stroke-width
+  line-clamp line-height opacity order orphans rotate scale tab-size widows z-index zoom
   """
-
-fn without_vendor_prefix(name: Str) -> Str {
-  prefix = vendor_prefixes.first_where(each => name.starts_with(each)) else return name
-  name[prefix.size..]
-}
+const property_prefixes: List<Text> = ["-webkit-", "-moz-", "-ms-", "-o-"]
 
 fn takes_numbers(property: Str) -> Bool {
-  name = without_vendor_prefix(property)
-  name is not "flex-basis" | "font-size"
-    and numeric_properties.words().any(each => name == each or name.starts_with("{each}-"))
+  prefix = property_prefixes.first_where(each => property.starts_with(each)) else ""
+  numeric_properties.words().has(property[prefix.size..])
 }
 
 // Returns why the value can't be relied on to win, or none if nothing is plainly wrong with it.
@@ -62,7 +62,8 @@ pub fn doubt(property: Str, value: [Token]) -> Text? {
     return "its value isn't one that {property} is known to take"
   }
 
-  none
+  broken = try tokens.split_at_commas(value).first_where(part => has_arithmetic(part))
+  "a browser may reject {tokens.text_of(broken)} here"
 }
 
 fn has_bad_url(terms: [Token]) -> Bool {
@@ -78,8 +79,7 @@ fn lacks_unit(property: Str, term: Token) -> Bool {
 
 fn is_suspect(term: Token) -> Bool {
   match term.kind {
-    :word(name) =>
-      term.source.has('\\') or vendor_prefixes.any(prefix => name.lower_ascii().starts_with(prefix))
+    :word(name) => term.source.has('\\') or has_vendor_prefix(name)
     :function(name, inside) => not is_known_call(name, inside) or has_suspect(inside)
     :block(opener, inside) => (opener == '(' and not is_sum(inside)) or has_suspect(inside)
     :number(_, "") | :space | :string(_) | :url => false
@@ -88,6 +88,12 @@ fn is_suspect(term: Token) -> Bool {
     :mark(mark) => mark is not ',' | '/'
     :at_keyword(_) | :bad_url | :html_comment_mark => true
   }
+}
+
+// Any vendor's counts, as in -khtml-box. But -apple-system is a font's name to every browser.
+fn has_vendor_prefix(word: Str) -> Bool {
+  rest = word.strip_prefix("-") else return false
+  rest.find('-') is some(1..) and not word.equals_no_case_ascii("-apple-system")
 }
 
 fn has_suspect(arguments: [Token]) -> Bool {
@@ -99,9 +105,27 @@ fn is_operator(token: Token) -> Bool { token.kind is :mark('+' | '-' | '*' | '/'
 fn is_known_call(name: Str, inside: [Token]) -> Bool {
   arguments = tokens.split_at_commas(inside)
   match name {
-    "var" => arguments[0] is [only] and only.kind is :word(variable) and variable.starts_with("--")
-    "calc" | "min" | "max" | "clamp" => arguments.all(argument => is_sum(argument))
-    else => functions.words().has(name)
+    "var" if not is_variable_name(arguments[0]) => false
+    // What these stand for may be part of a sum.
+    "var" | "env" | "attr" => arguments.all(each => is_sum(each) or not has_arithmetic(each))
+    _ if math_functions.words().has(name) => arguments.all(each => is_sum(each))
+    else => other_functions.words().has(name) and not arguments.any(each => has_arithmetic(each))
+  }
+}
+
+fn is_variable_name(source: [Token]) -> Bool {
+  source is [only] and only.kind is :word(name) and name.starts_with("--")
+}
+
+// Whether it looks like a sum, whole or broken. `100%-8px` is read as two numbers with no space
+// between them. A slash only counts at an end, since it also separates values.
+fn has_arithmetic(source: [Token]) -> Bool {
+  any at, token in source {
+    token.kind is :mark('+' | '-' | '*')
+      or (token.is_mark('/') and (at == 0 or at == source.size - 1))
+      or (at > 0
+        and token.source.bytes is ['+' | '-', ..]
+        and source[at - 1].kind is :number(_, _) | :word(_) | :function(_, _) | :block(_, _))
   }
 }
 
