@@ -338,6 +338,22 @@ test "a selector that only keeps a typo from taking effect is marked so" with sc
   })
 }
 
+test "a rule that begins like a custom property defeats nothing" with scenarios {
+  with_tool(() => {
+    sheet = "p \{ color: red }\n--a:hover, p \{ color: blue }\n"
+    write_file("s.css", sheet)
+    write_file("p.html", "<!doctype html>\n<p>x\n")
+    expected = `
+      Unchecked (1)
+        s.css:2:1  --a:hover  (a browser drops its rule)
+
+      Checked 1 page at 800px: 0 unmatched selectors, 0 dead declarations, 0 not applied, 1 unchecked.
+      `
+    expect run_command("s.css p.html -w 800") == CommandResult { stdout: expected + "\n" }
+    expect run_command("s.css p.html -w 800 --trim -") == CommandResult { stdout: sheet }
+  })
+}
+
 test "a rule before a late @charset is marked so, unless the file has a byte order mark"
     with scenarios {
   (mark, note) =
