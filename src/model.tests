@@ -26,9 +26,12 @@ pub table Selector | text: Str          | weight: Int {
   after_focus      | ".b:focus + p"     | 21
   id_marker        | "#x::marker"       | 101
   vendor           | "p:-moz-focusring" | 11
+  dashed           | "--a:hover"        | 11
 }
 
-fn Selector.is_conditional(self) -> Bool { self is :hover | :a_hover | :after_focus | :id_marker }
+fn Selector.is_conditional(self) -> Bool {
+  self is :hover | :a_hover | :after_focus | :id_marker | :dashed
+}
 
 // A mask has a bit for each of the longhands below.
 pub table Property | text: Str       | mask: Int {
@@ -247,7 +250,7 @@ fn Kept.covers(self, selector: Selector) -> Bool {
     :both | :class_word => @has_a or @has_b
     :busy => @has_busy
     :open => true  // A click changes it, with no script.
-    :paragraph | :in_body | :id | :first | :hover | :id_marker | :vendor => false
+    :paragraph | :in_body | :id | :first | :hover | :id_marker | :vendor | :dashed => false
   }
 }
 
@@ -270,10 +273,14 @@ fn Site.selects(self, selector: Selector, place: Place, browser: Browser = Brows
     :a_hover => browser.is_hovered and element.has_a
     :after_focus => browser.is_hovered and place.line > 1 and page[place.line - 2].has_b
     :id_marker => browser.is_hovered and element.has_id
+    :dashed => false
   }
 }
 
 fn Rule.applies(self, width: Int) -> Bool { @media.all(each => each.low <= width <= each.high) }
+
+// Every browser takes this for a stray custom property.
+fn Rule.is_dropped(self) -> Bool { @first is :dashed }
 
 fn Site.places(self) -> List<Place> {
   var places = List<Place>()
@@ -312,6 +319,7 @@ Bid is Ordered
 fn Site.rankings(self, place: Place, width: Int, browser: Browser) -> Map<Text, List<Bid>> {
   var offers = List<(Declaration, Int, Int)>()
   for number, rule in @rules {
+    if rule.is_dropped() { continue }
     if not rule.applies(width) or (rule.selectors().has(:vendor) and not browser.knows_vendor) {
       continue
     }
@@ -426,13 +434,13 @@ pub fn Site.expected(self) -> Findings {
 
   for number, rule in @rules {
     selectors = rule.selectors()
-    is_understood = selectors.all(each => @is_checked(each))
+    is_understood = not rule.is_dropped() and selectors.all(each => @is_checked(each))
     used = selectors.filter(each => @places().any(place => @selects(each, place)))
     advised = advice(rule.inner is not none, is_understood, used.size, @precedes_import(number))
     if @extras.import_before == number { found.unchecked.push(number * 10 + 1) }
     for at, selector in selectors {
       line = selector_line(number, at)
-      if not @is_checked(selector) {
+      if not @is_checked(selector) or (at == 0 and rule.is_dropped()) {
         found.unchecked.push(line)
       } else if not used.has(selector) {
         found.unmatched.push((line, advised))

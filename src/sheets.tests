@@ -50,6 +50,33 @@ test "a stray semicolon spoils the next rule, as it does in a browser" {
   expect skipped(`{ top: 0 } b`) == [`{ top: 0 }: it has no selector`, "b: it has no block"]
 }
 
+// By the CSS Syntax standard, a rule is dropped if it begins with a name in -- and then a colon.
+table Start | text: Str | is_dashed: Bool {
+  dashed    | "--a"     | true
+  bare      | "--"      | true
+  escaped   | `\-\2d a` | true
+  one_dash  | "-a"      | false
+  class     | ".--a"    | false
+  compound  | "--a.b"   | false
+  second    | "p, --a"  | false
+}
+
+test "a rule is dropped just if it begins like a custom property, however that's written" {
+  start = each(Start.all)
+  gap = each("", " ", "/**/", "\n/**/ ")
+  rest = each(":hover", ":first-child", "::before", ":not(b)", ":hover .k", ": b", " b")
+  first = start.text + gap + rest
+  is_dropped = start.is_dashed and rest.starts_with(":")
+  for css in ["{first}, p \{}", "<!-- {first}, p \{}", "@media all \{ {first}, p \{} }"] {
+    sheet = read(css, [keeping.read(".k")])
+    expect sheet.unchecked.any(each => each.reason == "a browser drops its rule") == is_dropped
+    if is_dropped {
+      expect sheet.unchecked.size == 1 and sheet.rules[0].support is :maybe_invalid
+      expect sheet.rules[0].selectors.map(each => copy each.text) == ["p"]
+    }
+  }
+}
+
 table Piece   | text: Str {
   word        | "a"
   media       | "@media"
