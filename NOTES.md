@@ -5,10 +5,9 @@
   start?** `--trim` cuts `.gone { }` from the line above a `@charset` and leaves the line break, so
   the report still says "the whole rule is unused". Deleting the rule is safe. Deleting the line
   break too switches the `@charset` on, and README.md says so.
-- **Should a rule that begins like a custom property stop defeating others?** By the CSS Syntax
-  standard, a browser drops all of `--a:hover, p { … }`. Its `p` has always competed here, so what
-  it beats is called dead. No ticket names that, so it's unchanged, but `--a:hover` is never cut
-  from in front of `p`.
+- **Inside an `@media`, should the rules after `--a:hover { … }` be dropped with it?** The CSS Syntax
+  standard's latest draft seems to skip them, up to the next `;`, and browsers may differ. The ticket
+  only names the one rule, so those after it still compete.
 
 ## Rules that must always hold
 1. A declaration that wins on any sampled element, at any width, is never called dead.
@@ -51,6 +50,8 @@
   never called dead. In `a, .gone:hover { … }`, where `.gone:hover` is unmatched, they can be. If
   an unsupported selector isn't conditional, a browser may drop the whole rule, so none of it
   defeats anything.
+- The first selector of a rule that begins like a custom property counts as unsupported, and not as
+  conditional, whatever else it holds. So it's never cut, though the rule's unmatched selectors are.
 - A conditional selector that tests a kept name is never unmatched. It's listed as unchecked for
   its first unsupported part, and not as kept for scripts.
 - A fallback, such as the first of `height: 100vh; height: 100dvh`, is reported as dead, with a
@@ -99,9 +100,9 @@
 - A comment inside what's cut goes with it, as does one between a value and its `;`.
 - A rule or an `@media` that was empty to begin with isn't cut for that, and nor is a rule that's
   left with a stray `;`.
-- A rule's first selector isn't cut if the rule would then begin with `@`, `<!--` or `--`, or if
-  it begins like a custom property, as `--a:hover` does. A stray `\` keeps its line break. The
-  file's first cut isn't made if the file would then begin with `@charset "` or a byte order mark.
+- A rule's first selector isn't cut if the rule would then begin with `@`, `<!--` or `--`. A stray
+  `\` keeps its line break. The file's first cut isn't made if the file would then begin with
+  `@charset "` or a byte order mark.
 - Each unmatched selector that stays for one of those reasons is marked "deleting it may switch on
   what follows", even if the first cut is a whole `@media` around it. So is one before an `@import`
   that would otherwise be marked "keep the rest of the rule", and would stay for such a reason too.

@@ -153,6 +153,10 @@ unused, so check that your downloads finished.
 Other selectors, at-rules and nested rules are listed as unchecked. They're never called dead, and
 never defeat another rule.
 
+A browser drops a rule that begins like a custom property, as `--a:hover, p { … }` does. So it
+defeats nothing, and none of its declarations is dead. Its first selector is listed as unchecked,
+with `(a browser drops its rule)`.
+
 ## Where a browser may differ
 - **A value counts as valid unless it's plainly suspect,** so look at the winner too. `color: bleu`,
   `cursor: hand` and `width: -1px` win here, though a browser drops them, and the live declaration
@@ -170,7 +174,8 @@ They trust what was read, such as whether a rule has an unsupported selector or 
 and they say nothing of a run that doesn't finish.
 
 In these lists, "any width" means any that you gave. A selector that's kept for scripts counts as
-unsupported, and a conditional one is matched without its conditional parts.
+unsupported, as does one that makes a browser drop its rule. A conditional one is matched without
+its conditional parts.
 
 **Proved, about matching and the cascade:**
 - A selector selects just the elements that it describes, and its specificity is counted as CSS

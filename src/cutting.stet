@@ -109,7 +109,7 @@ fn Cutter.cut_selectors(edit self, at: Size) {
   for number, written in rule.selectors { goes[written.number] = @plan.selectors.has((at, number)) }
 
   first_kept = goes.find(false) else panic("only a whole rule loses them all")
-  if rule.like_properties.any(number => number == 0 or number == first_kept)
+  if rule.like_properties.has(first_kept)
       or changes_how_rule_is_read(@css[listed[first_kept].start..]) {
     goes[0] = false
   }

@@ -132,8 +132,8 @@ test "a rule's first selector stays if what's left would begin something else" {
 
 test "a first selector stays if it makes a browser take the rule for a custom property" {
   first = each("--a:hover", "--a :first-child", `\-\-a/**/::before`)
-  expect trimmed("{first}, u, p \{}") == "{first}, p \{}" and held("{first}, u, p \{}").size == 1
-  expect trimmed("{first}, u \{}") == "" and trimmed("u, {first}, p \{}") == "p \{}"
+  expect trimmed("{first}, u, p \{}") == "{first}, p \{}" and held("{first}, u, p \{}") == []
+  expect trimmed("{first}, u \{}") == "{first} \{}" and trimmed("u, {first}, p \{}") == "p \{}"
   expect trimmed(`--a, p {} --a.b:hover, p {}`) == `p {} p {}`
 }
 

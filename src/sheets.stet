@@ -33,8 +33,8 @@ pub data Rule {
   declarations: List<Size>,       // positions in the sheet's list
   has_nested_rule: Bool = false,  // which may select something though this one doesn't
   has_more: Bool = false,         // than those declarations, white space and comments
-  // The numbers of the selectors that begin as `--a:hover` does. If one comes first, a browser may
-  // drop the rule as a stray custom property.
+  // The numbers of the selectors that begin as `--a:hover` does. If one comes first, a browser
+  // drops the rule as a stray custom property.
   like_properties: List<Size> = [],
 }
 
@@ -173,7 +173,15 @@ fn Sheet.add_style_rule(
   }
 
   for number, source in sources {
-    if begins_custom_property(source) { rule.like_properties.push(number) }
+    if begins_custom_property(source) {
+      rule.like_properties.push(number)
+      if number == 0 {
+        @skip(source, "a browser drops its rule")
+        rule.support = :maybe_invalid
+        continue
+      }
+    }
+
     selector = selectors.read(source) catch unsupported {
       @skip(if source.is_empty() { prelude } else { source }, not_supported(unsupported.part))
       rule.support = :maybe_invalid
