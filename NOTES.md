@@ -1,10 +1,6 @@
 # Notes
 
 ## Open questions
-- **Should a file's first rule be marked if only a line break would keep a `@charset` from the
-  start?** `--trim` cuts `.gone { }` from the line above a `@charset` and leaves the line break, so
-  the report still says "the whole rule is unused". Deleting the rule is safe. Deleting the line
-  break too switches the `@charset` on, and README.md says so.
 - **Inside an `@media`, should the rules after `--a:hover { … }` be dropped with it?** The CSS Syntax
   standard's latest draft seems to skip them, up to the next `;`, and browsers may differ. The ticket
   only names the one rule, so those after it still compete.
@@ -106,6 +102,7 @@
 - Each unmatched selector that stays for one of those reasons is marked "deleting it may switch on
   what follows", even if the first cut is a whole `@media` around it. So is one before an `@import`
   that would otherwise be marked "keep the rest of the rule", and would stay for such a reason too.
+- A rule on the line above a late `@charset` gets no such mark, since its cut leaves the line break.
 - If the cuts leave stray text such as `</style>` first, the trimmed sheet is refused as a sheet.
 - OUT stays if it was written and the report then can't be printed. A run that's killed as it writes
   may leave part of OUT.
