@@ -1,9 +1,12 @@
 # Notes
 
 ## Open questions
-- **Inside an `@media`, should the rules after `--a:hover { … }` be dropped with it?** The CSS Syntax
-  standard's latest draft seems to skip them, up to the next `;`, and browsers may differ. The ticket
-  only names the one rule, so those after it still compete.
+- **Inside an `@media`, should the rules after `--a:hover { … }` be dropped with it?** The CSS
+  Syntax standard's latest draft seems to skip them, up to the next `;`, and browsers may differ.
+  Only the one rule is dropped here, so those after it compete.
+- **Should a selector that tests the `style` attribute be kept for scripts?** `[style*=block]` is
+  matched as the page was saved, so it can be cut, or defeat another rule, though a script changes
+  the attribute. `--keep '[style]'` is refused.
 
 ## Rules that must always hold
 1. A declaration that wins on any sampled element, at any width, is never called dead.
@@ -22,8 +25,8 @@
 9. Deleting every rule marked "the whole rule is unused" and every selector marked "keep the rest of
    the rule" changes no element's style on the sampled pages, nested rules included.
 10. The trimmed sheet gives every element of the sampled pages the same style as the original does,
-    at any width, on screen and in print, however a script changes the kept classes and attributes,
-    or a `style` attribute. README.md's limits on where a browser may differ still apply.
+    at any width, on screen and in print, however a script changes the kept classes and attributes.
+    README.md's limits on where a browser may differ still apply.
 11. Trimming a trimmed sheet, with the same pages and options, cuts nothing.
 12. Trimming only cuts. Every other byte is copied.
 13. No file that exists is ever changed. If OUT exists or can't be written, or any input is refused,
@@ -60,9 +63,10 @@
   property that isn't known to take one. So is a value that has, at any depth, a vendor prefix, an
   old browser's hack, an unknown unit or function, a bad hex color, a `url(` that needs quotes, or
   arithmetic with a missing operator, operand or space.
-- A `+`, `-` or `*` is suspect outside a math function, such as `calc` or `round`, and a `/` is at
-  either end of a value or an argument. So is a sign that touches what's before it, as in `100%-8px`,
-  even where that's valid. Outside a math function, `100% -8px` counts as two values, and competes.
+- A `+`, `-` or `*` is suspect unless it's in brackets of its own, a math function such as `round`,
+  or a fallback such as `var`'s. So is a `/` at either end of a value or an argument, and a sign
+  that touches the value before it, as in `100%-8px`, even where that's valid. Outside a math
+  function, `100% -8px` counts as two values, and competes.
 - Any word that begins as `-khtml-box` does has a vendor prefix, even a name that the sheet made up.
   The font `-apple-system` is the one exception.
 - A nested rule whose selector begins with `--`, such as `--a, & b { … }`, is listed as a

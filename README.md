@@ -96,7 +96,8 @@ closes a `<details>` with no script.
 
 What loses to a `style` attribute is left because scripts change those. A menu that was saved with
 `style="display:none"` needs its `display: flex` once it's shown. One such loss is enough, by any
-part of the declaration, on any element and at any width. The report still calls it dead.
+part of the declaration, on any element and at any width. The report still calls it dead. But a
+selector that tests the attribute, such as `[style*=block]`, is matched as the page was saved.
 
 Nothing is cut from a rule that holds a nested one, or before the last top-level `@import` or
 `@namespace`. Every other byte is copied. The sampled pages keep their styles at any width, on
@@ -241,7 +242,7 @@ its conditional parts.
   in print and after random changes to what's kept, to `open` and to `style` attributes.
 - Generated valid pages have to give the same tree with and without their optional tags, and the
   matcher has a model of its own.
-- Generated pages are cut short at each byte, and have to be refused if that's in a tag or a comment.
+- Generated pages are cut short at each byte, and have to be refused if that's inside markup.
 - A script checks and trims a sheet of 20,000 rules against 150,000 elements.
 
 **Checked at run time:** some indexes and counts. If one were out of range, the run would stop with

@@ -198,6 +198,8 @@ pub fn Tally.record(edit self, contest: [Entry], width: Int, place: Place) {
 
     winner = contest[winners.get(entry.property) else panic("each property has a winner")]
     prove outranks(winner, entry) == not wins(entry, contest)
+
+    // All of a property's winners have the same origin, so an entry has only one defeat to record.
     prove every defeat: Defeat {
       if happened_to(entry, defeat, contest) {
         defeat.winner == winner.origin and advantage(winner, entry) == defeat.advantage
