@@ -149,7 +149,8 @@ unused, so check that your downloads finished.
   are expanded to their four sides. Any other shorthand only competes with itself.
 - **Pages:** well-formed HTML, which may leave out the tags that HTML lets it, such as `</li>` and
   `<tbody>`. A page that a browser would have to repair is refused, with the line at fault. One
-  with no doctype, or an old one, is read in quirks mode, as a browser would.
+  with no doctype, or an old one, is read in quirks mode, as a browser would. There a class or an id
+  matches whatever its case, so save each page with its doctype.
 
 Other selectors, at-rules and nested rules are listed as unchecked. They're never called dead, and
 never defeat another rule.
@@ -163,7 +164,8 @@ with `(a browser drops its rule)`.
   `cursor: hand` and `width: -1px` win here, though a browser drops them, and the live declaration
   that they beat is called dead.
 - **Names ignore case on SVG elements,** as they do on HTML's. So `PATH` selects `<path>`, and can
-  defeat `path`, though the standard says that it shouldn't. The same goes for attributes' names.
+  defeat `path`, though the standard says that it shouldn't. The same goes for attributes' names,
+  and for values such as `type`'s.
 - **A `<noscript>` keeps what it holds, and each page is checked once.** With scripts on, a browser
   has no elements in it. With scripts off, it moves an `<img>` from one in the head to the body,
   where `body > img` selects it, though here that selector is called unmatched.
