@@ -3,7 +3,7 @@ import server/scenarios {
   CommandResult, main_host, read_file, run_command, start_command, write_file,
 }
 
-const css = `
+const sample_sheet = `
   @charset "utf-8";
   /* Every part of the format is here, for the tests that damage it. */
   ul > li + li, a[href^="/" i] ~ .caf\e9:last-child { margin: 0 auto; background: url(a;b) }
@@ -11,15 +11,29 @@ const css = `
   @media screen and (min-width: 37.5em), (1px < width <= 2px) { #top p { color: blue !important } }
   `
 
-const page = `
+const sample_page = `
   <!doctype html><title>Café</title>
   <div id="top"><p style="top: 0">A &amp; B<table><tr><td><svg><path/></svg></table></div>
   <ul><li><a href="/"></a><b class="café"></b><li></ul>
   `
 
-fn with_tool(scene: fn()) {
-  scenarios.run(main, autostart: false, files: [("s.css", css), ("p.html", page)], scene)
+const small_page = "<!doctype html><title>t</title>\n<p class=a><b class=x>a</b>\n"
+
+// Plays a scene on a machine that has the tool, a sheet in s.css and a page in p.html.
+fn with_tool(sheet: Str = sample_sheet, page: Str = sample_page, scene: fn()) {
+  scenarios.run(main, autostart: false, files: [("s.css", sheet), ("p.html", page)], scene)
 }
+
+// Runs the tool once at 800px, on a machine of its own.
+fn run_on(sheet: Str, options: Str = "", page: Str = small_page) -> CommandResult {
+  var outcome = CommandResult {}
+  with_tool(sheet, page, () => { outcome = run_command("s.css p.html -w 800 {options}") })
+  outcome
+}
+
+// These are the three ways that a run ends.
+fn clean(stdout: Str) -> CommandResult { CommandResult { exit_code: 0, stdout } }
+fn found(stdout: Str) -> CommandResult { CommandResult { exit_code: 1, stdout } }
 
 fn refusal(message: Str) -> CommandResult {
   CommandResult { exit_code: 2, stderr: "deadstyle: {message}\n" }
@@ -30,7 +44,7 @@ const nothing_found = "0 unmatched selectors, 0 dead declarations, 0 not applied
 test "a sheet that's all in use exits with 0" with scenarios {
   with_tool(() => {
     expect run_command("s.css p.html p.html -w 600 --width 599 -w 600")
-      == CommandResult { stdout: "Checked 2 pages at 599px, 600px: {nothing_found}" }
+      == clean("Checked 2 pages at 599px, 600px: {nothing_found}")
   })
 }
 
@@ -50,8 +64,7 @@ test "a byte order mark and a page's own charset are honored" with scenarios {
   with_tool(() => {
     write_file("bom.css", "\u{feff}.é \{ top: 0 }")
     write_file("old.html", concat(["<meta charset=latin1><p class=", [0xe9], ">"]))
-    expect run_command("bom.css old.html -w 1")
-      == CommandResult { stdout: "Checked 1 page at 1px: {nothing_found}" }
+    expect run_command("bom.css old.html -w 1") == clean("Checked 1 page at 1px: {nothing_found}")
   })
 }
 
@@ -88,8 +101,6 @@ test "a reader that goes away ends the tool with 141" with scenarios {
   })
 }
 
-const small_page = "<!doctype html><title>t</title>\n<p class=a><b class=x>a</b>\n"
-
 test "a second sheet, an empty file or a failed download isn't a page" with scenarios {
   with_tool(() => {
     write_file("a.css", ".a \{ color: red }\n.cart \{ color: blue }\n")
@@ -117,8 +128,7 @@ test "a page that ends inside a tag, a comment or a doctype gets no report and n
     ("<p>x\n<", 2),
     ("<p>x\n</", 2),
   )
-  with_tool(() => {
-    write_file("s.css", ".cart \{ color: red }\n")
+  with_tool(".cart \{ color: red }\n", () => {
     write_file("q.html", source)
     for arguments in ["q.html --trim -", "p.html q.html", "q.html p.html --trim out.css"] {
       expect run_command("s.css {arguments} -w 800")
@@ -141,164 +151,133 @@ test "a sheet may begin with <!--, and neither kind of file goes by its name" wi
   with_tool(() => {
     write_file("old.txt", "\n<!--\np \{ color: red }\n-->\n")
     write_file("saved", "\u{feff} \t\r\n\u{c}<!-- saved -->\n<p>a\n")
-    expect run_command("old.txt saved -w 800")
-      == CommandResult { stdout: "Checked 1 page at 800px: {nothing_found}" }
+    expect run_command("old.txt saved -w 800") == clean("Checked 1 page at 800px: {nothing_found}")
   })
 }
 
 test "an unmatched selector warns of its rule's nested rules" with scenarios {
-  with_tool(() => {
-    write_file("s.css", `#gone, p { & b { color: red } } p b.x { color: blue }`)
-    write_file("p.html", small_page)
-    expected = `
-      Selectors that match nothing (1)
-        s.css:1:1  #gone  (check its nested rules before you delete it)
+  sheet = `#gone, p { & b { color: red } } p b.x { color: blue }`
+  expected = `
+    Selectors that match nothing (1)
+      s.css:1:1  #gone  (check its nested rules before you delete it)
 
-      Unchecked (1)
-        s.css:1:12  & b  (nested rules aren't supported)
+    Unchecked (1)
+      s.css:1:12  & b  (nested rules aren't supported)
 
-      Checked 1 page at 800px: 1 unmatched selector, 0 dead declarations, 0 not applied, 1 unchecked.
-      `
-    expect run_command("s.css p.html -w 800")
-      == CommandResult { exit_code: 1, stdout: expected + "\n" }
-  })
+    Checked 1 page at 800px: 1 unmatched selector, 0 dead declarations, 0 not applied, 1 unchecked.
+    `
+  expect run_on(sheet) == found(expected + "\n")
 }
 
 test "an unused rule before an @import warns that deleting it may switch that on" with scenarios {
-  with_tool(() => {
-    write_file(
-      "s.css",
-      ".gone \{ top: 0 }\n.u, p \{ top: 0 }\n@import \"x.css\";\n.old \{ top: 0 }\n",
-    )
-    write_file("p.html", small_page)
-    expected = `
-      Selectors that match nothing (3)
-        s.css:1:1  .gone  (deleting it may switch on a later at-rule)
-        s.css:2:1  .u  (keep the rest of the rule)
-        s.css:4:1  .old  (the whole rule is unused)
+  sheet = ".gone \{ top: 0 }\n.u, p \{ top: 0 }\n@import \"x.css\";\n.old \{ top: 0 }\n"
+  expected = `
+    Selectors that match nothing (3)
+      s.css:1:1  .gone  (deleting it may switch on a later at-rule)
+      s.css:2:1  .u  (keep the rest of the rule)
+      s.css:4:1  .old  (the whole rule is unused)
 
-      Unchecked (1)
-        s.css:3:1  @import "x.css"  (@import isn't supported)
+    Unchecked (1)
+      s.css:3:1  @import "x.css"  (@import isn't supported)
 
-      Checked 1 page at 800px: 3 unmatched selectors, 0 dead declarations, 0 not applied, 1 unchecked.
-      `
-    expect run_command("s.css p.html -w 800")
-      == CommandResult { exit_code: 1, stdout: expected + "\n" }
-  })
+    Checked 1 page at 800px: 3 unmatched selectors, 0 dead declarations, 0 not applied, 1 unchecked.
+    `
+  expect run_on(sheet) == found(expected + "\n")
 }
 
 test "a missing unit, broken arithmetic or a vendor prefix is listed as unchecked" with scenarios {
-  with_tool(() => {
-    sheet = `
-      p { animation-duration: 1s; grid-row-gap: 1px; display: block; width: 1px; grid-column: 1 }
-      p.a {
-        animation-duration: 300;
-        grid-row-gap: 16;
-        display: -khtml-box;
-        width: round(50%+8px, 1px);
-        grid-column: 2
-      }
-      `
-    write_file("s.css", sheet + "\n")
-    write_file("p.html", "<!doctype html>\n<p class=a>x\n")
-    expected = `
-      Declarations that match but never win (1)
-        s.css:1:76  p { grid-column: 1 }
-            loses to s.css:7:3  p.a { grid-column: 2 }
-              which is more specific; at 800px; as on p.html:2
+  sheet = `
+    p { animation-duration: 1s; grid-row-gap: 1px; display: block; width: 1px; grid-column: 1 }
+    p.a {
+      animation-duration: 300;
+      grid-row-gap: 16;
+      display: -khtml-box;
+      width: round(50%+8px, 1px);
+      grid-column: 2
+    }
+    `
+  page = "<!doctype html>\n<p class=a>x\n"
+  expected = `
+    Declarations that match but never win (1)
+      s.css:1:76  p { grid-column: 1 }
+          loses to s.css:7:3  p.a { grid-column: 2 }
+            which is more specific; at 800px; as on p.html:2
 
-      Unchecked (4)
-        s.css:3:3  animation-duration: 300  (a browser may reject 300 here)
-        s.css:4:3  grid-row-gap: 16  (a browser may reject 16 here)
-        s.css:5:3  display: -khtml-box  (a browser may reject -khtml-box here)
-        s.css:6:3  width: round(50%+8px, 1px)  (a browser may reject round(50%+8px, 1px) here)
+    Unchecked (4)
+      s.css:3:3  animation-duration: 300  (a browser may reject 300 here)
+      s.css:4:3  grid-row-gap: 16  (a browser may reject 16 here)
+      s.css:5:3  display: -khtml-box  (a browser may reject -khtml-box here)
+      s.css:6:3  width: round(50%+8px, 1px)  (a browser may reject round(50%+8px, 1px) here)
 
-      Checked 1 page at 800px: 0 unmatched selectors, 1 dead declaration, 0 not applied, 4 unchecked.
-      `
-    expect run_command("s.css p.html -w 800")
-      == CommandResult { exit_code: 1, stdout: expected + "\n" }
-  })
+    Checked 1 page at 800px: 0 unmatched selectors, 1 dead declaration, 0 not applied, 4 unchecked.
+    `
+  expect run_on(sheet + "\n", page: page) == found(expected + "\n")
 }
 
 test "broken arithmetic gets nothing cut, but sound arithmetic does" with scenarios {
-  with_tool(() => {
-    rival =
-      `p.a { transform: translateX(-50%+8px); width: 100%-8px; height: round(50% + 8px, 1px) }`
-    write_file("s.css", "p \{ transform: none; width: 1px; height: 1px; top: 0 }\n{rival}\n")
-    write_file("p.html", "<!doctype html>\n<p class=a>x\n")
-    expected = "p \{ transform: none; width: 1px; top: 0 }\n{rival}\n"
-    expect run_command("s.css p.html -w 800 --trim -")
-      == CommandResult { exit_code: 1, stdout: expected }
-  })
+  rival = `p.a { transform: translateX(-50%+8px); width: 100%-8px; height: round(50% + 8px, 1px) }`
+  sheet = "p \{ transform: none; width: 1px; height: 1px; top: 0 }\n{rival}\n"
+  page = "<!doctype html>\n<p class=a>x\n"
+  expected = "p \{ transform: none; width: 1px; top: 0 }\n{rival}\n"
+  expect run_on(sheet, "--trim -", page) == found(expected)
 }
 
 test "a selector that tests a kept name is unchecked, and defeats nothing" with scenarios {
-  with_tool(() => {
-    sheet = `
-      p { color: red }
-      p.a { color: blue }
-      .is-open b, .gone { top: 0 }
-      b[aria-expanded=true] { top: 0 }
-      [class^=icon] { top: 0 }
-      .is-open:hover { top: 0 }
-      .isle { top: 0 }
-      `
-    write_file("s.css", sheet + "\n")
-    write_file("p.html", small_page)
-    expected = `
-      Selectors that match nothing (2)
-        s.css:3:13  .gone  (keep the rest of the rule)
-        s.css:7:1  .isle  (the whole rule is unused)
+  sheet = `
+    p { color: red }
+    p.a { color: blue }
+    .is-open b, .gone { top: 0 }
+    b[aria-expanded=true] { top: 0 }
+    [class^=icon] { top: 0 }
+    .is-open:hover { top: 0 }
+    .isle { top: 0 }
+    `
+  expected = `
+    Selectors that match nothing (2)
+      s.css:3:13  .gone  (keep the rest of the rule)
+      s.css:7:1  .isle  (the whole rule is unused)
 
-      Unchecked (5)
-        s.css:2:1  p.a  (kept for scripts)
-        s.css:3:1  .is-open b  (kept for scripts)
-        s.css:4:1  b[aria-expanded=true]  (kept for scripts)
-        s.css:5:1  [class^=icon]  (kept for scripts)
-        s.css:6:1  .is-open:hover  (:hover isn't supported)
+    Unchecked (5)
+      s.css:2:1  p.a  (kept for scripts)
+      s.css:3:1  .is-open b  (kept for scripts)
+      s.css:4:1  b[aria-expanded=true]  (kept for scripts)
+      s.css:5:1  [class^=icon]  (kept for scripts)
+      s.css:6:1  .is-open:hover  (:hover isn't supported)
 
-      Checked 1 page at 800px: 2 unmatched selectors, 0 dead declarations, 0 not applied, 5 unchecked.
-      `
-    expect run_command("s.css p.html -w 800 --keep .A --keep '.is-*' --keep '[aria-*]'")
-      == CommandResult { exit_code: 1, stdout: expected + "\n" }
-  })
+    Checked 1 page at 800px: 2 unmatched selectors, 0 dead declarations, 0 not applied, 5 unchecked.
+    `
+  expect run_on(sheet + "\n", "--keep .A --keep '.is-*' --keep '[aria-*]'")
+    == found(expected + "\n")
 }
 
 test "[open] is kept without being asked for, on any element" with scenarios {
-  with_tool(() => {
-    sheet = `
-      summary { color: gray }
-      details[open] > summary { color: red }
-      dialog[OPEN] { top: 0 }
-      [opened] { top: 0 }
-      `
-    write_file("s.css", sheet + "\n")
-    write_file("p.html", "<!doctype html>\n<details><summary>x</summary>y</details>\n")
-    expected = `
-      Selectors that match nothing (1)
-        s.css:4:1  [opened]  (the whole rule is unused)
+  sheet = `
+    summary { color: gray }
+    details[open] > summary { color: red }
+    dialog[OPEN] { top: 0 }
+    [opened] { top: 0 }
+    `
+  page = "<!doctype html>\n<details><summary>x</summary>y</details>\n"
+  expected = `
+    Selectors that match nothing (1)
+      s.css:4:1  [opened]  (the whole rule is unused)
 
-      Unchecked (2)
-        s.css:2:1  details[open] > summary  (kept for scripts)
-        s.css:3:1  dialog[OPEN]  (kept for scripts)
+    Unchecked (2)
+      s.css:2:1  details[open] > summary  (kept for scripts)
+      s.css:3:1  dialog[OPEN]  (kept for scripts)
 
-      Checked 1 page at 800px: 1 unmatched selector, 0 dead declarations, 0 not applied, 2 unchecked.
-      `
-    for options in ["", " --keep '[open]'", " --keep .a"] {
-      expect run_command("s.css p.html -w 800{options}")
-        == CommandResult { exit_code: 1, stdout: expected + "\n" }
-    }
-  })
+    Checked 1 page at 800px: 1 unmatched selector, 0 dead declarations, 0 not applied, 2 unchecked.
+    `
+  for options in ["", "--keep '[open]'", "--keep .a"] {
+    expect run_on(sheet + "\n", options, page) == found(expected + "\n")
+  }
 }
 
 test "trimming leaves the styles of a <details> both open and closed" with scenarios {
   state = each("", "open")
-  with_tool(() => {
-    sheet = `summary { color: gray } details[open] > summary { color: red }`
-    write_file("s.css", sheet)
-    write_file("p.html", "<!doctype html>\n<details {state}><summary>x</summary>y</details>\n")
-    expect run_command("s.css p.html -w 800 --trim -") == CommandResult { stdout: sheet }
-  })
+  sheet = `summary { color: gray } details[open] > summary { color: red }`
+  page = "<!doctype html>\n<details {state}><summary>x</summary>y</details>\n"
+  expect run_on(sheet, "--trim -", page) == clean(sheet)
 }
 
 test "a name that can't be kept is refused" with scenarios {
@@ -320,111 +299,94 @@ test "two names in one --keep are refused" with scenarios {
 }
 
 test "a selector that only keeps a typo from taking effect is marked so" with scenarios {
-  with_tool(() => {
-    write_file("s.css", ".w-1\\.5 \{ top: 0 }\n.gone, @font-face \{ font-family: x }\n")
-    write_file("p.html", small_page)
-    expected = `
-      Selectors that match nothing (1)
-        s.css:2:1  .gone  (deleting it may switch on what follows)
+  sheet = ".w-1\\.5 \{ top: 0 }\n.gone, @font-face \{ font-family: x }\n"
+  expected = `
+    Selectors that match nothing (1)
+      s.css:2:1  .gone  (deleting it may switch on what follows)
 
-      Unchecked (2)
-        s.css:1:1  .w-1\.5  (kept for scripts)
-        s.css:2:8  @font-face  (@font-face isn't supported)
+    Unchecked (2)
+      s.css:1:1  .w-1\.5  (kept for scripts)
+      s.css:2:8  @font-face  (@font-face isn't supported)
 
-      Checked 1 page at 800px: 1 unmatched selector, 0 dead declarations, 0 not applied, 2 unchecked.
-      `
-    expect run_command("s.css p.html -w 800 --keep .w-1.5")
-      == CommandResult { exit_code: 1, stdout: expected + "\n" }
-  })
+    Checked 1 page at 800px: 1 unmatched selector, 0 dead declarations, 0 not applied, 2 unchecked.
+    `
+  expect run_on(sheet, "--keep .w-1.5") == found(expected + "\n")
 }
 
 test "a rule that begins like a custom property defeats nothing" with scenarios {
-  with_tool(() => {
-    sheet = "p \{ color: red }\n--a:hover, p \{ color: blue }\n"
-    write_file("s.css", sheet)
-    write_file("p.html", "<!doctype html>\n<p>x\n")
-    expected = `
-      Unchecked (1)
-        s.css:2:1  --a:hover  (a browser drops its rule)
+  sheet = "p \{ color: red }\n--a:hover, p \{ color: blue }\n"
+  page = "<!doctype html>\n<p>x\n"
+  expected = `
+    Unchecked (1)
+      s.css:2:1  --a:hover  (a browser drops its rule)
 
-      Checked 1 page at 800px: 0 unmatched selectors, 0 dead declarations, 0 not applied, 1 unchecked.
-      `
-    expect run_command("s.css p.html -w 800") == CommandResult { stdout: expected + "\n" }
-    expect run_command("s.css p.html -w 800 --trim -") == CommandResult { stdout: sheet }
-  })
+    Checked 1 page at 800px: 0 unmatched selectors, 0 dead declarations, 0 not applied, 1 unchecked.
+    `
+  expect run_on(sheet, page: page) == clean(expected + "\n")
+  expect run_on(sheet, "--trim -", page) == clean(sheet)
 }
 
 test "a rule before a late @charset is marked so, unless the file has a byte order mark"
     with scenarios {
   (mark, note) =
     each(("", "deleting it may switch on what follows"), ("\u{feff}", "the whole rule is unused"))
-  with_tool(() => {
-    write_file("s.css", mark + `.gone {}@charset "latin1";`)
-    expect run_command("s.css p.html -w 800").stdout.lines()[1] == "  s.css:1:1  .gone  ({note})"
-  })
+  sheet = mark + `.gone {}@charset "latin1";`
+  expect run_on(sheet).stdout.lines()[1] == "  s.css:1:1  .gone  ({note})"
 }
 
 test "--trim - prints the trimmed sheet in place of the report" with scenarios {
-  with_tool(() => {
-    sheet = `
-      /* base */
-      h5,
-      p,
-      h6 {
-        color: red;
-        top: 0; /* why */
-        margin-top: 1px
-      }
+  sheet = `
+    /* base */
+    h5,
+    p,
+    h6 {
+      color: red;
+      top: 0; /* why */
+      margin-top: 1px
+    }
 
-      .gone { left: 0 }
+    .gone { left: 0 }
 
-      @media print {
-        /* none */
-        .old { left: 0 }
-      }
+    @media print {
+      /* none */
+      .old { left: 0 }
+    }
 
-      b { color: red }
-      .u,b:hover,.v{left:0}
-      p.a, b.x { color: blue; margin: 0 }
-      `
-    expected = `
-      /* base */
-      p {
-        top: 0; /* why */
-      }
-      b:hover{left:0}
-      p.a, b.x { color: blue; margin: 0 }
-      `
-    write_file("s.css", sheet + "\n")
-    write_file("p.html", small_page)
-    expect run_command("s.css p.html -w 800 --trim -")
-      == CommandResult { exit_code: 1, stdout: expected + "\n" }
-  })
+    b { color: red }
+    .u,b:hover,.v{left:0}
+    p.a, b.x { color: blue; margin: 0 }
+    `
+  expected = `
+    /* base */
+    p {
+      top: 0; /* why */
+    }
+    b:hover{left:0}
+    p.a, b.x { color: blue; margin: 0 }
+    `
+  expect run_on(sheet + "\n", "--trim -") == found(expected + "\n")
 }
 
 test "--trim writes a new file, says so, and never replaces it" with scenarios {
-  with_tool(() => {
-    sheet = `
-      p { color: red; top: 0 }
-      .gone { left: 0 }
-      p.a { color: blue }
-      `
-    expected = `
-      Selectors that match nothing (1)
-        s.css:2:1  .gone  (the whole rule is unused)
+  sheet = `
+    p { color: red; top: 0 }
+    .gone { left: 0 }
+    p.a { color: blue }
+    `
+  expected = `
+    Selectors that match nothing (1)
+      s.css:2:1  .gone  (the whole rule is unused)
 
-      Declarations that match but never win (1)
-        s.css:1:5  p { color: red }
-            loses to s.css:3:7  p.a { color: blue }
-              which is more specific; at 800px; as on p.html:2
+    Declarations that match but never win (1)
+      s.css:1:5  p { color: red }
+          loses to s.css:3:7  p.a { color: blue }
+            which is more specific; at 800px; as on p.html:2
 
-      Checked 1 page at 800px: 1 unmatched selector, 1 dead declaration, 0 not applied, 0 unchecked.
-      Wrote out.css: kept 33 of 63 bytes.
-      `
-    write_file("s.css", sheet + "\n")
-    write_file("p.html", small_page)
-    expect run_command("s.css p.html -w 800 --trim out.css")
-      == CommandResult { exit_code: 1, stdout: expected + "\n" }
+    Checked 1 page at 800px: 1 unmatched selector, 1 dead declaration, 0 not applied, 0 unchecked.
+    Wrote out.css: kept 33 of 63 bytes.
+    `
+  with_tool(sheet + "\n", small_page, () => {
+    expect run_command("s.css p.html -w 800 --trim out.css") == found(expected + "\n")
 
     expect run_command("s.css p.html -w 800 --keep .gone --trim out.css")
       == refusal("out.css: it already exists")
@@ -433,224 +395,184 @@ test "--trim writes a new file, says so, and never replaces it" with scenarios {
 }
 
 test "fallbacks, what may win under other media and line ends all stay" with scenarios {
-  with_tool(() => {
-    sheet = `
-      p { height: 100vh; height: 100dvh; color: red; left: 0 }
-      @media screen { p { left: 1px } }
-      @media (min-width: 600px) { p { color: blue; top: 0 } }
-      @media (min-width: 600px) { p.a { top: 1px } b { top: 0 } }
-      b.x { top: 2px }
-      `
-    expected = `
-      p { height: 100vh; height: 100dvh; color: red; left: 0 }
-      @media screen { p { left: 1px } }
-      @media (min-width: 600px) { p { color: blue; } }
-      @media (min-width: 600px) { p.a { top: 1px } }
-      b.x { top: 2px }
-      `
-    write_file("s.css", (sheet + "\n").replace("\n", "\r\n"))
-    write_file("p.html", small_page)
-    expect run_command("s.css p.html -w 800 --trim -")
-      == CommandResult { exit_code: 1, stdout: (expected + "\n").replace("\n", "\r\n") }
-  })
+  sheet = `
+    p { height: 100vh; height: 100dvh; color: red; left: 0 }
+    @media screen { p { left: 1px } }
+    @media (min-width: 600px) { p { color: blue; top: 0 } }
+    @media (min-width: 600px) { p.a { top: 1px } b { top: 0 } }
+    b.x { top: 2px }
+    `
+  expected = `
+    p { height: 100vh; height: 100dvh; color: red; left: 0 }
+    @media screen { p { left: 1px } }
+    @media (min-width: 600px) { p { color: blue; } }
+    @media (min-width: 600px) { p.a { top: 1px } }
+    b.x { top: 2px }
+    `
+  saved = (sheet + "\n").replace("\n", "\r\n")
+  expect run_on(saved, "--trim -") == found((expected + "\n").replace("\n", "\r\n"))
 }
 
 test "a declaration that loses to a style attribute stays, though it's reported" with scenarios {
-  with_tool(() => {
-    sheet = `
-      .menu { display: flex; color: red }
-      ul.menu { color: blue }
-      .gone { top: 0 }
-      `
-    expected = `
-      .menu { display: flex; }
-      ul.menu { color: blue }
-      `
-    write_file("s.css", sheet + "\n")
-    write_file("p.html", "<!doctype html>\n<ul class=menu style=\"display:none\"><li>x</ul>\n")
-    expect run_command("s.css p.html -w 800 --trim -")
-      == CommandResult { exit_code: 1, stdout: expected + "\n" }
-    expect run_command("s.css p.html -w 800").stdout
-      .contains(".menu \{ display: flex }\n      loses to the element's style attribute\n")
-  })
+  sheet = `
+    .menu { display: flex; color: red }
+    ul.menu { color: blue }
+    .gone { top: 0 }
+    `
+  expected = `
+    .menu { display: flex; }
+    ul.menu { color: blue }
+    `
+  page = "<!doctype html>\n<ul class=menu style=\"display:none\"><li>x</ul>\n"
+  expect run_on(sheet + "\n", "--trim -", page) == found(expected + "\n")
+  expect run_on(sheet + "\n", page: page).stdout
+    .contains(".menu \{ display: flex }\n      loses to the element's style attribute\n")
 }
 
 test "it stays even if only one part loses so, on one element" with scenarios {
-  with_tool(() => {
-    winner = "p \{ margin: 8px; color: blue }\n"
-    write_file("s.css", "p \{ margin: 4px; color: red }\n{winner}")
-    write_file("p.html", "<!doctype html>\n<p>x\n<p style=\"margin-top: 0\">y\n")
-    expect run_command("s.css p.html -w 800 --trim -")
-      == CommandResult { exit_code: 1, stdout: "p \{ margin: 4px; }\n{winner}" }
-  })
+  winner = "p \{ margin: 8px; color: blue }\n"
+  sheet = "p \{ margin: 4px; color: red }\n{winner}"
+  page = "<!doctype html>\n<p>x\n<p style=\"margin-top: 0\">y\n"
+  expect run_on(sheet, "--trim -", page) == found("p \{ margin: 4px; }\n{winner}")
 }
 
 test "what's before an @import, beside a nested rule or kept for scripts stays" with scenarios {
-  with_tool(() => {
-    sheet = `
-      .old { top: 0 }
-      @import "x.css";
-      #gone, p { color: red; & b { top: 0 } }
-      .gone, .md\:open, b { left: 0 }
-      .gone { top: 0 }
-      p.a, b.x { color: blue; left: 1px }
-      `
-    expected = `
-      .old { top: 0 }
-      @import "x.css";
-      #gone, p { color: red; & b { top: 0 } }
-      .md\:open, b { left: 0 }
-      p.a, b.x { color: blue; left: 1px }
-      `
-    write_file("s.css", sheet + "\n")
-    write_file("p.html", small_page)
-    expect run_command("s.css p.html -w 800 --keep .md:open --trim -")
-      == CommandResult { exit_code: 1, stdout: expected + "\n" }
-  })
+  sheet = `
+    .old { top: 0 }
+    @import "x.css";
+    #gone, p { color: red; & b { top: 0 } }
+    .gone, .md\:open, b { left: 0 }
+    .gone { top: 0 }
+    p.a, b.x { color: blue; left: 1px }
+    `
+  expected = `
+    .old { top: 0 }
+    @import "x.css";
+    #gone, p { color: red; & b { top: 0 } }
+    .md\:open, b { left: 0 }
+    p.a, b.x { color: blue; left: 1px }
+    `
+  expect run_on(sheet + "\n", "--keep .md:open --trim -") == found(expected + "\n")
 }
 
 test "a selector with :hover or ::before is unmatched if the rest of it is" with scenarios {
-  with_tool(() => {
-    sheet = `
-      .gone:hover { top: 0 }
-      b:hover { top: 0 }
-      .old, .old:focus::before { top: 0 }
-      .u:active, p { left: 0 }
-      `
-    expected = `
-      Selectors that match nothing (4)
-        s.css:1:1  .gone:hover  (the whole rule is unused)
-        s.css:3:1  .old  (the whole rule is unused)
-        s.css:3:7  .old:focus::before  (the whole rule is unused)
-        s.css:4:1  .u:active  (keep the rest of the rule)
+  sheet = `
+    .gone:hover { top: 0 }
+    b:hover { top: 0 }
+    .old, .old:focus::before { top: 0 }
+    .u:active, p { left: 0 }
+    `
+  expected = `
+    Selectors that match nothing (4)
+      s.css:1:1  .gone:hover  (the whole rule is unused)
+      s.css:3:1  .old  (the whole rule is unused)
+      s.css:3:7  .old:focus::before  (the whole rule is unused)
+      s.css:4:1  .u:active  (keep the rest of the rule)
 
-      Unchecked (1)
-        s.css:2:1  b:hover  (:hover isn't supported)
+    Unchecked (1)
+      s.css:2:1  b:hover  (:hover isn't supported)
 
-      Checked 1 page at 800px: 4 unmatched selectors, 0 dead declarations, 0 not applied, 1 unchecked.
-      `
-    write_file("s.css", sheet + "\n")
-    write_file("p.html", small_page)
-    expect run_command("s.css p.html -w 800")
-      == CommandResult { exit_code: 1, stdout: expected + "\n" }
-  })
+    Checked 1 page at 800px: 4 unmatched selectors, 0 dead declarations, 0 not applied, 1 unchecked.
+    `
+  expect run_on(sheet + "\n") == found(expected + "\n")
 }
 
 test "such parts count as always true, even alone in a compound" with scenarios {
-  with_tool(() => {
-    sheet = `
-      p > :hover { top: 0 }
-      b > :hover { top: 0 }
-      :focus-within > i { top: 0 }
-      :after { top: 0 }
-      p:empty { top: 0 }
-      b:HOVER:first-child + b { top: 0 }
-      `
-    expected = `
-      Selectors that match nothing (3)
-        s.css:2:1  b > :hover  (the whole rule is unused)
-        s.css:3:1  :focus-within > i  (the whole rule is unused)
-        s.css:6:1  b:HOVER:first-child + b  (the whole rule is unused)
+  sheet = `
+    p > :hover { top: 0 }
+    b > :hover { top: 0 }
+    :focus-within > i { top: 0 }
+    :after { top: 0 }
+    p:empty { top: 0 }
+    b:HOVER:first-child + b { top: 0 }
+    `
+  expected = `
+    Selectors that match nothing (3)
+      s.css:2:1  b > :hover  (the whole rule is unused)
+      s.css:3:1  :focus-within > i  (the whole rule is unused)
+      s.css:6:1  b:HOVER:first-child + b  (the whole rule is unused)
 
-      Unchecked (3)
-        s.css:1:1  p > :hover  (:hover isn't supported)
-        s.css:4:1  :after  (:after isn't supported)
-        s.css:5:1  p:empty  (:empty isn't supported)
+    Unchecked (3)
+      s.css:1:1  p > :hover  (:hover isn't supported)
+      s.css:4:1  :after  (:after isn't supported)
+      s.css:5:1  p:empty  (:empty isn't supported)
 
-      Checked 1 page at 800px: 3 unmatched selectors, 0 dead declarations, 0 not applied, 3 unchecked.
-      `
-    write_file("s.css", sheet + "\n")
-    write_file("p.html", small_page)
-    expect run_command("s.css p.html -w 800")
-      == CommandResult { exit_code: 1, stdout: expected + "\n" }
-  })
+    Checked 1 page at 800px: 3 unmatched selectors, 0 dead declarations, 0 not applied, 3 unchecked.
+    `
+  expect run_on(sheet + "\n") == found(expected + "\n")
 }
 
 test "such a selector defeats nothing, and one with any other unsupported part stays unchecked"
     with scenarios {
-  with_tool(() => {
-    sheet = `
-      b { color: red }
-      b:hover { color: blue }
-      .gone:not(.a) { top: 0 }
-      .gone:hover::-moz-range-thumb { top: 0 }
-      `
-    expected = `
-      Unchecked (3)
-        s.css:2:1  b:hover  (:hover isn't supported)
-        s.css:3:1  .gone:not(.a)  (:not(.a) isn't supported)
-        s.css:4:1  .gone:hover::-moz-range-thumb  (::-moz-range-thumb isn't supported)
+  sheet = `
+    b { color: red }
+    b:hover { color: blue }
+    .gone:not(.a) { top: 0 }
+    .gone:hover::-moz-range-thumb { top: 0 }
+    `
+  expected = `
+    Unchecked (3)
+      s.css:2:1  b:hover  (:hover isn't supported)
+      s.css:3:1  .gone:not(.a)  (:not(.a) isn't supported)
+      s.css:4:1  .gone:hover::-moz-range-thumb  (::-moz-range-thumb isn't supported)
 
-      Checked 1 page at 800px: 0 unmatched selectors, 0 dead declarations, 0 not applied, 3 unchecked.
-      `
-    write_file("s.css", sheet + "\n")
-    write_file("p.html", small_page)
-    expect run_command("s.css p.html -w 800") == CommandResult { stdout: expected + "\n" }
-  })
+    Checked 1 page at 800px: 0 unmatched selectors, 0 dead declarations, 0 not applied, 3 unchecked.
+    `
+  expect run_on(sheet + "\n") == clean(expected + "\n")
 }
 
 test "such a selector is trimmed like any other" with scenarios {
-  with_tool(() => {
-    sheet = `
-      i:hover, b:hover, u:focus { top: 0 }
-      .gone a,
-      .gone a:visited { color: red }
-      @media print {
-        .gone::before { content: "x" }
-      }
-      p::first-line { color: blue }
-      `
-    expected = `
-      b:hover { top: 0 }
-      p::first-line { color: blue }
-      `
-    write_file("s.css", sheet + "\n")
-    write_file("p.html", small_page)
-    expect run_command("s.css p.html -w 800 --trim -")
-      == CommandResult { exit_code: 1, stdout: expected + "\n" }
-  })
+  sheet = `
+    i:hover, b:hover, u:focus { top: 0 }
+    .gone a,
+    .gone a:visited { color: red }
+    @media print {
+      .gone::before { content: "x" }
+    }
+    p::first-line { color: blue }
+    `
+  expected = `
+    b:hover { top: 0 }
+    p::first-line { color: blue }
+    `
+  expect run_on(sheet + "\n", "--trim -") == found(expected + "\n")
 }
 
 test "such a selector gets the usual warnings, and is matched on every page" with scenarios {
-  with_tool(() => {
-    sheet = `
-      .gone:hover { top: 0 }
-      @import "x.css";
-      .old:hover { & b { top: 0 } }
-      input:checked ~ b { top: 0 }
-      `
-    expected = `
-      Selectors that match nothing (2)
-        s.css:1:1  .gone:hover  (deleting it may switch on a later at-rule)
-        s.css:3:1  .old:hover  (check its nested rules before you delete it)
+  sheet = `
+    .gone:hover { top: 0 }
+    @import "x.css";
+    .old:hover { & b { top: 0 } }
+    input:checked ~ b { top: 0 }
+    `
+  expected = `
+    Selectors that match nothing (2)
+      s.css:1:1  .gone:hover  (deleting it may switch on a later at-rule)
+      s.css:3:1  .old:hover  (check its nested rules before you delete it)
 
-      Unchecked (3)
-        s.css:2:1  @import "x.css"  (@import isn't supported)
-        s.css:3:14  & b  (nested rules aren't supported)
-        s.css:4:1  input:checked ~ b  (:checked isn't supported)
+    Unchecked (3)
+      s.css:2:1  @import "x.css"  (@import isn't supported)
+      s.css:3:14  & b  (nested rules aren't supported)
+      s.css:4:1  input:checked ~ b  (:checked isn't supported)
 
-      Checked 2 pages at 800px: 2 unmatched selectors, 0 dead declarations, 0 not applied, 3 unchecked.
-      `
-    write_file("s.css", sheet + "\n")
-    write_file("p.html", small_page)
+    Checked 2 pages at 800px: 2 unmatched selectors, 0 dead declarations, 0 not applied, 3 unchecked.
+    `
+  with_tool(sheet + "\n", small_page, () => {
     write_file("q.html", "<!doctype html><title>t</title>\n<input type=checkbox><b>a</b>\n")
-    expect run_command("s.css p.html q.html -w 800")
-      == CommandResult { exit_code: 1, stdout: expected + "\n" }
+    expect run_command("s.css p.html q.html -w 800") == found(expected + "\n")
   })
 }
 
 test "the file is written even if nothing is cut, with its byte order mark" with scenarios {
-  with_tool(() => {
-    sheet = "\u{feff}p \{ content: '\u{1b}é' }{" ".repeat(1000)}"
-    write_file("s.css", sheet)
+  sheet = "\u{feff}p \{ content: '\u{1b}é' }{" ".repeat(1000)}"
+  with_tool(sheet, () => {
     wrote = "Wrote out.css: kept 1,023 of 1,023 bytes.\n"
     expect run_command("s.css p.html -w 1 --trim out.css")
-      == CommandResult { stdout: "Checked 1 page at 1px: {nothing_found}{wrote}" }
+      == clean("Checked 1 page at 1px: {nothing_found}{wrote}")
     expect read_file("out.css") == sheet
 
     write_file("s.css", sheet + `.gone {}`)
-    expect run_command("s.css p.html -w 1 --trim -")
-      == CommandResult { exit_code: 1, stdout: sheet.trim_end() }
+    expect run_command("s.css p.html -w 1 --trim -") == found(sheet.trim_end())
   })
 }
 
@@ -688,8 +610,7 @@ test "a refusal prints nothing, and leaves no file made or changed" with scenari
 test "whichever step of the write fails, there's a report and a whole file or neither"
     with scenarios {
   step = each(0..10)
-  with_tool(() => {
-    write_file("s.css", `p {} .gone {}`)
+  with_tool(`p {} .gone {}`, () => {
     var expected = all_files()
     main_host().edit_disk(disk => { disk.failing_changes = [step] })
     result = run_command("s.css p.html -w 1 --trim out.css")
@@ -768,14 +689,13 @@ test "only a file that begins with markup counts as a page, wherever it comes" (
   before: FewPages,
   after: FewPages,
 ) with scenarios {
-  with_tool(() => {
-    write_file("s.css", "body \{ top: 0 }")
+  with_tool("body \{ top: 0 }", () => {
     files = "{"p.html ".repeat(before)}{name.text}{" p.html".repeat(after)}"
     count = (before + 1 + after).with_noun("page", "pages")
     for content in Content.all {
       write_file(name.text, encode(blanks.map(each => each.text).join("") + content.text, encoding))
       expected = if content.is_page {
-        CommandResult { stdout: "Checked {count} at 1px: {nothing_found}" }
+        clean("Checked {count} at 1px: {nothing_found}")
       } else {
         refusal("{name.text}: isn't an HTML page")
       }
