@@ -108,12 +108,12 @@ test "an unused rule before a top-level @import or @namespace isn't for deleting
     == "early .x, early .y, nesting .z"
 }
 
-test "no other at-rule holds an unused rule back" {
+test "no at-rule but a top-level @import or @namespace holds an unused rule back" {
   at_rule = each(`@media all { @import "x"; }`, `p { @import "x"; }`, "@layer a;", "@imports;")
   expect findings(`.x {}` + at_rule, [note]) == "unused .x"
 }
 
-test "the supported selectors beside it still count, unless a browser may drop the rule" {
+test "a supported selector counts beside an unchecked one, unless a browser may drop the rule" {
   expect findings(`p { color: red } p, p:hover { color: blue }`, [note]) == "red<blue"
   expect findings(`p { color: red } p, p:-moz-focusring { color: blue }`, [note]) == ""
 }

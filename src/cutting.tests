@@ -43,7 +43,7 @@ test "an @media goes if the cuts leave it only white space and comments" {
   expect trimmed(`@media all { i {} @media print { u {} } p {} }`) == `@media all { p {} }`
 }
 
-test "an @media stays if it holds anything else" {
+test "an @media stays if the cuts leave it more than white space and comments" {
   rest = each(
     `@font-face {}`,
     `@charset "x";`,
@@ -159,7 +159,7 @@ test "all that's unused in a first cut that isn't made is held back, and nothing
   expect held("i, u, \u{feff}p:not(a) \{}") == ["i"]
 }
 
-test "a selector before an @import is held back too, unless it has another warning" {
+test "a selector before an @import may be held back, unless it has another warning" {
   expect held(`i, u, @font-face {} q, p {} s {} @import "x";`) == ["i"]
   expect held("i, \u{feff}p:not(a) \{} @import 'x';") == ["i"]
   expect held(each(`i, @font-face { & b {} }`, `i,@media all{i{}}`)) == []
@@ -267,7 +267,7 @@ test "following the notes switches nothing on, and what trimming leaves is what 
   check_notes(slips)
 }
 
-test "the same goes for a typo in the middle of a rule's selectors" {
+test "following the notes switches nothing on when a typo is in the middle of a rule's selectors" {
   check_notes([:unused, :late_import, :unused, :unused_rule])
 }
 

@@ -25,7 +25,7 @@ test "a name may be written with or without its escapes" {
   expect keeps(`.a\*`, `.a\*`) and not keeps(`.a\*`, ".ab")
 }
 
-test "any other form is refused" {
+test "a name that isn't one class or one attribute is refused" {
   written = each(
     "",
     "open",
@@ -81,6 +81,6 @@ test "a name can't cover the attribute class, id or style" {
   expect keeps("[idle]", "[idle]") and keeps("[class-*]", "[class-a]") and keeps(".id", ".id")
 }
 
-test "any text is read or refused" (start: Bool, rest: Text) {
+test "any text is read as a name or refused" (start: Bool, rest: Text) {
   _ = read(if start { ".{rest}" } else { "[{rest}]" }) catch _ { return }
 }

@@ -36,7 +36,7 @@ table Case        | css: Str                  | selected: Str {
   empty_word      | "[data-x~='']"            | ""
 }
 
-test "each kind of selector" {
+test "each kind of selector selects the right elements of a sample page" {
   case = each(Case.all)
   expect positions(sample, case.css).map(at => "{at}").join(" ") == case.selected
 }
@@ -111,7 +111,7 @@ test "combinators agree with a plain model" (nodes: List<Node>, parts: Parts) {
 }
 
 // A long selector with these seldom selects anything, so each of its beginnings is tried too.
-test "ids, attributes and positions agree with it too" (nodes: List<Node>, parts: Parts) {
+test "ids, attributes and positions agree with a plain model" (nodes: List<Node>, parts: Parts) {
   for size in 1..=parts.size { compare_with_model(nodes, parts[..size]) }
 }
 

@@ -12,7 +12,7 @@ test "min-width and max-width include their limit" {
   expect around_600("(min-width: 0) and (max-width: 37.5rem)") == "yy-"
 }
 
-test "ranges, written either way round" {
+test "a range of widths may be written either way round" {
   expect around_600("(width < 600px)") == "y--"
   expect around_600("(width>=600px)") == "-yy"
   expect around_600("(600px < width)") == "--y"
@@ -20,7 +20,7 @@ test "ranges, written either way round" {
   expect around_600("(599px < width <= 600px)") == "-y-"
 }
 
-test "media types, lists and not" {
+test "a condition may have media types, a list or `not`" {
   expect around_600("only screen and (min-width: 601px)") == "--y"
   expect around_600("all") == "yyy"
   expect around_600("print and (min-width: 1px)") == "---"
@@ -30,7 +30,7 @@ test "media types, lists and not" {
   expect around_600("(max-width: 599px), print, (min-width: 601px)") == "y-y"
 }
 
-test "anything else is unsupported" {
+test "a malformed condition, or one with an unknown feature or unit, is unsupported" {
   css = each(
     "",
     "screen,",

@@ -41,7 +41,7 @@ test "SVG closes its own tags, and may hold HTML" {
     == "body(a(svg(path a foreignobject(p))) svg)"
 }
 
-test "end tags that HTML lets a page leave out" {
+test "a page may leave out the end tags that HTML lets it" {
   expect body("<ul><li><p><li><ul><li></ul></ul>") == "body(ul(li(p) li(ul(li))))"
   expect body("<p><b></b><p><div><p></div>") == "body(p(b) p div(p))"
   expect body("<dl><dt><dd><dt></dl>") == "body(dl(dt dd dt))"

@@ -40,7 +40,7 @@ test "each kind of finding has a section of its own" {
   expect report_on(css, "\n<p class=a>") == Report { text: expected + "\n", has_dead_rules: true }
 }
 
-test "a nested at-rule with a block is warned of too, and other rules keep their notes" {
+test "a nested at-rule with a block is warned of, and other rules keep their notes" {
   css = `
     .u, .v { top: 0; @media print { top: 1px } }
     .w, p { left: 0 }

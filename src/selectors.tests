@@ -2,7 +2,7 @@ fn parse(css: Str) -> Selector { read(tokens.read(css)) }
 
 fn only_test(css: Str) -> Test { parse(css).steps[0].tests[0] }
 
-test "compounds and combinators" {
+test "a selector is read as compounds that are joined by combinators" {
   expect parse(" UL#a>.b.C  * + :First-Child~[x] ").steps == [
     Step { combinator: :descendant, tests: [:tag("ul"), :id("a")] },
     Step { combinator: :child, tests: [:class("b"), :class("C")] },
@@ -37,7 +37,7 @@ test "common pseudo-classes and pseudo-elements are left out, and the first is n
   expect not parse(rest).is_conditional()
 }
 
-test "each of them makes a selector conditional" {
+test "each common pseudo-class and pseudo-element makes a selector conditional" {
   parts = """
     :hover :active :focus :focus-within :focus-visible :link :visited :any-link :target :empty
     :checked :disabled :enabled :required :valid :invalid :first-of-type :last-of-type :only-of-type
@@ -49,7 +49,7 @@ test "each of them makes a selector conditional" {
   }
 }
 
-test "anything else may be invalid" {
+test "a selector that's malformed or has an unknown part is unsupported" {
   css = each(
     "",
     "> a",

@@ -36,7 +36,7 @@ test "what isn't closed is refused, with its position" {
   expect problem("(".repeat(100_000)).ends_with("brackets are nested too deeply")
 }
 
-test "any text is read or refused" (css: Text) { _ = problem(css) }
+test "any text is read as tokens or refused" (css: Text) { _ = problem(css) }
 
 test "a position counts lines and characters" {
   positions = without_spaces(read("é b/*\n*/c(\r\n) d")).map(token => token.position)

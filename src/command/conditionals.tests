@@ -24,7 +24,7 @@ test "a selector with :hover or ::before is unmatched if the rest of it is" with
   expect run_on(sheet + "\n") == found(expected + "\n")
 }
 
-test "such parts count as always true, even alone in a compound" with scenarios {
+test "parts such as :hover count as always true, even alone in a compound" with scenarios {
   sheet = `
     p > :hover { top: 0 }
     b > :hover { top: 0 }
@@ -49,7 +49,7 @@ test "such parts count as always true, even alone in a compound" with scenarios 
   expect run_on(sheet + "\n") == found(expected + "\n")
 }
 
-test "such a selector defeats nothing, and one with any other unsupported part stays unchecked"
+test "a conditional selector defeats nothing, and one with an unsupported part stays unchecked"
     with scenarios {
   sheet = `
     b { color: red }
@@ -68,7 +68,7 @@ test "such a selector defeats nothing, and one with any other unsupported part s
   expect run_on(sheet + "\n") == clean(expected + "\n")
 }
 
-test "such a selector is trimmed like any other" with scenarios {
+test "a conditional selector is trimmed like any other" with scenarios {
   sheet = `
     i:hover, b:hover, u:focus { top: 0 }
     .gone a,
@@ -85,7 +85,7 @@ test "such a selector is trimmed like any other" with scenarios {
   expect run_on(sheet + "\n", "--trim -") == found(expected + "\n")
 }
 
-test "such a selector gets the usual warnings, and is matched on every page" with scenarios {
+test "a conditional selector gets the usual warnings, and is matched on every page" with scenarios {
   sheet = `
     .gone:hover { top: 0 }
     @import "x.css";

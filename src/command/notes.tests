@@ -32,7 +32,8 @@ test "an unused rule before an @import warns that deleting it may switch that on
   expect run_on(sheet) == found(expected + "\n")
 }
 
-test "a selector that only keeps a typo from taking effect is marked so" with scenarios {
+test "an unmatched selector that keeps a typo from taking effect warns of what follows"
+    with scenarios {
   sheet = ".w-1\\.5 \{ top: 0 }\n.gone, @font-face \{ font-family: x }\n"
   expected = `
     Selectors that match nothing (1)
@@ -47,7 +48,7 @@ test "a selector that only keeps a typo from taking effect is marked so" with sc
   expect run_on(sheet, "--keep .w-1.5") == found(expected + "\n")
 }
 
-test "a rule before a late @charset is marked so, unless the file has a byte order mark"
+test "a rule before a late @charset warns of what follows, unless the file has a byte order mark"
     with scenarios {
   (mark, note) =
     each(("", "deleting it may switch on what follows"), ("\u{feff}", "the whole rule is unused"))

@@ -29,7 +29,8 @@ test "--trim writes a new file, says so, and never replaces it" with scenarios {
   })
 }
 
-test "the file is written even if nothing is cut, with its byte order mark" with scenarios {
+test "--trim writes its file even if nothing is cut, with the sheet's byte order mark"
+    with scenarios {
   sheet = "\u{feff}p \{ content: '\u{1b}é' }{" ".repeat(1000)}"
   with_tool(sheet, () => {
     wrote = "Wrote out.css: kept 1,023 of 1,023 bytes.\n"

@@ -70,7 +70,8 @@ test "a declaration that loses to a style attribute stays, though it's reported"
     .contains(".menu \{ display: flex }\n      loses to the element's style attribute\n")
 }
 
-test "it stays even if only one part loses so, on one element" with scenarios {
+test "a declaration stays if one of its parts loses to a style attribute on one element"
+    with scenarios {
   winner = "p \{ margin: 8px; color: blue }\n"
   sheet = "p \{ margin: 4px; color: red }\n{winner}"
   page = "<!doctype html>\n<p>x\n<p style=\"margin-top: 0\">y\n"
