@@ -1,6 +1,6 @@
 // Which files the command reads, and which it refuses.
 import server/scenarios { read_file, run_command, write_file }
-import /src/main { clean, nothing_found, refusal, small_page, with_tool }
+import /src/main { clean, found, nothing_found, refusal, run_on, small_page, with_tool }
 
 test "a byte order mark and a page's own charset are honored" with scenarios {
   with_tool(() => {
@@ -61,6 +61,30 @@ test "a page that ends inside a tag, a comment or a doctype gets no report and n
 
     expect read_file("out.css") is none
   })
+}
+
+test "a page is matched as it was saved, in quirks mode if it has no doctype" with scenarios {
+  sheet = `
+    .Nav { top: 0 }
+    #top { left: 0 }
+    [class=Nav] { top: 0 }
+    p > table { top: 0 }
+    p[style*=block] { top: 0 }
+    `
+  page = "<p class=nav id=TOP style=\"display:none\"><table></table>\n"
+  expected = `
+    Selectors that match nothing (2)
+      s.css:3:1  [class=Nav]  (the whole rule is unused)
+      s.css:5:1  p[style*=block]  (the whole rule is unused)
+
+    Checked 1 page at 800px: 2 unmatched selectors, 0 dead declarations, 0 not applied, 0 unchecked.
+    `
+  expect run_on(sheet + "\n", page: page) == found(expected + "\n")
+}
+
+test "a page with a <div/> is refused, with its line" with scenarios {
+  result = run_on("p \{ top: 0 }\n", page: "<!doctype html>\n<p>x\n<div/>\n")
+  expect result.exit_code == 2 and result.stdout == "" and result.stderr.contains("p.html:3")
 }
 
 test "a page isn't a sheet" with scenarios {

@@ -1,6 +1,6 @@
 // The notes that warn against deleting an unmatched selector.
-import server/scenarios
-import /src/main { found, run_on }
+import server/scenarios { read_file, run_command }
+import /src/main { found, run_on, with_tool }
 
 test "an unmatched selector warns of its rule's nested rules" with scenarios {
   sheet = `#gone, p { & b { color: red } } p b.x { color: blue }`
@@ -54,4 +54,23 @@ test "a rule before a late @charset warns of what follows, unless the file has a
     each(("", "deleting it may switch on what follows"), ("\u{feff}", "the whole rule is unused"))
   sheet = mark + `.gone {}@charset "latin1";`
   expect run_on(sheet).stdout.lines()[1] == "  s.css:1:1  .gone  ({note})"
+}
+
+test "--trim leaves a rule before a late @charset just if the report warns of it" with scenarios {
+  rest = "@charset \"x\";p\{top:0}\n"
+  (mark, note, trimmed, sizes) = each(
+    ("", "deleting it may switch on what follows", ".gone\{}{rest}", "29 of 29"),
+    ("\u{feff}", "the whole rule is unused", "\u{feff}{rest}", "25 of 32"),
+  )
+  expected = """
+    Selectors that match nothing (1)
+      s.css:1:1  .gone  ({note})
+
+    Checked 1 page at 800px: 1 unmatched selector, 0 dead declarations, 0 not applied, 0 unchecked.
+    Wrote out.css: kept {sizes} bytes.
+    """
+  with_tool("{mark}.gone\{}{rest}", "<!doctype html>\n<p>x\n", () => {
+    expect run_command("s.css p.html -w 800 --trim out.css") == found(expected + "\n")
+    expect read_file("out.css") == trimmed
+  })
 }

@@ -39,6 +39,36 @@ test "broken arithmetic gets nothing cut, but sound arithmetic does" with scenar
   expect run_on(sheet, "--trim -", page) == found(expected)
 }
 
+test "round() in a margin, a number for an unknown vendor and a bare sum are unchecked"
+    with scenarios {
+  sheet = `
+    p { margin: 0; width: 0 }
+    p.a {
+      margin: round(3px, 2px);
+      width: round(3px, 2px);
+      -webkit-flex: 1;
+      -khtml-opacity: .5;
+      font-family: -apple-system;
+      left: var(--a, 1px + 2px);
+      top: 1px + 2px
+    }
+    `
+  expected = `
+    Declarations that match but never win (1)
+      s.css:1:16  p { width: 0 }
+          loses to s.css:4:3  p.a { width: round(3px, 2px) }
+            which is more specific; at 800px; as on p.html:2
+
+    Unchecked (3)
+      s.css:3:3  margin: round(3px, 2px)  (its value isn't one that margin is known to take)
+      s.css:6:3  -khtml-opacity: .5  (a browser may reject .5 here)
+      s.css:9:3  top: 1px + 2px  (a browser may reject + here)
+
+    Checked 1 page at 800px: 0 unmatched selectors, 1 dead declaration, 0 not applied, 3 unchecked.
+    `
+  expect run_on(sheet + "\n") == found(expected + "\n")
+}
+
 test "a rule that begins like a custom property defeats nothing" with scenarios {
   sheet = "p \{ color: red }\n--a:hover, p \{ color: blue }\n"
   page = "<!doctype html>\n<p>x\n"

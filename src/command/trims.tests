@@ -96,3 +96,21 @@ test "what's before an @import, beside a nested rule or kept for scripts stays" 
     `
   expect run_on(sheet + "\n", "--keep .md:open --trim -") == found(expected + "\n")
 }
+
+test "a first selector stays if its rule would then begin with --, escaped or not" with scenarios {
+  sheet = `
+    i, --a:hover, p { top: 0 }
+    i, u, --a.b:not(c), p { left: 0 }
+    i, u, \-\-a:not(c), p { right: 0 }
+    --a:hover, i, p { bottom: 0 }
+    i, p:not(a), u, p, q { color: red }
+    `
+  expected = `
+    p { top: 0 }
+    i, --a.b:not(c), p { left: 0 }
+    i, \-\-a:not(c), p { right: 0 }
+    --a:hover, p { bottom: 0 }
+    p:not(a), p { color: red }
+    `
+  expect run_on(sheet + "\n", "--trim -") == found(expected + "\n")
+}
