@@ -1,9 +1,13 @@
-// Lists what's dead as "value<winner's value", then unmatched selectors, then unapplied rules.
-fn findings(css: Str, sources: [Str], widths: [Int] = [400, 800]) -> Text {
-  sheet = sheets.read(css)
-  var audit = Audit.new(sheet, widths), found = List<Text>()
-  for source in sources { audit.add_page(pages.read(source)) }
+import ./auditing { with_audit }
 
+fn findings(css: Str, sources: [Str], widths: [Int] = [400, 800]) -> Text {
+  with_audit(css, sources, widths, audit => summarize(audit))
+}
+
+// Lists what's dead as "value<winner's value", then unmatched selectors, then unapplied rules.
+fn summarize(audit: Audit) -> Text {
+  sheet = audit.sheet
+  var found = List<Text>()
   for dead in audit.dead() {
     for defeat, _ in dead.defeats {
       winner = match defeat.winner {

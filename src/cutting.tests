@@ -1,24 +1,21 @@
-import ./pages
+import ./auditing { with_audit }
 
 const small_page = "<!doctype html><p class=a><b class=x>a</b>"
 const beats_left = `.x{left:0}`  // With this, the `left` in any rule for b is dead.
 
-fn with_audit<R: Owned>(css: Str, page: Str, inspect: fn(Audit) -> R) -> R {
-  sheet = sheets.read(css.trim_prefix(tokens.byte_order_mark))
-  widths = [800]
-  var checked = Audit.new(sheet, widths)
-  checked.add_page(pages.read(page))
-  inspect(checked)
-}
-
 fn trimmed(css: Str, page: Str = small_page) -> Text {
-  with_audit(css, page, checked => apply(css, checked.sheet, trimming.plan(checked)))
+  with_audit(css, [page], [800], checked => apply(css, checked.sheet, trimming.plan(checked)))
 }
 
 // The selectors that are held back, as they were written.
 fn held(css: Str) -> List<Text> {
-  with_audit(css, small_page, checked => held_back(css, checked)
-    .map(((rule, selector)) => { copy checked.sheet.rules[rule].selectors[selector].text }))
+  with_audit(
+    css,
+    [small_page],
+    [800],
+    checked => held_back(css, checked)
+      .map(((rule, selector)) => { copy checked.sheet.rules[rule].selectors[selector].text }),
+  )
 }
 
 test "an unused rule goes with the white space before it, but not with a comment" {
@@ -274,10 +271,11 @@ test "following the notes switches nothing on when a typo is in the middle of a 
 fn check_notes(slips: [Slip]) {
   var css = slips.map(slip => slip.text).join("")
   if slips.has(:dead_rule) { css.add(beats_left) }
-  expect effects(with_audit(css, small_page, checked => follow_notes(css, checked))) == effects(css)
+  expect effects(with_audit(css, [small_page], [800], checked => follow_notes(css, checked)))
+    == effects(css)
 
   if not slips.has(:late_import) {
-    left = with_audit(trimmed(css), small_page, checked => checked.unmatched())
+    left = with_audit(trimmed(css), [small_page], [800], checked => checked.unmatched())
     expect left.count(each => each.advice is not :check_nested_rules) == held(css).size
   }
 }

@@ -1,10 +1,10 @@
 // A slow, plain model of SPEC.md. It shares no code with the checker, which only sees the CSS and
 // HTML that the model's values are written as. Selectors and declarations go by their line.
 import ./audit { Advice, Audit }
+import ./auditing { with_audit }
 import ./cascade { Advantage, Place }
 import ./cutting
 import ./keeping
-import ./pages
 import ./sheets { Sheet }
 import ./trimming
 
@@ -215,13 +215,9 @@ fn Element.html(self) -> Text {
 pub fn Site.check<R: Owned>(self, inspect: fn(Audit) -> R) -> R { @check_sheet(@css(), inspect) }
 
 fn Site.check_sheet<R: Owned>(self, css: Str, inspect: fn(Audit) -> R) -> R {
-  sheet = sheets.read(css, @extras.kept.names.words().map(name => keeping.read(name)))
-  var checked = Audit.new(sheet, @widths)
-  for page in @pages {
-    checked.add_page(pages.read(page.map(each => each.html()).join("\n")))
-  }
-
-  inspect(checked)
+  sources = @pages.map(page => page.map(each => each.html()).join("\n"))
+  kept = @extras.kept.names.words().map(name => keeping.read(name))
+  with_audit(css, sources.map(source => source[..]), @widths, kept, inspect)
 }
 
 // What the checker can't know. It reasons as if each were false.

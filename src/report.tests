@@ -1,14 +1,10 @@
+import ./auditing { with_audit }
 import ./cutting
 import ./model { Findings, Site }
-import ./pages
-import ./sheets
 
 fn report_on(css: Str, page: Str) -> Report {
-  sheet = sheets.read(css)
-  widths = [400, 800]
-  var checked = Audit.new(sheet, widths)
-  checked.add_page(pages.read(page))
-  write(checked, cutting.held_back(css, checked), Names { sheet: "s.css", pages: ["p.html"] })
+  names = Names { sheet: "s.css", pages: ["p.html"] }
+  with_audit(css, [page], [400, 800], audit => write(audit, cutting.held_back(css, audit), names))
 }
 
 test "each kind of finding has a section of its own" {

@@ -1,0 +1,21 @@
+// Builds an audit for the tests that don't run the whole command.
+import ./audit { Audit }
+import ./keeping
+import ./pages
+import ./sheets
+import ./tokens
+
+// An audit borrows its sheet, so it's lent to `inspect` and not returned.
+pub fn with_audit<R: Owned>(
+  css: Str,
+  sources: [Str],
+  widths: [Int],
+  kept: [keeping.Name] = [],
+  inspect: fn(Audit) -> R,
+) -> R {
+  sheet = sheets.read(css.trim_prefix(tokens.byte_order_mark), kept)
+  var audit = Audit.new(sheet, widths)
+  for source in sources { audit.add_page(pages.read(source)) }
+
+  inspect(audit)
+}
