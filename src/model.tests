@@ -1,10 +1,15 @@
 // A slow, plain model of SPEC.md. It shares no code with the checker, which only sees the CSS and
-// HTML that the model's values are written as. Selectors and declarations go by their line.
+// HTML that the model's values are written as. Selectors and declarations go by their line,
+// which layout.tests gives. Each element also has a line of its own.
 import ./audit { Advice, Audit }
 import ./auditing { with_audit }
 import ./cascade { Advantage, Place }
 import ./cutting
 import ./keeping
+import ./layout {
+  declaration_line, declaration_on, first_line, inner_line, last_line, line_count, opening_line,
+  rule_on, selector_line, selector_on,
+}
 import ./sheets { Sheet }
 import ./trimming
 
@@ -148,10 +153,6 @@ pub fn Site.new(
   Site { rules, pages: drawn.map(elements => copy elements[..]), widths, extras }
 }
 
-// Each rule takes ten lines, and each element one.
-pub fn selector_line(rule: Int, at: Int) -> Int { rule * 10 + 2 + at }
-pub fn declaration_line(rule: Int, at: Int) -> Int { rule * 10 + 5 + at }
-fn inner_line(rule: Int) -> Int { rule * 10 + 8 }
 pub const style_attribute = 0  // This stands in for a declaration's line.
 
 pub fn Rule.selectors(self) -> List<Selector> {
@@ -159,16 +160,16 @@ pub fn Rule.selectors(self) -> List<Selector> {
 }
 
 pub fn Site.selector_at(self, line: Int) -> Selector {
-  @rules[line / 10].selectors()[line % 10 - 2]
+  @rules[rule_on(line)].selectors()[selector_on(line)]
 }
 
 pub fn Site.declaration_at(self, line: Int) -> Declaration {
-  @rules[line / 10].declarations[line % 10 - 5]
+  @rules[rule_on(line)].declarations[declaration_on(line)]
 }
 
 // The declaration on a line, with its rule, as a report should quote it.
 pub fn Site.quote(self, line: Int) -> Text {
-  rule = @rules[line / 10]
+  rule = @rules[rule_on(line)]
   Declaration { property, value } = @declaration_at(line)
   media = rule.media.map(each => "@media {each.text} » ").join("")
   selectors = rule.selectors().map(each => each.text).join(" , ")
@@ -178,12 +179,12 @@ pub fn Site.quote(self, line: Int) -> Text {
 fn Declaration.css(self) -> Text { "{@property.text}: {@value.text};" }
 
 pub fn Site.css(self) -> Text {
-  var lines = List.filled(@rules.size * 10 + 1, Text(""))
+  var lines = List.filled(line_count(@rules.size) + 1, Text(""))  // There's no line 0.
   for number, rule in @rules {
-    lines[number * 10 + 1] = rule.media.map(each => "@media {each.text} \{").join(" ")
+    lines[first_line(number)] = rule.media.map(each => "@media {each.text} \{").join(" ")
     lines[selector_line(number, 0)] = rule.first.text
     if rule.second is some(second) { lines[selector_line(number, 1)] = ", {second.text}" }
-    lines[number * 10 + 4] = "\{"
+    lines[opening_line(number)] = "\{"
     for at, declaration in rule.declarations {
       lines[declaration_line(number, at)] = declaration.css()
     }
@@ -192,12 +193,12 @@ pub fn Site.css(self) -> Text {
       lines[inner_line(number)] = "{inner.prelude.text} \{ {inner.declaration.css()} };"
     }
 
-    lines[number * 10 + 10] = "}".repeat(rule.media.size + 1)
+    lines[last_line(number)] = "}".repeat(rule.media.size + 1)
   }
 
   for line in @cut { lines[line] = "" }
   if @extras.import_before is some(number) and number < @rules.size {
-    lines[number * 10 + 1].insert(0, `@import "x";`)
+    lines[first_line(number)].insert(0, `@import "x";`)
   }
 
   lines[1..].join("\n")
@@ -364,13 +365,13 @@ pub fn Site.every_ranking(self) -> List<Map<Text, List<Bid>>> {
 
 // These two take a selector's line. Every declaration that's left stays on its own.
 pub fn Site.delete_rule(edit self, line: Int) {
-  @rules[line / 10] = Rule { media: [], first: :paragraph, second: none, declarations: [] }
+  @rules[rule_on(line)] = Rule { media: [], first: :paragraph, second: none, declarations: [] }
 }
 
 pub fn Site.delete_selector(edit self, line: Int) {
   // A browser drops a rule that's left with no selector.
-  second = @rules[line / 10].second.take() else return @delete_rule(line)
-  if line == selector_line(line / 10, 0) { @rules[line / 10].first = second }
+  second = @rules[rule_on(line)].second.take() else return @delete_rule(line)
+  if selector_on(line) == 0 { @rules[rule_on(line)].first = second }
 }
 
 fn reason(winner: Bid, loser: Bid) -> Advantage {
@@ -433,7 +434,7 @@ pub fn Site.expected(self) -> Findings {
     is_understood = not rule.is_dropped() and selectors.all(each => @is_checked(each))
     used = selectors.filter(each => @places().any(place => @selects(each, place)))
     advised = advice(rule.inner is not none, is_understood, used.size, @precedes_import(number))
-    if @extras.import_before == number { found.unchecked.push(number * 10 + 1) }
+    if @extras.import_before == number { found.unchecked.push(first_line(number)) }
     for at, selector in selectors {
       line = selector_line(number, at)
       if not @is_checked(selector) or (at == 0 and rule.is_dropped()) {
@@ -513,7 +514,7 @@ test "deleting what's dead or unused changes no element, in any browser, even un
   var deleted = Set.of(found.defeats.map((defeat, _) => defeat.loser))
   for (line, advised) in found.unmatched {
     if advised is :delete_rule {
-      deleted.extend([0, 1, 2].map(at => declaration_line(line / 10, at)))
+      deleted.extend([0, 1, 2].map(at => declaration_line(rule_on(line), at)))
     }
   }
 
@@ -536,11 +537,11 @@ fn Site.keeps_loser(self, defeat: Defeat) -> Bool {
   loser = @declaration_at(defeat.loser)
   winner = @declaration_at(defeat.winner)
   is_fallback = defeat.reason is :order
-    and defeat.winner / 10 == defeat.loser / 10
+    and rule_on(defeat.winner) == rule_on(defeat.loser)
     and winner.property == loser.property
     and winner.value != loser.value
-  is_fallback
-    or @rules[defeat.winner / 10].media.any(each => not @rules[defeat.loser / 10].media.has(each))
+  own_media = @rules[rule_on(defeat.loser)].media
+  is_fallback or @rules[rule_on(defeat.winner)].media.any(each => not own_media.has(each))
 }
 
 fn Site.trimmed(self) -> Site {
@@ -559,10 +560,10 @@ fn Site.trimmed(self) -> Site {
       }
     }
 
-    unmatched = found.unmatched.filter(((line, _)) => line / 10 == number)
+    unmatched = found.unmatched.filter(((line, _)) => rule_on(line) == number)
     if 0 < dead_count == rule.declarations.size
         or unmatched.any(((_, advised)) => advised is :delete_rule) {
-      for line in 1..=10 { site.cut.add(number * 10 + line) }
+      for line in first_line(number)..=last_line(number) { site.cut.add(line) }
     } else {
       for (line, _) in unmatched { site.delete_selector(line) }
     }
