@@ -63,7 +63,9 @@ data Sampled { sample: Sample, place: Place }
 // Whether a selector of the rule that isn't conditional has selected something.
 spec fn is_matched(at: Size, sheet: Sheet, matched: Set<(Size, Size)>) -> Bool {
   sheet.rules.get(at) is some(rule) and any selector, written in rule.selectors {
-    written.selector.first_left_out is none and matched.has((at, selector))
+    written.reading is :matchable(parsed)
+      and parsed.first_left_out is none
+      and matched.has((at, selector))
   }
 }
 
@@ -73,7 +75,9 @@ spec fn is_fully_checked(audit: Audit, at: Size) -> Bool {
   audit.sheet.rules.get(at) is some(rule)
     and rule.support is :full
     and every selector, written in rule.selectors {
-      written.selector.first_left_out is none or not audit.matched.has((at, selector))
+      if written.reading is :matchable(parsed) {
+        parsed.first_left_out is none or not audit.matched.has((at, selector))
+      }
     }
 }
 
@@ -309,7 +313,7 @@ fn Audit.has_matched(self, rule: Size) -> Bool {
   claim result == is_matched(rule, @sheet, @matched)
 
   any selector, written in @sheet.rules[rule].selectors {
-    not written.selector.is_conditional() and @matched.has((rule, selector))
+    written.is_supported() and @matched.has((rule, selector))
   }
 }
 
@@ -318,7 +322,7 @@ fn Audit.may_be_dead(self, rule: Size) -> Bool {
 
   @sheet.rules[rule].support.may_be_dead
     and every selector, written in @sheet.rules[rule].selectors {
-      not written.selector.is_conditional() or not @matched.has((rule, selector))
+      not written.is_conditional() or not @matched.has((rule, selector))
     }
 }
 
@@ -327,7 +331,8 @@ fn Audit.may_be_dead(self, rule: Size) -> Bool {
 // a whole rule before an @import or a @namespace.
 spec fn is_unmatched(audit: Audit, each: Unmatched) -> Bool {
   audit.sheet.rules.get(each.rule) is some(rule)
-    and each.selector < rule.selectors.size
+    and rule.selectors.get(each.selector) is some(written)
+    and written.reading is :matchable(_)
     and not audit.matched.has((each.rule, each.selector))
     and (each.advice is :check_nested_rules) == rule.has_nested_rule
     and (each.advice is :delete_rule | :check_later_at_rule)
@@ -344,8 +349,9 @@ spec fn is_unmatched(audit: Audit, each: Unmatched) -> Bool {
 pub fn Audit.unmatched(self) -> List<Unmatched> {
   claim every each in result { is_unmatched(self, each) }
   claim every at, rule in @sheet.rules {
-    every selector in 0..rule.selectors.size {
-      @matched.has((at, selector))
+    every selector, written in rule.selectors {
+      written.reading is not :matchable(_)
+        or @matched.has((at, selector))
         or any each in result { each.rule == at and each.selector == selector }
     }
   }
@@ -369,8 +375,8 @@ pub fn Audit.unmatched(self) -> List<Unmatched> {
       :delete_selector
     }
 
-    for selector in 0..rule.selectors.size {
-      if not @matched.has((at, selector)) {
+    for selector, written in rule.selectors {
+      if written.reading is :matchable(_) and not @matched.has((at, selector)) {
         unmatched.push(Unmatched { rule: at, selector, advice })
       }
     }

@@ -27,8 +27,7 @@ pub fn held_back(contents: Str, audit: Audit) -> Set<(Size, Size)> {
   cuts = find_cuts(contents, audit.sheet, plan)
   var held = Set<(Size, Size)>()
   for each in unused {
-    rule = audit.sheet.rules[each.rule]
-    span = rule.listed[rule.selectors[each.selector].number]
+    span = audit.sheet.rules[each.rule].selectors[each.selector].span
     if not is_cut(span, cuts) { held.add((each.rule, each.selector)) }
   }
 
@@ -102,32 +101,20 @@ fn Cutter.cut_inside_rule(edit self, at: Size) -> Bool {
   0 < dead.size == rule.declarations.size and not rule.has_more
 }
 
-fn Cutter.cut_selectors(edit self, at: Size) {
-  rule = @sheet.rules[at]
-  listed = rule.listed
-  var goes = List.filled(listed.size, false)
-  for number, written in rule.selectors { goes[written.number] = @plan.selectors.has((at, number)) }
-
+fn Cutter.cut_selectors(edit self, rule: Size) {
+  selectors = @sheet.rules[rule].selectors
+  var goes = List.filled_by(selectors.size, at => @plan.selectors.has((rule, at)))
   first_kept = goes.find(false) else panic("only a whole rule loses them all")
-  if rule.like_properties.has(first_kept)
-      or changes_how_rule_is_read(@css[listed[first_kept].start..]) {
-    goes[0] = false
-  }
+  if selectors[first_kept].is_unsafe_first { goes[0] = false }
 
   last_kept = goes.find_last_where(each => not each) else panic("the first one was found")
-  for number, span in listed {
-    if number > last_kept {
-      @cuts.push(Span { start: listed[number - 1].end, end: span.end })
-    } else if goes[number] {
-      @cuts.push(Span { start: span.start, end: listed[number + 1].start })
+  for at, written in selectors {
+    if at > last_kept {
+      @cuts.push(Span { start: selectors[at - 1].span.end, end: written.span.end })
+    } else if goes[at] {
+      @cuts.push(Span { start: written.span.start, end: selectors[at + 1].span.start })
     }
   }
-}
-
-// A browser drops `.gone, @font-face {}`, but would obey it without the `.gone`. At the start of a
-// rule it also skips <!-- and -->, and takes `--a:hover` for a custom property.
-fn changes_how_rule_is_read(start: Str) -> Bool {
-  ["@", "<!--", "--"].any(each => start.starts_with(each))
 }
 
 fn Cutter.cut_with_space_before(edit self, span: Span) {

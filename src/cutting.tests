@@ -232,12 +232,11 @@ fn follow_notes(css: Str, checked: Audit) -> Text {
   for each in reverse checked.unmatched() {
     if warned.has((each.rule, each.selector)) { continue }
     rule = checked.sheet.rules[each.rule]
-    number = rule.selectors[each.selector].number
-    own = rule.listed[number]
+    own = rule.selectors[each.selector].span
     span = match each.advice {
       :delete_rule if each.selector == 0 => rule.span
       :delete_selector if edited[start + own.end] == ',' => Span { ..own, end: own.end + 1 }
-      :delete_selector => Span { ..own, start: rule.listed[number - 1].end }
+      :delete_selector => Span { ..own, start: rule.selectors[each.selector - 1].span.end }
       else => continue
     }
 

@@ -11,7 +11,8 @@ pub data Match { rule: Size, specificity: Specificity }
 pub spec fn is_used(sheet: Sheet, rule: Size, selector: Size, page: Page) -> Bool {
   sheet.rules.get(rule) is some(found)
     and found.selectors.get(selector) is some(written)
-    and any at in 0..page.elements.size { selects(page, written.selector.steps, at) }
+    and written.reading is :matchable(parsed)
+    and any at in 0..page.elements.size { selects(page, parsed.steps, at) }
 }
 
 // Each rule that selects the element is there once, with its most specific selector that does. A
@@ -32,8 +33,10 @@ spec fn are_matches_so_far(
     and (every found in matches { is_match(found, sheet, page, at) })
     and every rule_at, rule in sheet.rules {
       every selector_at, written in rule.selectors {
-        if (rule_at, selector_at) < next and surely_selects(page, written.selector, at) {
-          covers(matches, rule_at, written.selector.specificity())
+        if (rule_at, selector_at) < next
+            and written.reading is :matchable(selector)
+            and surely_selects(page, selector, at) {
+          covers(matches, rule_at, selector.specificity())
         }
       }
     }
@@ -52,8 +55,9 @@ spec fn is_in_rule_order(matches: [Match], last_rule: Int) -> Bool {
 // Whether one of the rule's selectors selects the element, and has that specificity.
 spec fn is_match(found: Match, sheet: Sheet, page: Page, at: Int) -> Bool {
   sheet.rules.get(found.rule) is some(rule) and any written in rule.selectors {
-    surely_selects(page, written.selector, at)
-      and written.selector.specificity() == found.specificity
+    written.reading is :matchable(selector)
+      and surely_selects(page, selector, at)
+      and selector.specificity() == found.specificity
   }
 }
 
@@ -96,16 +100,18 @@ pub fn match_rules(sheet: Sheet, page: Page, edit used: Set<(Size, Size)>) -> Li
         are_matches_so_far(matches, sheet, page, at, (rule_at, selector_at))
       }
 
+      :matchable(selector) = written.reading else continue
+
       // All that matters of a conditional selector is whether any page has a use for it.
-      is_conditional = written.selector.is_conditional()
+      is_conditional = selector.is_conditional()
       if is_conditional and used.has((rule_at, selector_at)) { continue }
 
-      selected = index.select(written.selector)
+      selected = index.select(selector)
       prove (not selected.is_empty()) == is_used(sheet, rule_at, selector_at, page)
       if not selected.is_empty() { used.add((rule_at, selector_at)) }
       if is_conditional { continue }
 
-      specificity = written.selector.specificity()
+      specificity = selector.specificity()
       add_match(edit by_element, selected, Match { rule: rule_at, specificity })
     }
   }

@@ -26,20 +26,29 @@ pub data Placed { rule: Size, declaration: Declaration }
 pub data Rule {
   span: Span,
   selector_list: Text,
-  listed: List<Span>,        // each selector, supported or not
-  selectors: List<Written>,  // only the supported and the conditional ones
+  selectors: List<Written>,  // all of them, supported or not
   support: Support,
   conditions: List<Condition>,    // from each @media that it's in
   declarations: List<Size>,       // positions in the sheet's list
   has_nested_rule: Bool = false,  // which may select something though this one doesn't
   has_more: Bool = false,         // than those declarations, white space and comments
-  // The numbers of the selectors that begin as `--a:hover` does. If one comes first, a browser
-  // drops the rule as a stray custom property.
-  like_properties: List<Size> = [],
 }
 
-// `number` is its position among all of the rule's selectors.
-pub data Written { position: Position, number: Size, text: Text, selector: Selector }
+// One of a rule's selectors. An empty one has the position of its rule.
+pub data Written {
+  position: Position,
+  span: Span,
+  text: Text,
+  reading: Reading,
+  is_unsafe_first: Bool,  // a browser might read the rule as something else if it began with this
+}
+
+// Only a matchable selector is tried on the pages. The others are unchecked whatever those hold.
+pub type Reading =
+  | matchable(Selector)  // it's supported, or conditional
+  | kept_for_scripts(Selector)
+  | unsupported(part: Text)
+  | drops_rule  // it comes first, and begins like a custom property
 
 // How much of a rule's list of selectors is matched. With one that's kept for scripts, the rule may
 // win where the checker can't see. With one that may be invalid, a browser may drop the whole rule.
@@ -54,14 +63,31 @@ pub fn Rule.applies_at(self, width: Int) -> Bool {
 }
 
 pub fn Rule.first_supported(self) -> read Written {
-  @selectors.first_where(each => not each.selector.is_conditional())
+  @selectors.first_where(each => each.is_supported())
     else panic("only a rule that has matched is asked")
 }
 
-// How it's listed if it selects something. That's none unless it's conditional.
+pub fn Written.is_supported(self) -> Bool {
+  @reading is :matchable(selector) and not selector.is_conditional()
+}
+
+pub fn Written.is_conditional(self) -> Bool {
+  @reading is :matchable(selector) and selector.is_conditional()
+}
+
+// That's none for a supported selector, which is never listed as unchecked.
 pub fn Written.as_unchecked(self) -> Unchecked? {
-  reason = not_supported(try @selector.first_left_out)
-  Unchecked { position: @position, text: @text, reason }
+  Unchecked { position: @position, text: @text, reason: try @reading.why_unchecked() }
+}
+
+fn Reading.why_unchecked(self) -> Text? {
+  match self {
+    :matchable(selector) => not_supported(try selector.first_left_out)
+    :kept_for_scripts(selector) =>
+      selector.first_left_out.map(part => not_supported(part)) else "kept for scripts"
+    :unsupported(part) => not_supported(part)
+    :drops_rule => "a browser drops its rule"
+  }
 }
 
 fn not_supported(part: Str) -> Text { "{part} isn't supported" }
@@ -161,79 +187,94 @@ fn Sheet.add_style_rule(
   span: Span,
   conditions: [Condition],
 ) {
-  sources = tokens.split_at_commas(prelude)
-  var rule = Rule {
-    span,
-    selector_list: tokens.text_of(tokens.trim(prelude)),
-    listed: spans_of_selectors(prelude, sources),
-    selectors: [],
-    support: :full,
-    conditions,
-    declarations: [],
-  }
-
-  for number, source in sources {
-    if begins_custom_property(source) {
-      rule.like_properties.push(number)
-      if number == 0 {
-        @skip(source, "a browser drops its rule")
-        rule.support = :maybe_invalid
-        continue
-      }
-    }
-
-    selector = selectors.read(source) catch unsupported {
-      @skip(if source.is_empty() { prelude } else { source }, not_supported(unsupported.part))
-      rule.support = :maybe_invalid
-      continue
-    }
-
-    if keeping.is_kept(selector, @kept) {
-      @skip(
-        source,
-        selector.first_left_out.map(part => not_supported(part)) else "kept for scripts",
-      )
-      if rule.support is :full { rule.support = :partial }
-      continue
-    }
-
-    rule.selectors.push(Written {
-      position: source[0].position,
-      number,
-      text: tokens.text_of(source),
-      selector,
-    })
-  }
-
+  written = @read_selectors(prelude)
   block = declarations.read_block(body)
-  rule.has_nested_rule = block.has_nested_rule or block.has_dashed_rule
-  rule.has_more = block.has_stray_semicolon or not block.unchecked.is_empty()
   @unchecked.append(block.unchecked)
+
+  var positions = List<Size>()
   for declaration in block.declarations {
-    rule.declarations.push(@declarations.size)
+    positions.push(@declarations.size)
     @declarations.push(Placed { rule: @rules.size, declaration })
   }
 
-  @rules.push(rule)
+  @rules.push(Rule {
+    span,
+    selector_list: tokens.text_of(tokens.trim(prelude)),
+    support: support_for(written),
+    selectors: written,
+    conditions,
+    declarations: positions,
+    has_nested_rule: block.has_nested_rule or block.has_dashed_rule,
+    has_more: block.has_stray_semicolon or not block.unchecked.is_empty(),
+  })
 }
 
+// Returns all of a rule's selectors, and lists those that aren't matchable as unchecked.
+fn Sheet.read_selectors(edit self, prelude: [Token]) -> List<Written> {
+  sources = tokens.split_at_commas(prelude)
+  spans = spans_of_selectors(prelude, sources)
+  var written = List<Written>()
+  for at, source in sources {
+    reading = read_selector(source, is_first: at == 0, kept: @kept)
+    shown = if source.is_empty() { prelude } else { source }
+    if reading is not :matchable(_) and reading.why_unchecked() is some(reason) {
+      @skip(shown, reason)
+    }
+
+    written.push(Written {
+      position: shown[0].position,
+      span: spans[at],
+      text: tokens.text_of(source),
+      reading,
+      is_unsafe_first: is_unsafe_first(source),
+    })
+  }
+
+  written
+}
+
+fn read_selector(source: [Token], is_first: Bool, kept: [keeping.Name]) -> Reading {
+  if is_first and begins_custom_property(source) { return :drops_rule }
+
+  selector = selectors.read(source) catch e { return :unsupported(e.part) }
+  if keeping.is_kept(selector, kept) { :kept_for_scripts(selector) } else { :matchable(selector) }
+}
+
+fn support_for(written: [Written]) -> Support {
+  if written.any(each => each.reading is :unsupported(_) | :drops_rule) { return :maybe_invalid }
+  if written.any(each => each.reading is :kept_for_scripts(_)) { :partial } else { :full }
+}
+
+// A browser drops a rule that begins as `--a:hover` does, as a stray custom property.
 fn begins_custom_property(source: [Token]) -> Bool {
   source.first()?.kind is some(:word(name))
     and name.starts_with("--")
     and tokens.trim(source[1..]).first()?.kind is some(:mark(':'))
 }
 
+// A browser drops `.gone, @font-face {}`, but would obey it without the `.gone`. At the start of a
+// rule it also skips <!-- and -->, and looks for a custom property.
+//
+// Neither test of dashes covers the other. The first goes by the spelling, so it finds -->, and
+// also `--a.b`, which is more cautious than it has to be. The second reads escapes, as in
+// `\-\-a:hover`.
+fn is_unsafe_first(source: [Token]) -> Bool {
+  first = source.first() else return false
+  ["@", "<!--", "--"].any(start => first.source.starts_with(start))
+    or begins_custom_property(source)
+}
+
 // An empty selector spoils its rule, so it has to keep its place. That's just after its comma.
 // A stray backslash takes in the line break after it, or it would escape whatever came there next.
 fn spans_of_selectors(prelude: [Token], sources: [[Token]]) -> List<Span> {
   commas = prelude.filter(token => token.is_mark(','))
-  List.filled_by(sources.size, number => {
-    last = sources[number].last() else {
-      start = if number == 0 { prelude[0].span.start } else { commas[number - 1].span.end }
+  List.filled_by(sources.size, at => {
+    last = sources[at].last() else {
+      start = if at == 0 { prelude[0].span.start } else { commas[at - 1].span.end }
       return Span { start, end: start }
     }
 
-    span = tokens.span_of(sources[number])
+    span = tokens.span_of(sources[at])
     if last.is_mark('\\') { Span { ..span, end: span.end + 1 } } else { span }
   })
 }

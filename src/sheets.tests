@@ -2,6 +2,10 @@ fn skipped(css: Str) -> List<Text> {
   read(css).unchecked.map(each => "{each.text}: {each.reason}")
 }
 
+fn matchable(rule: Rule) -> List<Text> {
+  rule.selectors.filter(each => each.reading is :matchable(_)).map(each => copy each.text)
+}
+
 test "declarations are numbered in order, through nested @media rules" {
   css = `
     @charset "utf-8";
@@ -17,12 +21,13 @@ test "declarations are numbered in order, through nested @media rules" {
   expect sheet.rules[2].applies_at(400) and sheet.unchecked.is_empty()
 }
 
-test "a rule keeps its supported and conditional selectors, and says how far it can be trusted" {
+test "a rule says which of its selectors are matchable, and how far it can be trusted" {
   css = `a, b {} a:hover, b {} .k:hover, b {} a:hovr, .k, a:hover, b {} .k, a:hovr {} a, {}`
   sheet = read(css, [keeping.read(".k")])
   expect sheet.rules.map(rule => rule.support)
     == [:full, :full, :partial, :maybe_invalid, :maybe_invalid, :maybe_invalid]
-  expect sheet.rules.map(rule => rule.selectors.size) == [2, 2, 1, 2, 0, 1]
+  expect sheet.rules.map(rule => rule.selectors.size) == [2, 2, 2, 4, 2, 2]
+  expect sheet.rules.map(rule => matchable(rule).size) == [2, 2, 1, 2, 0, 1]
   expect skipped(`a:is(b, c), p::after:hover { *zoom: 1 }`) == [
     "a:is(b, c): :is(b, c) isn't supported",
     "p::after:hover: ::after isn't supported",
@@ -72,7 +77,7 @@ test "a rule is dropped just if it begins like a custom property, however that's
     expect sheet.unchecked.any(each => each.reason == "a browser drops its rule") == is_dropped
     if is_dropped {
       expect sheet.unchecked.size == 1 and sheet.rules[0].support is :maybe_invalid
-      expect sheet.rules[0].selectors.map(each => copy each.text) == ["p"]
+      expect matchable(sheet.rules[0]) == ["p"]
     }
   }
 }

@@ -51,7 +51,13 @@ pub fn plan(audit: Audit) -> Plan {
       and every selector in 0..found.selectors.size { not has_selected(audit, rule, selector) }
   }
 
-  claim every each in result.selectors { not has_selected(audit, each.0, each.1) }
+  claim every each in result.selectors {
+    audit.sheet.rules.get(each.0) is some(rule)
+      and rule.selectors.get(each.1) is some(written)
+      and written.reading is :matchable(_)
+      and not has_selected(audit, each.0, each.1)
+  }
+
   claim every declaration in result.declarations { not has_won(audit, declaration) }
 
   // Nor is a declaration cut if it might win once the pointer moves.
@@ -59,7 +65,9 @@ pub fn plan(audit: Audit) -> Plan {
     audit.sheet.declarations.get(declaration) is some(placed)
       and audit.sheet.rules.get(placed.rule) is some(rule)
       and every selector, written in rule.selectors {
-        written.selector.first_left_out is none or not has_selected(audit, placed.rule, selector)
+        if written.reading is :matchable(parsed) {
+          parsed.first_left_out is none or not has_selected(audit, placed.rule, selector)
+        }
       }
   }
 
