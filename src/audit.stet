@@ -290,7 +290,9 @@ fn contest(sheet: Sheet, sample: Sample, width: Int) -> List<Entry> {
 fn read_style(attribute: Str) -> List<Declaration> {
   style = tokens.read(attribute) catch _ { return [] }
   block = declarations.read_block(style)
-  if block.has_nested_rule { [] } else { block.declarations }
+
+  // An attribute has no nested rules, so a browser skips from any braces to the next `;`.
+  if block.resumes_after_braces { [] } else { block.declarations }
 }
 
 fn enter(

@@ -98,7 +98,7 @@ fn Cutter.cut_inside_rule(edit self, at: Size) -> Bool {
     @cut_with_space_before(@sheet.declarations[each].declaration.span)
   }
 
-  0 < dead.size == rule.declarations.size and not rule.has_more
+  0 < dead.size == rule.declarations.size and rule.has_only_checked_declarations
 }
 
 fn Cutter.cut_selectors(edit self, rule: Size) {

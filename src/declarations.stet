@@ -17,9 +17,15 @@ pub data Block {
   declarations: List<Declaration> = [],
   unchecked: List<Unchecked> = [],
   has_nested_rule: Bool = false,
-  // A nested rule such as `--a, & b {}`, which is set aside as a broken custom property.
-  has_dashed_rule: Bool = false,
+  // Whether reading went on straight after a nested rule's braces. It does for any but one such as
+  // `--a, & b {}`, which is set aside up to the next `;`, as a broken custom property.
+  resumes_after_braces: Bool = false,
   has_stray_semicolon: Bool = false,
+}
+
+// White space and comments don't count.
+pub fn Block.has_only_checked_declarations(self) -> Bool {
+  @unchecked.is_empty() and not @has_stray_semicolon
 }
 
 // Whether it competes for a property. Any other shorthand only competes with itself.
@@ -60,6 +66,7 @@ pub fn read_block(source: [Token]) -> Block {
     if rest.get(end)?.kind is some(:block(_, _)) {
       block.unchecked.push(Unchecked.new(rest[..max(end, 1)], "nested rules aren't supported"))
       block.has_nested_rule = true
+      block.resumes_after_braces = true
       rest = rest[end + 1..]
     } else {
       whole = rest.first_items(end + 1)
@@ -75,7 +82,7 @@ fn Block.add(edit self, source: [Token], span: Span) {
   after_name = tokens.trim(source[1..])
   :word(name) = source[0].kind else return @skip(source, "it isn't a standard declaration")
   if after_name.first()?.kind is not some(:mark(':')) {
-    if after_name.any(token => token.kind is :block('{', _)) { @has_dashed_rule = true }
+    if after_name.any(token => token.kind is :block('{', _)) { @has_nested_rule = true }
     return @skip(source, "it isn't a standard declaration")
   }
 

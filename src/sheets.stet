@@ -28,10 +28,10 @@ pub data Rule {
   selector_list: Text,
   selectors: List<Written>,  // all of them, supported or not
   support: Support,
-  conditions: List<Condition>,    // from each @media that it's in
-  declarations: List<Size>,       // positions in the sheet's list
-  has_nested_rule: Bool = false,  // which may select something though this one doesn't
-  has_more: Bool = false,         // than those declarations, white space and comments
+  conditions: List<Condition>,  // from each @media that it's in
+  declarations: List<Size>,     // positions in the sheet's list
+  has_nested_rule: Bool,        // which may select something though this one doesn't
+  has_only_checked_declarations: Bool,
 }
 
 // One of a rule's selectors. An empty one has the position of its rule.
@@ -204,8 +204,8 @@ fn Sheet.add_style_rule(
     selectors: written,
     conditions,
     declarations: positions,
-    has_nested_rule: block.has_nested_rule or block.has_dashed_rule,
-    has_more: block.has_stray_semicolon or not block.unchecked.is_empty(),
+    has_nested_rule: block.has_nested_rule,
+    has_only_checked_declarations: block.has_only_checked_declarations(),
   })
 }
 
