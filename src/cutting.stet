@@ -1,5 +1,6 @@
 // Cuts what a plan names out of the sheet's text, and copies every other byte.
 import ./audit { Audit }
+import ./findings
 import ./sheets { Sheet, Statement }
 import ./tokens { Span }
 import ./trimming { Plan }
@@ -16,7 +17,7 @@ pub fn apply(contents: Str, sheet: Sheet, plan: Plan) -> Text {
 // The unmatched selectors that would be fit to delete, but that no cut takes, since that may switch
 // on what follows. Each is given by its rule's position, and its own in that rule.
 pub fn held_back(contents: Str, audit: Audit) -> Set<(Size, Size)> {
-  unused = audit.unmatched().filter(each => each.advice is :delete_rule | :delete_selector)
+  unused = findings.unmatched(audit).filter(each => each.advice is :delete_rule | :delete_selector)
 
   // Trimming cuts nothing before an @import, but the report advises deleting selectors there too.
   var plan = trimming.plan(audit)

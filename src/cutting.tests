@@ -229,7 +229,7 @@ fn follow_notes(css: Str, checked: Audit) -> Text {
   warned = held_back(css, checked)
   var edited = copy css
   start = css.size - css.trim_prefix(tokens.byte_order_mark).size
-  for each in reverse checked.unmatched() {
+  for each in reverse findings.unmatched(checked) {
     if warned.has((each.rule, each.selector)) { continue }
     rule = checked.sheet.rules[each.rule]
     own = rule.selectors[each.selector].span
@@ -274,7 +274,7 @@ fn check_notes(slips: [Slip]) {
     == effects(css)
 
   if not slips.has(:late_import) {
-    left = with_audit(trimmed(css), [small_page], [800], checked => checked.unmatched())
+    left = with_audit(trimmed(css), [small_page], [800], checked => findings.unmatched(checked))
     expect left.count(each => each.advice is not :check_nested_rules) == held(css).size
   }
 }

@@ -1,10 +1,11 @@
 // A slow, plain model of SPEC.md. It shares no code with the checker, which only sees the CSS and
 // HTML that the model's values are written as. Selectors and declarations go by their line,
 // which layout.tests gives. Each element also has a line of its own.
-import ./audit { Advice, Audit }
+import ./audit { Audit }
 import ./auditing { with_audit }
 import ./cascade { Advantage, Place }
 import ./cutting
+import ./findings { Advice }
 import ./keeping
 import ./layout {
   declaration_line, declaration_on, first_line, inner_line, last_line, line_count, opening_line,
@@ -468,7 +469,7 @@ fn line_of(sheet: Sheet, declaration: Int) -> Int {
 fn findings_of(checked: Audit) -> Findings {
   sheet = checked.sheet
   var defeats = Map<Defeat, Place>()
-  for dead in checked.dead() {
+  for dead in findings.dead(checked) {
     for each, place in dead.defeats {
       loser = line_of(sheet, dead.declaration)
       winner = if each.winner is :sheet(at) { line_of(sheet, at) } else { style_attribute }
@@ -486,12 +487,12 @@ fn findings_of(checked: Audit) -> Findings {
 
   Findings {
     defeats,
-    unmatched: checked.unmatched().map(each => {
+    unmatched: findings.unmatched(checked).map(each => {
       (Int(sheet.rules[each.rule].selectors[each.selector].position.line), each.advice)
     }),
-    unapplied: checked.never_applied()
+    unapplied: findings.never_applied(checked)
       .map(at => Int(sheet.rules[at].first_supported().position.line)),
-    unchecked: checked.unchecked().map(each => Int(each.position.line)),
+    unchecked: findings.unchecked(checked).map(each => Int(each.position.line)),
   }
 }
 

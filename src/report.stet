@@ -1,8 +1,9 @@
 // Words an audit's findings for a terminal.
 import printf
 import scan { Position }
-import ./audit { Advice, Audit, Dead, may_be_fallback }
+import ./audit { Audit }
 import ./cascade { Advantage, Origin, Place }
+import ./findings { Advice, Dead, may_be_fallback }
 import ./sheets { Rule }
 
 // What the user called the files. The pages are in the order that they were added to the audit.
@@ -30,7 +31,7 @@ pub fn write(audit: Audit, held_back: Set<(Size, Size)>, names: Names) -> Report
   var writer = Writer { audit, names }
   sheet = audit.sheet
 
-  unmatched = audit.unmatched()
+  unmatched = findings.unmatched(audit)
   writer.heading("Selectors that match nothing", unmatched.size)
   for each in unmatched {
     written = sheet.rules[each.rule].selectors[each.selector]
@@ -38,18 +39,18 @@ pub fn write(audit: Audit, held_back: Set<(Size, Size)>, names: Names) -> Report
     writer.item(written.position, "{shorten(written.text)}  ({note})")
   }
 
-  dead = audit.dead()
+  dead = findings.dead(audit)
   writer.heading("Declarations that match but never win", dead.size)
   for each in dead { writer.dead_declaration(each) }
 
-  never_applied = audit.never_applied()
+  never_applied = findings.never_applied(audit)
   writer.heading("Rules that match but apply at none of these widths", never_applied.size)
   for at in never_applied {
     rule = sheet.rules[at]
     writer.item(rule.first_supported().position, describe_rule(rule))
   }
 
-  unchecked = audit.unchecked()
+  unchecked = findings.unchecked(audit)
   writer.heading("Unchecked", unchecked.size)
   for each in unchecked {
     writer.item(each.position, "{shorten(each.text)}  ({shorten(each.reason)})")

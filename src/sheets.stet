@@ -52,10 +52,10 @@ pub type Reading =
 
 // How much of a rule's list of selectors is matched. With one that's kept for scripts, the rule may
 // win where the checker can't see. With one that may be invalid, a browser may drop the whole rule.
-pub table Support | may_defeat: Bool | may_be_dead: Bool {
-  full            | true             | true
-  partial         | true             | false
-  maybe_invalid   | false            | false
+pub table Support | may_defeat: Bool {
+  full            | true
+  partial         | true
+  maybe_invalid   | false
 }
 
 pub fn Rule.applies_at(self, width: Int) -> Bool {

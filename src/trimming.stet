@@ -1,6 +1,7 @@
 // Decides what can be cut from an audited sheet.
-import ./audit { Audit, Dead, Unmatched, has_lost, has_selected, has_won, may_be_fallback }
+import ./audit { Audit, has_lost, has_selected, has_won }
 import ./cascade { Defeat }
+import ./findings { Dead, Unmatched, may_be_fallback }
 import ./media { Condition }
 import ./sheets { Sheet }
 
@@ -81,24 +82,26 @@ pub fn plan(audit: Audit) -> Plan {
   // Just what the audit advises is cut, apart from the exceptions.
   claim every rule: Size {
     result.rules.has(rule)
-      == (not is_off_limits(audit.sheet, rule)
-        and any each in audit.unmatched() { each.rule == rule and each.advice is :delete_rule })
+      == (not is_off_limits(audit.sheet, rule) and any each in findings.unmatched(audit) {
+        each.rule == rule and each.advice is :delete_rule
+      })
   }
 
   claim every rule: Size, selector: Size {
     result.selectors.has((rule, selector))
-      == (not is_off_limits(audit.sheet, rule) and any each in audit.unmatched() {
+      == (not is_off_limits(audit.sheet, rule) and any each in findings.unmatched(audit) {
         each.rule == rule and each.selector == selector and each.advice is :delete_selector
       })
   }
 
   claim every at: Size {
-    result.declarations.has(at)
-      == any dead in audit.dead() { dead.declaration == at and is_needless(audit.sheet, dead) }
+    result.declarations.has(at) == any dead in findings.dead(audit) {
+      dead.declaration == at and is_needless(audit.sheet, dead)
+    }
   }
 
-  var cut = Plan { declarations: needless(audit.sheet, audit.dead()) }
-  unmatched = audit.unmatched()
+  var cut = Plan { declarations: needless(audit.sheet, findings.dead(audit)) }
+  unmatched = findings.unmatched(audit)
   for done, each in unmatched {
     invariant every rule: Size, selector: Size {
       cut.selectors.has((rule, selector))
