@@ -3,7 +3,6 @@ import ./audit { Audit }
 import ./keeping
 import ./pages
 import ./sheets
-import ./tokens
 
 // An audit borrows its sheet, so it's lent to `inspect` and not returned.
 pub fn with_audit<R: Owned>(
@@ -13,7 +12,7 @@ pub fn with_audit<R: Owned>(
   kept: [keeping.Name] = [],
   inspect: fn(Audit) -> R,
 ) -> R {
-  sheet = sheets.read(css.trim_prefix(tokens.byte_order_mark), kept)
+  sheet = sheets.read(sheets.Source(css), kept)
   var audit = Audit.new(sheet, widths)
   for source in sources { audit.add_page(pages.read(source)) }
 

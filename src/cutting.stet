@@ -6,17 +6,16 @@ import ./tokens { Span }
 import ./trimming { Plan }
 
 // The cuts are in order, and don't overlap.
-type Cutter { css: Str, sheet: read Sheet, plan: read Plan, cuts: List<Span> = [] }
+type Cutter { sheet: read Sheet, plan: read Plan, cuts: List<Span> = [] }
 
-// `sheet` has to have been read from `contents`, after any byte order mark.
-pub fn apply(contents: Str, sheet: Sheet, plan: Plan) -> Text {
-  css = contents.trim_prefix(tokens.byte_order_mark)
-  contents[..contents.size - css.size] + without(css, find_cuts(contents, sheet, plan))
+// Returns the whole trimmed file, with any byte order mark.
+pub fn apply(sheet: Sheet, plan: Plan) -> Text {
+  sheet.source.byte_order_mark + without(sheet.source.css, find_cuts(sheet, plan))
 }
 
 // The unmatched selectors that would be fit to delete, but that no cut takes, since that may switch
 // on what follows. Each is given by its rule's position, and its own in that rule.
-pub fn held_back(contents: Str, audit: Audit) -> Set<(Size, Size)> {
+pub fn held_back(audit: Audit) -> Set<(Size, Size)> {
   unused = findings.unmatched(audit).filter(each => each.advice is :delete_rule | :delete_selector)
 
   // Trimming cuts nothing before an @import, but the report advises deleting selectors there too.
@@ -25,7 +24,7 @@ pub fn held_back(contents: Str, audit: Audit) -> Set<(Size, Size)> {
     if each.advice is :delete_selector { plan.selectors.add((each.rule, each.selector)) }
   }
 
-  cuts = find_cuts(contents, audit.sheet, plan)
+  cuts = find_cuts(audit.sheet, plan)
   var held = Set<(Size, Size)>()
   for each in unused {
     span = audit.sheet.rules[each.rule].selectors[each.selector].span
@@ -39,15 +38,14 @@ fn is_cut(span: Span, cuts: [Span]) -> Bool {
   cuts.get(cuts.partition_point(cut => cut.end < span.end)) is some(cut) and cut.start <= span.start
 }
 
-fn find_cuts(contents: Str, sheet: Sheet, plan: Plan) -> List<Span> {
-  css = contents.trim_prefix(tokens.byte_order_mark)
-  var cutter = Cutter { css, sheet, plan }
+fn find_cuts(sheet: Sheet, plan: Plan) -> List<Span> {
+  var cutter = Cutter { sheet, plan }
   _ = cutter.cut_statements(sheet.outline)
   var cuts = take cutter.cuts
 
   // These two only mean something at the very start of a file, so no cut may bring one there.
-  if css.size == contents.size and cuts.first()?.start == 0 {
-    trimmed = without(css, cuts)
+  if sheet.source.byte_order_mark.is_empty() and cuts.first()?.start == 0 {
+    trimmed = without(sheet.source.css, cuts)
     if trimmed.starts_with(tokens.byte_order_mark) or trimmed.starts_with(`@charset "`) {
       _ = cuts.remove(0)
     }
@@ -119,5 +117,6 @@ fn Cutter.cut_selectors(edit self, rule: Size) {
 }
 
 fn Cutter.cut_with_space_before(edit self, span: Span) {
-  @cuts.push(Span { start: @css[..span.start].trim_end_chars(tokens.spaces).size, end: span.end })
+  before = @sheet.source.css[..span.start]
+  @cuts.push(Span { start: before.trim_end_chars(tokens.spaces).size, end: span.end })
 }

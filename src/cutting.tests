@@ -4,18 +4,13 @@ const small_page = "<!doctype html><p class=a><b class=x>a</b>"
 const beats_left = `.x{left:0}`  // With this, the `left` in any rule for b is dead.
 
 fn trimmed(css: Str, page: Str = small_page) -> Text {
-  with_audit(css, [page], [800], checked => apply(css, checked.sheet, trimming.plan(checked)))
+  with_audit(css, [page], [800], checked => apply(checked.sheet, trimming.plan(checked)))
 }
 
 // The selectors that are held back, as they were written.
 fn held(css: Str) -> List<Text> {
-  with_audit(
-    css,
-    [small_page],
-    [800],
-    checked => held_back(css, checked)
-      .map(((rule, selector)) => { copy checked.sheet.rules[rule].selectors[selector].text }),
-  )
+  with_audit(css, [small_page], [800], checked => held_back(checked)
+    .map(((rule, selector)) => { copy checked.sheet.rules[rule].selectors[selector].text }))
 }
 
 test "an unused rule goes with the white space before it, but not with a comment" {
@@ -185,7 +180,7 @@ type Scraps = List<Scrap> where it.size <= 4
 
 // The custom properties whose rules select the <p>, or may select something under the pointer.
 fn custom_properties(css: Str) -> List<Text> {
-  sheet = sheets.read(css)
+  sheet = sheets.read(sheets.Source(css))
   sheet.declarations.filter_map(placed => {
     rule = sheet.rules[placed.rule]
     is_live = rule.support is :full and rule.selectors.any(each => each.text is "p" | "b:hover")
@@ -226,9 +221,9 @@ type Slips = List<Slip> where it.size <= 5
 
 // Deletes just what the report says to, as a user would. A selector takes a comma with it.
 fn follow_notes(css: Str, checked: Audit) -> Text {
-  warned = held_back(css, checked)
+  warned = held_back(checked)
   var edited = copy css
-  start = css.size - css.trim_prefix(tokens.byte_order_mark).size
+  start = checked.sheet.source.byte_order_mark.size
   for each in reverse findings.unmatched(checked) {
     if warned.has((each.rule, each.selector)) { continue }
     rule = checked.sheet.rules[each.rule]
@@ -248,7 +243,7 @@ fn follow_notes(css: Str, checked: Audit) -> Text {
 
 // How the file begins, which at-rules there are, and which rules a browser may drop.
 fn effects(css: Str) -> (Bool, Bool, List<Text>, Int) {
-  sheet = sheets.read(css.trim_prefix(tokens.byte_order_mark))
+  sheet = sheets.read(sheets.Source(css))
   (
     css.starts_with(tokens.byte_order_mark),
     css.starts_with(`@charset "`),

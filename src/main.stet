@@ -12,7 +12,6 @@ import ./keeping
 import ./pages { Page }
 import ./report { Report }
 import ./sheets
-import ./tokens
 import ./trimming
 
 // Finds the parts of a style sheet that select nothing on the saved pages, or always lose there.
@@ -40,7 +39,7 @@ Options is cli.Cli {
 
 type BadInput { message: Text }
 
-data Checked { report: Report, sheet_bytes: Size, trimmed: Text? }
+data Checked { report: Report, sheet_bytes: Int, trimmed: Text? }
 
 // These take decoded text, with no byte order mark. Either kind of file may begin with <!--.
 fn looks_like_page(text: Str) -> Bool { text.trim_start().starts_with("<") }
@@ -53,14 +52,14 @@ fn read_kept(written: Str) -> keeping.Name {
   keeping.read(written) catch e { fail BadInput { message: "--keep {written}: {e.message}" } }
 }
 
-// Returns all of the file, with any byte order mark.
-fn read_css(file: cli.File) -> Text {
+fn read_css(file: cli.File) -> sheets.Source {
   text = io.read_text(file.path()) catch e { fail BadInput { message: "{e.unquoted()}" } }
-  if not looks_like_sheet(text.trim_prefix(tokens.byte_order_mark)) {
+  source = sheets.Source(text)
+  if not looks_like_sheet(source.css) {
     fail BadInput { message: "{file.text()}: isn't a style sheet" }
   }
 
-  text
+  source
 }
 
 fn read_page(file: cli.File) -> Page {
@@ -96,8 +95,8 @@ fn check(options: Options) -> Checked {
   }
 
   kept = options.kept.map(written => read_kept(written))
-  css = read_css(options.sheet)
-  sheet = sheets.read(css.trim_prefix(tokens.byte_order_mark), kept) catch e {
+  source = read_css(options.sheet)
+  sheet = sheets.read(source, kept) catch e {
     fail BadInput { message: "{options.sheet.text()}:{e.line}:{e.column}: {e.message}" }
   }
 
@@ -110,9 +109,9 @@ fn check(options: Options) -> Checked {
   page_names = options.pages.map(file => copy file.text())
   names = report.Names { sheet: options.sheet.text(), pages: page_names }
   Checked {
-    report: report.write(checked, cutting.held_back(css, checked), names),
-    sheet_bytes: css.size,
-    trimmed: options.trim.map(_ => cutting.apply(css, sheet, trimming.plan(checked))),
+    report: report.write(checked, cutting.held_back(checked), names),
+    sheet_bytes: sheet.source.file_size(),
+    trimmed: options.trim.map(_ => cutting.apply(sheet, trimming.plan(checked))),
   }
 }
 

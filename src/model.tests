@@ -575,7 +575,7 @@ fn Site.trimmed(self) -> Site {
 
 // Runs the trimmer on `css`, which is the site's sheet or has been trimmed from it.
 fn Site.trim(self, css: Str) -> Text {
-  @check_sheet(css, checked => cutting.apply(css, checked.sheet, trimming.plan(checked)))
+  @check_sheet(css, checked => cutting.apply(checked.sheet, trimming.plan(checked)))
 }
 
 fn without_spaces(css: Str) -> Text { css.replace("\n", "").replace(" ", "") }

@@ -4,7 +4,7 @@ import ./model { Findings, Site }
 
 fn report_on(css: Str, page: Str) -> Report {
   names = Names { sheet: "s.css", pages: ["p.html"] }
-  with_audit(css, [page], [400, 800], audit => write(audit, cutting.held_back(css, audit), names))
+  with_audit(css, [page], [400, 800], audit => write(audit, cutting.held_back(audit), names))
 }
 
 test "each kind of finding has a section of its own" {
@@ -231,7 +231,7 @@ fn check_dead_item(item: [Text], site: Site, expected: Findings) {
 
 fn report_on_site(site: Site) -> Report {
   names = Names { sheet: "s.css", pages: List.filled_by(site.pages.size, at => "page{at}") }
-  site.check(checked => write(checked, cutting.held_back(site.css(), checked), names))
+  site.check(checked => write(checked, cutting.held_back(checked), names))
 }
 
 fn check_report(site: Site) {

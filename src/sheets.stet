@@ -7,7 +7,22 @@ import ./selectors { Selector }
 import ./tokens { Span, Token }
 import ./unchecked { Unchecked }
 
+// A sheet's file, with any byte order mark set apart. Every span and position counts from the start
+// of `css`.
+pub data Source { byte_order_mark: Text, css: Text }
+
+pub fn Source.new(take contents: Text) -> Source {
+  if contents.strip_prefix(tokens.byte_order_mark) is some(css) {
+    return Source { byte_order_mark: tokens.byte_order_mark, css }
+  }
+
+  Source { byte_order_mark: "", css: contents }
+}
+
+pub fn Source.file_size(self) -> Int { @byte_order_mark.size + @css.size }
+
 pub data Sheet {
+  source: Source,
   kept: List<keeping.Name> = [],  // a selector that tests one of these counts as unsupported
   rules: List<Rule> = [],
   declarations: List<Placed> = [],  // in the order they were written
@@ -92,9 +107,10 @@ fn Reading.why_unchecked(self) -> Text? {
 
 fn not_supported(part: Str) -> Text { "{part} isn't supported" }
 
-pub fn read(css: Str, kept: [keeping.Name] = []) -> Sheet {
-  var sheet = Sheet { kept: kept + [keeping.open_attribute] }
-  sheet.outline = sheet.add_rules(tokens.read(css), [])
+pub fn read(take source: Source, kept: [keeping.Name] = []) -> Sheet {
+  all_tokens = tokens.read(source.css)
+  var sheet = Sheet { source, kept: kept + [keeping.open_attribute] }
+  sheet.outline = sheet.add_rules(all_tokens, [])
   sheet
 }
 

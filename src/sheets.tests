@@ -1,5 +1,7 @@
+fn parse(css: Str, kept: [keeping.Name] = []) -> Sheet { read(Source(css), kept) }
+
 fn skipped(css: Str) -> List<Text> {
-  read(css).unchecked.map(each => "{each.text}: {each.reason}")
+  parse(css).unchecked.map(each => "{each.text}: {each.reason}")
 }
 
 fn matchable(rule: Rule) -> List<Text> {
@@ -13,7 +15,7 @@ test "declarations are numbered in order, through nested @media rules" {
     @MEDIA (min-width: 500px) { @media (max-width: 700px) { i { top: 1px } } }
     u { top: 2px }
     `
-  sheet = read(css)
+  sheet = parse(css)
   expect sheet.rules.map(rule => copy rule.selector_list) == ["a, b", "i", "u"]
   expect sheet.rules.map(rule => copy rule.declarations) == [[0, 1], [2], [3]]
   expect sheet.declarations.map(placed => placed.rule) == [0, 0, 1, 2]
@@ -21,9 +23,17 @@ test "declarations are numbered in order, through nested @media rules" {
   expect sheet.rules[2].applies_at(400) and sheet.unchecked.is_empty()
 }
 
+test "spans and positions count from after a byte order mark" {
+  mark = each("", "\u{feff}")
+  sheet = parse("{mark}a \{}")
+  expect sheet.source == Source { byte_order_mark: mark, css: `a {}` }
+  expect sheet.rules[0].span == Span { start: 0, end: 4 }
+  expect sheet.rules[0].selectors[0].position == Position { line: 1, column: 1 }
+}
+
 test "a rule says which of its selectors are matchable, and how far it can be trusted" {
   css = `a, b {} a:hover, b {} .k:hover, b {} a:hovr, .k, a:hover, b {} .k, a:hovr {} a, {}`
-  sheet = read(css, [keeping.read(".k")])
+  sheet = parse(css, [keeping.read(".k")])
   expect sheet.rules.map(rule => rule.support)
     == [:full, :full, :partial, :maybe_invalid, :maybe_invalid, :maybe_invalid]
   expect sheet.rules.map(rule => rule.selectors.size) == [2, 2, 2, 4, 2, 2]
@@ -37,7 +47,7 @@ test "a rule says which of its selectors are matchable, and how far it can be tr
 
 test "other at-rules are unchecked, with all that's in them" {
   css = `@import "a.css"; @layer x { a { top: 0 } } @media (hover: hover) { a { top: 0 } }`
-  expect read(css).rules.is_empty()
+  expect parse(css).rules.is_empty()
   expect skipped(css) == [
     `@import "a.css": @import isn't supported`,
     "@layer x: @layer isn't supported, so its contents aren't checked",
@@ -46,12 +56,12 @@ test "other at-rules are unchecked, with all that's in them" {
 }
 
 test "a default namespace ends the checking, but one with a prefix doesn't" {
-  expect read(`@namespace url(x); a { top: 0 }`).rules.is_empty()
-  expect read(`@namespace svg url(x); a { top: 0 }`).rules.size == 1
+  expect parse(`@namespace url(x); a { top: 0 }`).rules.is_empty()
+  expect parse(`@namespace svg url(x); a { top: 0 }`).rules.size == 1
 }
 
 test "a stray semicolon spoils the next rule, as it does in a browser" {
-  expect read(`a {}; b {}`).rules.map(rule => rule.support) == [:full, :maybe_invalid]
+  expect parse(`a {}; b {}`).rules.map(rule => rule.support) == [:full, :maybe_invalid]
   expect skipped(`{ top: 0 } b`) == [`{ top: 0 }: it has no selector`, "b: it has no block"]
 }
 
@@ -73,7 +83,7 @@ test "a rule is dropped just if it begins like a custom property, however that's
   first = start.text + gap + rest
   is_dropped = start.is_dashed and rest.starts_with(":")
   for css in ["{first}, p \{}", "<!-- {first}, p \{}", "@media all \{ {first}, p \{} }"] {
-    sheet = read(css, [keeping.read(".k")])
+    sheet = parse(css, [keeping.read(".k")])
     expect sheet.unchecked.any(each => each.reason == "a browser drops its rule") == is_dropped
     if is_dropped {
       expect sheet.unchecked.size == 1 and sheet.rules[0].support is :maybe_invalid
@@ -98,7 +108,7 @@ table Piece   | text: Str {
 
 test "any balanced CSS is read" (pieces: List<Piece>) {
   css = pieces.map(piece => piece.text).join("")
-  _ = read("{css} a \{{css}} @media all \{{css}}")
+  _ = parse("{css} a \{{css}} @media all \{{css}}")
 }
 
 // All that CSS lets stand between the rules of a sheet.
@@ -111,14 +121,14 @@ table Filler | text: Str {
 
 test "nothing that may stand between rules changes them" (gaps: [List<Filler>; 4]) {
   [a, b, c, d] = gaps.map(gap => gap.map(filler => filler.text).join("")) else panic("four gaps")
-  sheet = read("{a}a-->b \{}{b}@media all \{ i \{} }{c}.c \{}{d}")
+  sheet = parse("{a}a-->b \{}{b}@media all \{ i \{} }{c}.c \{}{d}")
   expect sheet.rules.map(rule => copy rule.selector_list) == ["a-->b", "i", ".c"]
   expect sheet.unchecked.is_empty()
 }
 
 test "HTML's comment marks spoil a rule anywhere else, as they do in a browser" {
   css = each(`@media all { --> a {} }`, `@media all { <!-- a {} }`, `a --> b {}`)
-  expect read(css).rules.map(rule => rule.support) == [:maybe_invalid]
+  expect parse(css).rules.map(rule => rule.support) == [:maybe_invalid]
 }
 
 // What a rule's block may hold. `is_rule` is from the CSS Syntax standard's "block's contents".
@@ -143,6 +153,6 @@ table Item       | text: Str                  | is_rule: Bool {
 type Items = List<Item> where it.size <= 4
 
 test "a rule is marked as holding a nested one just if it does" (items: Items) {
-  sheet = read("p \{ {items.map(item => item.text).join(" ")} }")
+  sheet = parse("p \{ {items.map(item => item.text).join(" ")} }")
   expect sheet.rules.map(rule => rule.has_nested_rule) == [items.any(item => item.is_rule)]
 }
