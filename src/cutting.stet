@@ -1,6 +1,5 @@
-// Cuts what a plan names out of the sheet's text, and copies every other byte.
-import ./audit { Audit }
-import ./findings
+// Cuts what a plan names out of the sheet's text, with each rule or @media that this leaves empty,
+// and copies every other byte.
 import ./sheets { Sheet, Statement }
 import ./tokens { Span }
 import ./trimming { Plan }
@@ -10,53 +9,12 @@ type Cutter { sheet: read Sheet, plan: read Plan, cuts: List<Span> = [] }
 
 // Returns the whole trimmed file, with any byte order mark.
 pub fn apply(sheet: Sheet, plan: Plan) -> Text {
-  sheet.source.byte_order_mark + without(sheet.source.css, find_cuts(sheet, plan))
-}
-
-// The unmatched selectors that would be fit to delete, but that no cut takes, since that may switch
-// on what follows. Each is given by its rule's position, and its own in that rule.
-pub fn held_back(audit: Audit) -> Set<(Size, Size)> {
-  unused = findings.unmatched(audit).filter(each => each.advice is :delete_rule | :delete_selector)
-
-  // Trimming cuts nothing before an @import, but the report advises deleting selectors there too.
-  var plan = trimming.plan(audit)
-  for each in unused {
-    if each.advice is :delete_selector { plan.selectors.add((each.rule, each.selector)) }
-  }
-
-  cuts = find_cuts(audit.sheet, plan)
-  var held = Set<(Size, Size)>()
-  for each in unused {
-    span = audit.sheet.rules[each.rule].selectors[each.selector].span
-    if not is_cut(span, cuts) { held.add((each.rule, each.selector)) }
-  }
-
-  held
-}
-
-fn is_cut(span: Span, cuts: [Span]) -> Bool {
-  cuts.get(cuts.partition_point(cut => cut.end < span.end)) is some(cut) and cut.start <= span.start
-}
-
-fn find_cuts(sheet: Sheet, plan: Plan) -> List<Span> {
   var cutter = Cutter { sheet, plan }
   _ = cutter.cut_statements(sheet.outline)
-  var cuts = take cutter.cuts
 
-  // These two only mean something at the very start of a file, so no cut may bring one there.
-  if sheet.source.byte_order_mark.is_empty() and cuts.first()?.start == 0 {
-    trimmed = without(sheet.source.css, cuts)
-    if trimmed.starts_with(tokens.byte_order_mark) or trimmed.starts_with(`@charset "`) {
-      _ = cuts.remove(0)
-    }
-  }
-
-  cuts
-}
-
-fn without(css: Str, cuts: [Span]) -> Text {
-  var kept = "", start = 0
-  for cut in cuts {
+  css = sheet.source.css
+  var kept = copy sheet.source.byte_order_mark, start = 0
+  for cut in cutter.cuts {
     kept.add(css[start..cut.start])
     start = cut.end
   }
@@ -102,11 +60,8 @@ fn Cutter.cut_inside_rule(edit self, at: Size) -> Bool {
 
 fn Cutter.cut_selectors(edit self, rule: Size) {
   selectors = @sheet.rules[rule].selectors
-  var goes = List.filled_by(selectors.size, at => @plan.selectors.has((rule, at)))
-  first_kept = goes.find(false) else panic("only a whole rule loses them all")
-  if selectors[first_kept].is_unsafe_first { goes[0] = false }
-
-  last_kept = goes.find_last_where(each => not each) else panic("the first one was found")
+  goes = List.filled_by(selectors.size, at => @plan.selectors.has((rule, at)))
+  last_kept = goes.find_last_where(each => not each) else panic("only a whole rule loses them all")
   for at, written in selectors {
     if at > last_kept {
       @cuts.push(Span { start: selectors[at - 1].span.end, end: written.span.end })

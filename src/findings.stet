@@ -8,7 +8,12 @@ import ./unchecked { Unchecked }
 
 // What to do about an unmatched selector. A nested rule takes its specificity from all the outer
 // rule's selectors, matched or not, and may select something though none of them does.
-pub type Advice = delete_rule | delete_selector | check_nested_rules | check_later_at_rule
+pub type Advice =
+  | delete_rule
+  | delete_selector
+  | check_nested_rules
+  | check_later_at_rule
+  | check_what_follows  // holding.settle gives this in place of either of the first two
 
 // Rules and declarations are given by their position in the sheet.
 pub data Unmatched { rule: Size, selector: Size, advice: Advice }
@@ -54,6 +59,12 @@ fn has_checked_all_of(audit: Audit, rule: Size) -> Bool {
     }
 }
 
+// That's never so of a selector that isn't tried on the pages.
+pub fn selects_nothing(audit: Audit, rule: Size, selector: Size) -> Bool {
+  audit.sheet.rules[rule].selectors[selector].reading is :matchable(_)
+    and not audit.matched.has((rule, selector))
+}
+
 fn is_unused(audit: Audit, rule: Size) -> Bool {
   has_checked_all_of(audit, rule) and not has_matched(audit, rule)
 }
@@ -66,6 +77,7 @@ spec fn is_unmatched(audit: Audit, each: Unmatched) -> Bool {
     and rule.selectors.get(each.selector) is some(written)
     and written.reading is :matchable(_)
     and not audit.matched.has((each.rule, each.selector))
+    and each.advice is not :check_what_follows
     and (each.advice is :check_nested_rules) == rule.has_nested_rule
     and (each.advice is :delete_rule | :check_later_at_rule)
       == (rule.support is :full
@@ -107,8 +119,8 @@ pub fn unmatched(audit: Audit) -> List<Unmatched> {
       :delete_selector
     }
 
-    for selector, written in rule.selectors {
-      if written.reading is :matchable(_) and not audit.matched.has((at, selector)) {
+    for selector in 0..rule.selectors.size {
+      if selects_nothing(audit, at, selector) {
         found.push(Unmatched { rule: at, selector, advice })
       }
     }

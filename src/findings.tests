@@ -26,6 +26,7 @@ fn summarize(audit: Audit) -> Text {
       :delete_selector => "unmatched"
       :check_nested_rules => "nesting"
       :check_later_at_rule => "early"
+      :check_what_follows => "held"
     }
 
     found.push("{kind} {sheet.rules[each.rule].selectors[each.selector].text}")

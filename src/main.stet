@@ -8,11 +8,11 @@ import system
 import extra/mime
 import ./audit { Audit }
 import ./cutting
+import ./holding
 import ./keeping
 import ./pages { Page }
 import ./report { Report }
 import ./sheets
-import ./trimming
 
 // Finds the parts of a style sheet that select nothing on the saved pages, or always lose there.
 // Exits with 0 if there are none, 1 if there are some, and 2 if it couldn't check.
@@ -106,12 +106,13 @@ fn check(options: Options) -> Checked {
   var checked = Audit.new(sheet, widths)
   for file in options.pages { checked.add_page(read_page(file)) }
 
+  settled = holding.settle(checked)
   page_names = options.pages.map(file => copy file.text())
   names = report.Names { sheet: options.sheet.text(), pages: page_names }
   Checked {
-    report: report.write(checked, cutting.held_back(checked), names),
+    report: report.write(checked, settled.unmatched, names),
     sheet_bytes: sheet.source.file_size(),
-    trimmed: options.trim.map(_ => cutting.apply(sheet, trimming.plan(checked))),
+    trimmed: options.trim.map(_ => cutting.apply(sheet, settled.plan)),
   }
 }
 

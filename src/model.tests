@@ -6,13 +6,13 @@ import ./auditing { with_audit }
 import ./cascade { Advantage, Place }
 import ./cutting
 import ./findings { Advice }
+import ./holding
 import ./keeping
 import ./layout {
   declaration_line, declaration_on, first_line, inner_line, last_line, line_count, opening_line,
   rule_on, selector_line, selector_on,
 }
 import ./sheets { Sheet }
-import ./trimming
 
 // Every element is a <p>. A weight is a specificity, as one number.
 pub table Selector | text: Str          | weight: Int {
@@ -575,7 +575,7 @@ fn Site.trimmed(self) -> Site {
 
 // Runs the trimmer on `css`, which is the site's sheet or has been trimmed from it.
 fn Site.trim(self, css: Str) -> Text {
-  @check_sheet(css, checked => cutting.apply(checked.sheet, trimming.plan(checked)))
+  @check_sheet(css, checked => cutting.apply(checked.sheet, holding.settle(checked).plan))
 }
 
 fn without_spaces(css: Str) -> Text { css.replace("\n", "").replace(" ", "") }

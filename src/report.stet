@@ -3,7 +3,7 @@ import printf
 import scan { Position }
 import ./audit { Audit }
 import ./cascade { Advantage, Origin, Place }
-import ./findings { Advice, Dead, may_be_fallback }
+import ./findings { Advice, Dead, Unmatched, may_be_fallback }
 import ./sheets { Rule }
 
 // What the user called the files. The pages are in the order that they were added to the audit.
@@ -26,17 +26,15 @@ data Loss {
 const max_losses_shown = 5
 const max_quoted_bytes = 100  // A value may hold a whole picture.
 
-// `held_back` is what cutting.held_back finds for the audit.
-pub fn write(audit: Audit, held_back: Set<(Size, Size)>, names: Names) -> Report {
+// `unmatched` has the advice that holding.settle gives for the audit.
+pub fn write(audit: Audit, unmatched: [Unmatched], names: Names) -> Report {
   var writer = Writer { audit, names }
   sheet = audit.sheet
 
-  unmatched = findings.unmatched(audit)
   writer.heading("Selectors that match nothing", unmatched.size)
   for each in unmatched {
     written = sheet.rules[each.rule].selectors[each.selector]
-    note = note_for(each.advice, held_back.has((each.rule, each.selector)))
-    writer.item(written.position, "{shorten(written.text)}  ({note})")
+    writer.item(written.position, "{shorten(written.text)}  ({note_for(each.advice)})")
   }
 
   dead = findings.dead(audit)
@@ -73,12 +71,12 @@ pub fn describe_written(name: Str, kept_bytes: Int, all_bytes: Int) -> Text {
   "Wrote {printf.replace_control_chars(name)}: kept {sizes} bytes.\n"
 }
 
-table note_for(advice: Advice, is_held_back: Bool) -> Str {
-  _                    | true => "deleting it may switch on what follows"
-  :delete_rule         | _    => "the whole rule is unused"
-  :delete_selector     | _    => "keep the rest of the rule"
-  :check_nested_rules  | _    => "check its nested rules before you delete it"
-  :check_later_at_rule | _    => "deleting it may switch on a later at-rule"
+table note_for(advice: Advice) -> Str {
+  :delete_rule         => "the whole rule is unused"
+  :delete_selector     => "keep the rest of the rule"
+  :check_nested_rules  => "check its nested rules before you delete it"
+  :check_later_at_rule => "deleting it may switch on a later at-rule"
+  :check_what_follows  => "deleting it may switch on what follows"
 }
 
 // The sheet and the file names are other people's text, and mustn't control the terminal.

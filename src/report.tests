@@ -1,10 +1,10 @@
 import ./auditing { with_audit }
-import ./cutting
+import ./holding
 import ./model { Findings, Site }
 
 fn report_on(css: Str, page: Str) -> Report {
   names = Names { sheet: "s.css", pages: ["p.html"] }
-  with_audit(css, [page], [400, 800], audit => write(audit, cutting.held_back(audit), names))
+  with_audit(css, [page], [400, 800], audit => write(audit, holding.settle(audit).unmatched, names))
 }
 
 test "each kind of finding has a section of its own" {
@@ -231,7 +231,7 @@ fn check_dead_item(item: [Text], site: Site, expected: Findings) {
 
 fn report_on_site(site: Site) -> Report {
   names = Names { sheet: "s.css", pages: List.filled_by(site.pages.size, at => "page{at}") }
-  site.check(checked => write(checked, cutting.held_back(checked), names))
+  site.check(checked => write(checked, holding.settle(checked).unmatched, names))
 }
 
 fn check_report(site: Site) {
@@ -276,7 +276,7 @@ test "deleting what the notes say to changes nothing that competes, nested rules
     match advice_in(item[0]) {
       :delete_rule => edited.delete_rule(line_in(item[0]))
       :delete_selector => edited.delete_selector(line_in(item[0]))
-      :check_nested_rules | :check_later_at_rule => {}
+      :check_nested_rules | :check_later_at_rule | :check_what_follows => {}
     }
   }
 

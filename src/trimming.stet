@@ -1,4 +1,4 @@
-// Decides what can be cut from an audited sheet.
+// Decides what can be cut from an audited sheet. holding.stet may then hold some of that back.
 import ./audit { Audit, has_lost, has_selected, has_won }
 import ./cascade { Defeat }
 import ./findings { Dead, Unmatched, may_be_fallback }
@@ -113,7 +113,7 @@ pub fn plan(audit: Audit) -> Plan {
     match each.advice {
       :delete_rule => cut.rules.add(each.rule)
       :delete_selector => cut.selectors.add((each.rule, each.selector))
-      :check_nested_rules | :check_later_at_rule => {}
+      :check_nested_rules | :check_later_at_rule | :check_what_follows => {}
     }
   }
 
