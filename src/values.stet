@@ -1,5 +1,6 @@
 // A browser drops a declaration whose value it doesn't know, so such a declaration defeats nothing.
 // This module doesn't know every property's grammar. It spots the usual hacks and slips.
+import ./arithmetic { Spot }
 import ./tokens { Token }
 
 const length_units = """
@@ -8,8 +9,13 @@ const length_units = """
   """
 const other_units = "fr s ms deg grad rad turn dpi dpcm dppx x"
 
-// What isn't in the next four lists is suspect, so a gap in them only leaves more unchecked.
+// What isn't in the lists below is suspect, so a gap in them only leaves more unchecked.
 const math_functions = "calc min max clamp round mod rem abs sign pow sqrt sin cos tan"
+
+// A margin or a padding has to be known to be a length, so it only takes these. Of the other math
+// functions, some give a plain number, as sin does. So even `margin: round(3px, 2px)` is unchecked.
+const box_math_functions = "calc min max clamp"
+
 const other_functions = """
   url rgb rgba hsl hsla hwb lab lch oklab oklch color color-mix light-dark
   linear-gradient radial-gradient conic-gradient image-set cross-fade
@@ -21,7 +27,7 @@ const other_functions = """
   fit-content minmax repeat counter counters
   """
 
-// The properties that take a number with no unit, and the prefixes that they may have.
+// The properties that take a number with no unit.
 const numeric_properties = """
   animation animation-iteration-count aspect-ratio
   border-image border-image-outset border-image-slice border-image-width
@@ -34,37 +40,56 @@ const numeric_properties = """
   stroke-dasharray stroke-dashoffset stroke-miterlimit stroke-opacity stroke-width
   line-clamp line-height opacity order orphans rotate scale tab-size widows z-index zoom
   """
-const property_prefixes: List<Text> = ["-webkit-", "-moz-", "-ms-", "-o-"]
-
-fn takes_numbers(property: Str) -> Bool {
-  prefix = property_prefixes.first_where(each => property.starts_with(each)) else ""
-  numeric_properties.words().has(property[prefix.size..])
-}
 
 // Returns why the value can't be relied on to win, or none if nothing is plainly wrong with it.
+// If several things are wrong, the order of these checks decides which is given.
 pub fn doubt(property: Str, value: [Token]) -> Text? {
   terms = tokens.without_spaces(value)
+  if doubt_any_value(terms) is some(reason) { return reason }
+  if property.starts_with("--") { return doubt_custom_value(terms) }
+
+  doubt_terms(property, terms) else doubt_box(property, terms) else doubt_arithmetic(value)
+}
+
+fn doubt_any_value(terms: [Token]) -> Text? {
   if terms.any(term => term.is_word("revert-layer")) { return "revert-layer isn't supported" }
-  if has_bad_url(terms) { return "its url( needs quotes" }
-  if property.starts_with("--") {
-    return if terms.any(term => term.is_mark('!')) { "it has a stray !" } else { none }
-  }
+  if has_bad_url(terms) { "its url( needs quotes" } else { none }
+}
 
+// A custom property may hold nearly anything, or nothing.
+fn doubt_custom_value(terms: [Token]) -> Text? {
+  if terms.any(term => term.is_mark('!')) { "it has a stray !" } else { none }
+}
+
+// Judges each term by itself, with all that's inside it.
+fn doubt_terms(property: Str, terms: [Token]) -> Text? {
   if terms.is_empty() { return "it has no value" }
-  if terms.first_where(term => is_suspect(term) or lacks_unit(property, term)) is some(term) {
-    return "a browser may reject {tokens.text_of([term])} here"
-  }
 
+  suspect = try terms.first_where(term => is_suspect(term) or lacks_unit(property, term))
+  may_reject([suspect])
+}
+
+// A margin or a padding is also held to its own grammar.
+fn doubt_box(property: Str, terms: [Token]) -> Text? {
   (family, side) = property.cut('-')
   is_box =
     family is "margin" | "padding" and side is none | some("top" | "right" | "bottom" | "left")
-  if is_box and not is_box_value(terms, if side is none { 4 } else { 1 }, family == "margin") {
-    return "its value isn't one that {property} is known to take"
+  if not is_box or is_box_value(terms, if side is none { 4 } else { 1 }, family == "margin") {
+    return none
   }
 
-  broken = try tokens.split_at_commas(value).first_where(part => has_arithmetic(part))
-  "a browser may reject {tokens.text_of(broken)} here"
+  "its value isn't one that {property} is known to take"
 }
+
+// A lone +, - or * is already a suspect term. This finds what takes two, as `100%-8px` does, and a
+// slash at either end.
+fn doubt_arithmetic(value: [Token]) -> Text? {
+  may_reject(
+    try tokens.split_at_commas(value).first_where(part => not arithmetic.is_sound(part, :plain))
+  )
+}
+
+fn may_reject(part: [Token]) -> Text { "a browser may reject {tokens.text_of(part)} here" }
 
 fn has_bad_url(terms: [Token]) -> Bool {
   terms.any(term => match term.kind {
@@ -77,11 +102,21 @@ fn lacks_unit(property: Str, term: Token) -> Bool {
   term.kind is :number(digits, "") and digits.to_float() != 0.0 and not takes_numbers(property)
 }
 
+// A prefix on a property earns it trust, so only these well-known ones count: `-webkit-flex: 1`
+// competes, and `-khtml-opacity: .5` doesn't. Compare has_vendor_prefix.
+const trusted_prefixes: List<Text> = ["-webkit-", "-moz-", "-ms-", "-o-"]
+
+fn takes_numbers(property: Str) -> Bool {
+  prefix = trusted_prefixes.first_where(each => property.starts_with(each)) else ""
+  numeric_properties.words().has(property[prefix.size..])
+}
+
 fn is_suspect(term: Token) -> Bool {
   match term.kind {
     :word(name) => term.source.has('\\') or has_vendor_prefix(name)
-    :function(name, inside) => not is_known_call(name, inside) or has_suspect(inside)
-    :block(opener, inside) => (opener == '(' and not is_sum(inside)) or has_suspect(inside)
+    :function(name, inside) => not is_sound_call(name, inside) or has_suspect(inside)
+    :block(opener, inside) =>
+      not arithmetic.is_sound(inside, spot_in_brackets(opener)) or has_suspect(inside)
     :number(_, "") | :space | :string(_) | :url => false
     :number(_, unit) => not length_units.words().has(unit) and not other_units.words().has(unit)
     :id(color) | :hash(color) => color.size is not 3 | 4 | 6 | 8 or color.parse_digits(16) is none
@@ -90,55 +125,38 @@ fn is_suspect(term: Token) -> Bool {
   }
 }
 
-// Any vendor's counts, as in -khtml-box. But -apple-system is a font's name to every browser.
+// A prefix on a keyword makes it suspect, so here any vendor's counts, as in -khtml-box. But
+// -apple-system is a font's name to every browser.
 fn has_vendor_prefix(word: Str) -> Bool {
   rest = word.strip_prefix("-") else return false
   rest.find('-') is some(1..) and not word.equals_no_case_ascii("-apple-system")
 }
 
-fn has_suspect(arguments: [Token]) -> Bool {
-  arguments.any(token => not is_operator(token) and is_suspect(token))
+// Operators are passed over here, since arithmetic.is_sound judges them.
+fn has_suspect(inside: [Token]) -> Bool {
+  inside.any(token => not arithmetic.is_operator(token) and is_suspect(token))
 }
 
-fn is_operator(token: Token) -> Bool { token.kind is :mark('+' | '-' | '*' | '/') }
-
-fn is_known_call(name: Str, inside: [Token]) -> Bool {
+fn is_sound_call(name: Str, inside: [Token]) -> Bool {
+  spot = spot_in_function(name) else return false
   arguments = tokens.split_at_commas(inside)
-  match name {
-    "var" if not is_variable_name(arguments[0]) => false
-    // What these stand for may be part of a sum.
-    "var" | "env" | "attr" => arguments.all(each => is_sum(each) or not has_arithmetic(each))
-    _ if math_functions.words().has(name) => arguments.all(each => is_sum(each))
-    else => other_functions.words().has(name) and not arguments.any(each => has_arithmetic(each))
-  }
+  (name != "var" or is_variable_name(arguments[0]))
+    and arguments.all(each => arithmetic.is_sound(each, spot))
+}
+
+// That's none for a function that isn't known.
+fn spot_in_function(name: Str) -> Spot? {
+  if name is "var" | "env" | "attr" { return :substitution }
+  if math_functions.words().has(name) { return :math }
+  if other_functions.words().has(name) { :plain } else { none }
+}
+
+fn spot_in_brackets(opener: u8) -> Spot {
+  if opener == '(' { :math } else { :other_brackets }
 }
 
 fn is_variable_name(source: [Token]) -> Bool {
   source is [only] and only.kind is :word(name) and name.starts_with("--")
-}
-
-// Whether it looks like a sum, whole or broken. `100%-8px` is read as two numbers with no space
-// between them. A slash only counts at an end, since it also separates values.
-fn has_arithmetic(source: [Token]) -> Bool {
-  any at, token in source {
-    token.kind is :mark('+' | '-' | '*')
-      or (token.is_mark('/') and (at == 0 or at == source.size - 1))
-      or (at > 0
-        and token.source.bytes is ['+' | '-', ..]
-        and source[at - 1].kind is :number(_, _) | :word(_) | :function(_, _) | :block(_, _))
-  }
-}
-
-// Whether operands and operators take turns. A + or a - also needs a space on each side.
-fn is_sum(source: [Token]) -> Bool {
-  sum = tokens.trim(source)
-  terms = tokens.without_spaces(sum)
-  terms.size % 2 == 1
-    and (every at in 0..terms.size { is_operator(terms[at]) == (at % 2 == 1) })
-    and every at in 0..sum.size {
-      sum[at].kind is not :mark('+' | '-')
-        or (sum[at - 1].kind is :space and sum[at + 1].kind is :space)
-    }
 }
 
 fn is_box_value(terms: [Token], max_terms: Int, is_margin: Bool) -> Bool {
@@ -152,7 +170,7 @@ fn is_box_value(terms: [Token], max_terms: Int, is_margin: Bool) -> Bool {
     :number(digits, "") => digits.to_float() == 0.0
     :number(digits, unit) =>
       length_units.words().has(unit) and (is_margin or not digits.starts_with("-"))
-    :function(name, _) => name is "calc" | "min" | "max" | "clamp"
+    :function(name, _) => box_math_functions.words().has(name)
     else => is_margin and term.is_word("auto")
   })
 }
