@@ -168,5 +168,5 @@ fn main() -> u8 {
     return io.report(2, "deadstyle: the {what} is incomplete: {e}")
   }
 
-  if found.report.has_dead_rules { 1 } else { 0 }
+  if found.report.has_unmatched_or_dead { 1 } else { 0 }
 }

@@ -9,7 +9,7 @@ import ./sheets { Rule }
 // What the user called the files. The pages are in the order that they were added to the audit.
 pub data Names { sheet: Text, pages: List<Text> }
 
-pub data Report { text: Text, has_dead_rules: Bool }
+pub data Report { text: Text, has_unmatched_or_dead: Bool }
 
 type Writer { audit: read Audit, names: read Names, text: Text = "" }
 
@@ -22,7 +22,9 @@ data Loss {
   place: Place,
 }
 
-// A reset can lose to hundreds of rules. The first four losses always cover a shorthand's parts.
+// A reset can lose to hundreds of rules, so only some are shown. Four or more always cover a
+// shorthand: each of its four parts lost the first contest that it entered, those defeats were
+// recorded first, and group_defeats keeps that order.
 const max_losses_shown = 5
 const max_quoted_bytes = 100  // A value may hold a whole picture.
 
@@ -62,7 +64,7 @@ pub fn write(audit: Audit, unmatched: [Unmatched], names: Names) -> Report {
     "{unchecked.size} unchecked",
   ]
   writer.paragraph("Checked {pages} at {describe_widths(audit.widths)}: {counts.join(", ")}.")
-  Report { text: take writer.text, has_dead_rules: unmatched.size + dead.size > 0 }
+  Report { text: take writer.text, has_unmatched_or_dead: unmatched.size + dead.size > 0 }
 }
 
 // The line that ends the report once a trimmed sheet has been written.
@@ -127,6 +129,7 @@ fn Writer.dead_declaration(edit self, dead: Dead) {
   }
 }
 
+// The losses are in the order of their first defeats.
 fn group_defeats(dead: Dead) -> List<Loss> {
   var by_part = Map<(Origin, Advantage, Text), Loss>()
   for defeat, place in dead.defeats {

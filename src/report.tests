@@ -33,7 +33,8 @@ test "each kind of finding has a section of its own" {
 
     Checked 1 page at 400px, 800px: 2 unmatched selectors, 1 dead declaration, 1 not applied, 1 unchecked.
     `
-  expect report_on(css, "\n<p class=a>") == Report { text: expected + "\n", has_dead_rules: true }
+  expect report_on(css, "\n<p class=a>")
+    == Report { text: expected + "\n", has_unmatched_or_dead: true }
 }
 
 test "a nested at-rule with a block is warned of, and other rules keep their notes" {
@@ -55,7 +56,7 @@ test "a nested at-rule with a block is warned of, and other rules keep their not
     Checked 1 page at 400px, 800px: 4 unmatched selectors, 0 dead declarations, 0 not applied, 1 unchecked.
     `
   expect report_on(css, "<p class=a><b class=x>a</b>")
-    == Report { text: expected + "\n", has_dead_rules: true }
+    == Report { text: expected + "\n", has_unmatched_or_dead: true }
 }
 
 test "a shorthand shows what beats each part, and where" {
@@ -90,7 +91,10 @@ test "a likely fallback is pointed out" {
 }
 
 test "what's unchecked or not applied isn't dead" {
-  expect not report_on(`p:hover { top: 0 } @media print { p { top: 0 } }`, "<p>").has_dead_rules
+  expect not report_on(
+    `p:hover { top: 0 } @media print { p { top: 0 } }`,
+    "<p>",
+  ).has_unmatched_or_dead
 }
 
 test "conditional selectors keep their place among the unchecked, and don't locate a rule" {
@@ -235,7 +239,7 @@ fn report_on_site(site: Site) -> Report {
 }
 
 fn check_report(site: Site) {
-  Report { text, has_dead_rules } = report_on_site(site)
+  Report { text, has_unmatched_or_dead } = report_on_site(site)
   expected = site.expected()
 
   unmatched = section(text, "Selectors that match nothing")
@@ -254,7 +258,7 @@ fn check_report(site: Site) {
 
   expect text.lines().last()?.words().filter_map(word => word.to_int())
     == [site.pages.size, unmatched.size, dead.size, unapplied.size, unchecked.size]
-  expect has_dead_rules == (unmatched.size + dead.size > 0)
+  expect has_unmatched_or_dead == (unmatched.size + dead.size > 0)
 }
 
 test "all that the report says is true, and it leaves no finding out" (
