@@ -65,8 +65,18 @@ pub fn selects_nothing(audit: Audit, rule: Size, selector: Size) -> Bool {
     and not audit.matched.has((rule, selector))
 }
 
-fn is_unused(audit: Audit, rule: Size) -> Bool {
-  has_checked_all_of(audit, rule) and not has_matched(audit, rule)
+spec fn is_all_unmatched(audit: Audit, at: Size) -> Bool {
+  audit.sheet.rules.get(at) is some(rule)
+    and rule.support is :full
+    and every selector in 0..rule.selectors.size { not audit.matched.has((at, selector)) }
+}
+
+fn is_unused(audit: Audit, at: Size) -> Bool {
+  claim result == is_all_unmatched(audit, at)
+
+  rule = audit.sheet.rules[at]
+  rule.support is :full
+    and every selector in 0..rule.selectors.size { not audit.matched.has((at, selector)) }
 }
 
 // The whole rule is unused only if none of its selectors has matched, and no unchecked selector
@@ -80,11 +90,7 @@ spec fn is_unmatched(audit: Audit, each: Unmatched) -> Bool {
     and each.advice is not :check_what_follows
     and (each.advice is :check_nested_rules) == rule.has_nested_rule
     and (each.advice is :delete_rule | :check_later_at_rule)
-      == (rule.support is :full
-        and not rule.has_nested_rule
-        and every selector in 0..rule.selectors.size {
-          not audit.matched.has((each.rule, selector))
-        })
+      == (not rule.has_nested_rule and is_all_unmatched(audit, each.rule))
     and (each.advice is not :delete_rule or each.rule >= audit.sheet.rules_before_import)
     and (each.advice is not :check_later_at_rule or each.rule < audit.sheet.rules_before_import)
 }
