@@ -135,12 +135,12 @@ pub fn unmatched(audit: Audit) -> List<Unmatched> {
   found
 }
 
-// What the sheet sets aside, and the conditional selectors that selected something, in order.
+// What the sheet sets aside, and each selector that's neither supported nor unmatched, in order.
 pub fn unchecked(audit: Audit) -> List<Unchecked> {
   var found = List<Unchecked>()
   for at, rule in audit.sheet.rules {
     for selector, written in rule.selectors {
-      if audit.matched.has((at, selector)) and written.as_unchecked() is some(each) {
+      if not selects_nothing(audit, at, selector) and written.as_unchecked() is some(each) {
         found.push(each)
       }
     }

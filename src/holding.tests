@@ -1,4 +1,4 @@
-import ./auditing { with_audit }
+import ./auditing { always_unchecked, with_audit }
 import ./cutting { beats_left, small_page, trimmed }
 import ./tokens { Span }
 
@@ -105,7 +105,7 @@ fn effects(css: Str) -> (Bool, Bool, List<Text>, Int) {
   (
     css.starts_with(tokens.byte_order_mark),
     css.starts_with(`@charset "`),
-    sheet.unchecked.map(each => copy each.reason),
+    always_unchecked(sheet).map(each => copy each.reason),
     sheet.rules.count(rule => rule.support is :maybe_invalid),
   )
 }

@@ -108,7 +108,9 @@ pub fn match_rules(sheet: Sheet, page: Page, edit used: Set<(Size, Size)>) -> Li
 
       selected = index.select(selector)
       prove (not selected.is_empty()) == is_used(sheet, rule_at, selector_at, page)
-      if not selected.is_empty() { used.add((rule_at, selector_at)) }
+      if selected.is_empty() { continue }
+
+      used.add((rule_at, selector_at))
       if is_conditional { continue }
 
       specificity = selector.specificity()

@@ -26,7 +26,7 @@ pub data Sheet {
   kept: List<keeping.Name> = [],  // a selector that tests one of these counts as unsupported
   rules: List<Rule> = [],
   declarations: List<Placed> = [],  // in the order they were written
-  unchecked: List<Unchecked> = [],  // whatever the pages hold
+  unchecked: List<Unchecked> = [],  // all but the selectors, which their rules have
   outline: List<Statement> = [],
   // How many rules come before the last top-level @import or @namespace. A browser ignores either
   // one after a rule, so deleting these could switch it on.
@@ -49,7 +49,7 @@ pub data Rule {
   has_only_checked_declarations: Bool,
 }
 
-// One of a rule's selectors. An empty one has the position of its rule.
+// One of a rule's selectors. An empty one has the position and text of the whole list.
 pub data Written {
   position: Position,
   span: Span,
@@ -61,7 +61,7 @@ pub data Written {
 // Only a matchable selector is tried on the pages. The others are unchecked whatever those hold.
 pub type Reading =
   | matchable(Selector)  // it's supported, or conditional
-  | kept_for_scripts(Selector)
+  | kept_for_scripts(first_left_out: Text?)
   | unsupported(part: Text)
   | drops_rule  // it comes first, and begins like a custom property
 
@@ -98,9 +98,8 @@ pub fn Written.as_unchecked(self) -> Unchecked? {
 fn Reading.why_unchecked(self) -> Text? {
   match self {
     :matchable(selector) => not_supported(try selector.first_left_out)
-    :kept_for_scripts(selector) =>
-      selector.first_left_out.map(part => not_supported(part)) else "kept for scripts"
-    :unsupported(part) => not_supported(part)
+    :kept_for_scripts(none) => "kept for scripts"
+    :kept_for_scripts(some(part)) | :unsupported(part) => not_supported(part)
     :drops_rule => "a browser drops its rule"
   }
 }
@@ -203,7 +202,7 @@ fn Sheet.add_style_rule(
   span: Span,
   conditions: [Condition],
 ) {
-  written = @read_selectors(prelude)
+  written = read_selectors(prelude, @kept)
   block = declarations.read_block(body)
   @unchecked.append(block.unchecked)
 
@@ -225,35 +224,29 @@ fn Sheet.add_style_rule(
   })
 }
 
-// Returns all of a rule's selectors, and lists those that aren't matchable as unchecked.
-fn Sheet.read_selectors(edit self, prelude: [Token]) -> List<Written> {
+fn read_selectors(prelude: [Token], kept: [keeping.Name]) -> List<Written> {
   sources = tokens.split_at_commas(prelude)
   spans = spans_of_selectors(prelude, sources)
-  var written = List<Written>()
-  for at, source in sources {
-    reading = read_selector(source, is_first: at == 0, kept: @kept)
-    shown = if source.is_empty() { prelude } else { source }
-    if reading is not :matchable(_) and reading.why_unchecked() is some(reason) {
-      @skip(shown, reason)
-    }
-
-    written.push(Written {
+  List.filled_by(sources.size, at => {
+    source = sources[at]
+    shown = if source.is_empty() { tokens.trim(prelude) } else { source }
+    Written {
       position: shown[0].position,
       span: spans[at],
-      text: tokens.text_of(source),
-      reading,
+      text: tokens.text_of(shown),
+      reading: read_selector(source, is_first: at == 0, kept: kept),
       is_unsafe_first: is_unsafe_first(source),
-    })
-  }
-
-  written
+    }
+  })
 }
 
 fn read_selector(source: [Token], is_first: Bool, kept: [keeping.Name]) -> Reading {
   if is_first and begins_custom_property(source) { return :drops_rule }
 
   selector = selectors.read(source) catch e { return :unsupported(e.part) }
-  if keeping.is_kept(selector, kept) { :kept_for_scripts(selector) } else { :matchable(selector) }
+  if keeping.is_kept(selector, kept) { return :kept_for_scripts(take selector.first_left_out) }
+
+  :matchable(selector)
 }
 
 fn support_for(written: [Written]) -> Support {
@@ -283,10 +276,10 @@ fn is_unsafe_first(source: [Token]) -> Bool {
 // An empty selector spoils its rule, so it has to keep its place. That's just after its comma.
 // A stray backslash takes in the line break after it, or it would escape whatever came there next.
 fn spans_of_selectors(prelude: [Token], sources: [[Token]]) -> List<Span> {
-  commas = prelude.filter(token => token.is_mark(','))
+  comma_ends = prelude.filter_map(token => if token.is_mark(',') { token.span.end } else { none })
   List.filled_by(sources.size, at => {
     last = sources[at].last() else {
-      start = if at == 0 { prelude[0].span.start } else { commas[at - 1].span.end }
+      start = if at == 0 { prelude[0].span.start } else { comma_ends[at - 1] }
       return Span { start, end: start }
     }
 

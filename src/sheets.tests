@@ -1,7 +1,9 @@
+import ./auditing { always_unchecked }
+
 fn parse(css: Str, kept: [keeping.Name] = []) -> Sheet { read(Source(css), kept) }
 
 fn skipped(css: Str) -> List<Text> {
-  parse(css).unchecked.map(each => "{each.text}: {each.reason}")
+  always_unchecked(parse(css)).map(each => "{each.text}: {each.reason}")
 }
 
 fn matchable(rule: Rule) -> List<Text> {
@@ -20,7 +22,7 @@ test "declarations are numbered in order, through nested @media rules" {
   expect sheet.rules.map(rule => copy rule.declarations) == [[0, 1], [2], [3]]
   expect sheet.declarations.map(placed => placed.rule) == [0, 0, 1, 2]
   expect [400, 600, 800].map(width => sheet.rules[1].applies_at(width)) == [false, true, false]
-  expect sheet.rules[2].applies_at(400) and sheet.unchecked.is_empty()
+  expect sheet.rules[2].applies_at(400) and always_unchecked(sheet).is_empty()
 }
 
 test "spans and positions count from after a byte order mark" {
@@ -84,9 +86,10 @@ test "a rule is dropped just if it begins like a custom property, however that's
   is_dropped = start.is_dashed and rest.starts_with(":")
   for css in ["{first}, p \{}", "<!-- {first}, p \{}", "@media all \{ {first}, p \{} }"] {
     sheet = parse(css, [keeping.read(".k")])
-    expect sheet.unchecked.any(each => each.reason == "a browser drops its rule") == is_dropped
+    expect always_unchecked(sheet).any(each => each.reason == "a browser drops its rule")
+      == is_dropped
     if is_dropped {
-      expect sheet.unchecked.size == 1 and sheet.rules[0].support is :maybe_invalid
+      expect always_unchecked(sheet).size == 1 and sheet.rules[0].support is :maybe_invalid
       expect matchable(sheet.rules[0]) == ["p"]
     }
   }
@@ -123,7 +126,7 @@ test "nothing that may stand between rules changes them" (gaps: [List<Filler>; 4
   [a, b, c, d] = gaps.map(gap => gap.map(filler => filler.text).join("")) else panic("four gaps")
   sheet = parse("{a}a-->b \{}{b}@media all \{ i \{} }{c}.c \{}{d}")
   expect sheet.rules.map(rule => copy rule.selector_list) == ["a-->b", "i", ".c"]
-  expect sheet.unchecked.is_empty()
+  expect always_unchecked(sheet).is_empty()
 }
 
 test "HTML's comment marks spoil a rule anywhere else, as they do in a browser" {
