@@ -1,13 +1,5 @@
 # Notes
 
-## Open questions
-- **Inside an `@media`, should the rules after `--a:hover { … }` be dropped with it?** The CSS
-  Syntax standard's latest draft seems to skip them, up to the next `;`, and browsers may differ.
-  Only the one rule is dropped here, so those after it compete.
-- **Should a selector that tests the `style` attribute be kept for scripts?** `[style*=block]` is
-  matched as the page was saved, so it can be cut, or defeat another rule, though a script changes
-  the attribute. `--keep '[style]'` is refused.
-
 ## Rules that must always hold
 1. A declaration is never called dead if any part of it wins on any sampled element, at any width.
    So a shorthand is dead only if all its parts lose.
@@ -51,7 +43,6 @@
 ### Pages
 - A page's own `<style>` and `<link>` elements are ignored, and so is a `style` attribute that
   can't be read or that holds a rule. Ignoring them can only keep more alive.
-- What's inside a `<template>` isn't matched.
 - In quirks mode, a `<table>` doesn't end a paragraph.
 
 ### Selectors and rules

@@ -23,6 +23,11 @@ diff trimmed.css new.css
 expect_exit 0 "$PROGRAM" new.css about.html home.html -w 375 -w 1280 --trim -
 diff trimmed.css out
 
+# This is README.md's example of trimming.
+expect_exit 1 "$PROGRAM" site.css about.html home.html -w 375 -w 1280 --keep .banner --trim kept.css
+expect_text out 'Wrote kept.css: kept 294 of 312 bytes.'
+sed 's/h1, h6/h1/; s/ padding: 8px;//' site.css | diff - kept.css
+
 # A link counts as a file, even if it leads nowhere.
 ln -s nowhere.css link.css
 expect_exit 2 "$PROGRAM" site.css home.html -w 375 --trim link.css
